@@ -1,0 +1,14 @@
+# Notes
+
+## Open questions about the spec
+- **What does a weight mean to a variance?** The spec doesn't say, and offices differ. So there's no default: the caller names the divisor.
+- **May a weight be negative,** as a calibrated one can be? It's refused. With one, a sum of squares can be zero although the rows aren't, so a variable could be dropped without an exact dependence.
+- **Should withdrawing a row that was never added be refused?** Totals don't keep their rows, so they can't tell, and a batch of corrections has to be able to withdraw what another batch added. The withdrawal is accepted. A statistic is refused if it finds that its totals are impossible, which catches only some such mistakes.
+
+## What must always hold
+1. Every total is the exact sum over the rows, however large the values are and however many rows there are.
+2. Adding a row and then withdrawing it restores every total exactly.
+3. Merged batches give the same digits as a single pass, in any order.
+4. A published figure is the exact answer, rounded once.
+5. A variable is dropped only when it's an exact combination of the others, and that relation is reported.
+6. A call that's refused changes nothing.

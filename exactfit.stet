@@ -1,0 +1,3 @@
+// Regression from exact totals.
+
+pub module
