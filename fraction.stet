@@ -1,0 +1,55 @@
+// Exact results, and the one place where they're rounded.
+
+import big { Integer }
+
+// An exact result, in lowest terms, so that == compares values.
+pub type Fraction { pub readonly numerator: Integer, pub readonly denominator: Integer }
+  claim @denominator.value() > 0
+
+pub Fraction is Equal
+
+// A fraction prints exactly, as "-2/3" or "5".
+pub Fraction is Shown {
+  fn text(self) -> Text {
+    if @denominator.to_int() == 1 { "{@numerator}" } else { "{@numerator}/{@denominator}" }
+  }
+}
+
+// A decimal that's ready to publish. Its value is units / 10^places.
+pub data Figure { units: Integer, places: Size }
+
+// A figure prints with all of its places, and zero has no sign.
+pub Figure is Shown {
+  fn text(self) -> Text {
+    sign = if @units.negative { "-" } else { "" }
+    digits = @units.magnitude.decimal().pad_start(@places + 1, '0')
+    point = digits.size - @places
+    if @places == 0 { "{sign}{digits}" } else { "{sign}{digits[..point]}.{digits[point..]}" }
+  }
+}
+
+// Returns numerator / denominator * 10^exponent.
+pub fn scaled(numerator: Integer, denominator: Integer, exponent: Int) -> Fraction {
+  require not denominator.negative and not denominator.is_zero()
+
+  top = numerator.mul(power_of_ten(max(exponent, 0)))
+  bottom = denominator.mul(power_of_ten(max(-exponent, 0)))
+  common = top.magnitude.gcd(bottom.magnitude).to_integer()
+  Fraction { numerator: divide_exactly(top, common), denominator: divide_exactly(bottom, common) }
+}
+
+// Rounds to a number of decimal places. By default, a tie goes to the even digit.
+pub fn Fraction.round(self, places: Size, rounding: Round = :half_even) -> Figure {
+  units = @numerator.mul(power_of_ten(places)).div_rounded(@denominator, rounding)
+    else panic("a denominator isn't zero")
+  Figure { units, places }
+}
+
+// Divides by a number that's known to be a factor.
+pub fn divide_exactly(dividend: Integer, divisor: Integer) -> Integer {
+  division = dividend.div_rem_truncated(divisor) else panic("a factor isn't zero")
+  if not division.remainder.is_zero() { panic("a factor leaves no remainder") }
+  division.quotient
+}
+
+fn power_of_ten(exponent: Size) -> Integer { Integer.from_int(10).pow(exponent) }
