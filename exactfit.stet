@@ -2,7 +2,83 @@
 
 pub module
 
+import ./block { Block, Scratch, pair_count }
 import ./fraction
+import ./layout { Layout, check_distinct }
+import ./problem
+import ./sums
+import ./wide { Wide }
 
-pub type Fraction = fraction.Fraction
 pub type Figure = fraction.Figure
+pub type Fraction = fraction.Fraction
+pub type Problem = problem.Problem
+pub type Sums = sums.Sums
+pub type Variable = layout.Variable
+
+// The weighted sums of every product of two variables. It doesn't keep the rows themselves.
+pub type Totals {
+  layout: Layout,
+  rows: Int,
+  // Counts additions and withdrawals alike. While this fits in an Int, no Wide can overflow.
+  changes: Int,
+  // Each total is its Wide plus the products of the rows that are still pending.
+  products: List<Wide>,
+  pending: Block,
+  scratch: Scratch,
+}
+
+// Starts with no rows. Weights are scaled integers too, with `weight_places` decimal places.
+pub fn Totals.new(variables: [Variable], weight_places: Size = 0) -> Totals fails Problem {
+  check_distinct(variables.map(variable => variable.name))
+  Totals {
+    layout: Layout { variables, weight_places },
+    rows: 0,
+    changes: 0,
+    products: List.filled(pair_count(variables.size + 1), Wide.zero()),
+    pending: Block.new(variables.size),
+    scratch: Scratch.new(),
+  }
+}
+
+// Adds a row, which has a value for each variable, in order. The weight has no default, since what
+// stands for 1 depends on the weights' places.
+pub fn Totals.add(edit self, values: [Int], weight: Int) fails Problem {
+  @check_row(values, weight)
+  @check_room(1)
+  @record(values, weight)
+}
+
+// Takes away a row, given the values and the weight that it was added with. The row may be in
+// another batch, which is merged with this one later.
+pub fn Totals.withdraw(edit self, values: [Int], weight: Int) fails Problem {
+  @check_row(values, weight)
+  @check_room(1)
+  @record(values, -weight)
+}
+
+// Makes the delayed carries, and returns the totals as they stand. Rows can still be changed
+// afterward, which doesn't affect the result.
+pub fn Totals.sums(self) -> Sums {
+  var products = copy @products, scratch = Scratch.new()
+  @pending.add_to(edit products, edit scratch)
+  sums.of(@layout, @rows, products.map(total => total.carried()))
+}
+
+fn Totals.check_row(self, values: [Int], weight: Int) {
+  if values.size != @layout.variables.size { fail Problem.wrong_width(@layout.variables.size) }
+  if weight < 0 { fail Problem.negative_weight }
+}
+
+fn Totals.check_room(self, changes: Int) {
+  if @changes > Int.max_value() - changes { fail Problem.too_many_changes }
+}
+
+fn Totals.record(edit self, values: [Int], signed_weight: Int) {
+  @rows += signed_weight.sign()
+  @changes += 1
+  @pending.push(values, signed_weight)
+  if @pending.is_full() {
+    @pending.add_to(edit @products, edit @scratch)
+    @pending.clear()
+  }
+}

@@ -1,0 +1,27 @@
+// What the numbers in a row mean.
+
+import ./problem { Problem }
+
+// A value is a scaled integer. With 2 places, 1234 stands for 12.34.
+pub data Variable { name: Text, places: Size = 0 }
+
+// Column 0 is the constant 1, and the variables follow it.
+pub data Layout { variables: List<Variable>, weight_places: Size }
+
+pub fn Layout.column(self, name: Str) -> Size {
+  index = @variables.find_where(variable => variable.name == name)
+    else fail Problem.unknown_variable(name)
+  index + 1
+}
+
+pub fn Layout.places(self, column: Size) -> Size {
+  if column == 0 { 0 } else { @variables[column - 1].places }
+}
+
+pub fn check_distinct(names: [Text]) {
+  var seen = Set<Text>()
+  for name in names {
+    if seen.has(name) { fail Problem.repeated_variable(name) }
+    seen.add(name)
+  }
+}

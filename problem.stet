@@ -1,0 +1,20 @@
+// Why a call was refused.
+
+pub type Problem =
+  | repeated_variable(Text)
+  | unknown_variable(Text)
+  | wrong_width(Size)
+  | negative_weight
+  | too_many_changes
+
+pub Problem is Shown {
+  fn text(self) -> Text {
+    match self {
+      :repeated_variable(name) => "the variable {name} is named twice"
+      :unknown_variable(name) => "there's no variable named {name}"
+      :wrong_width(expected) => "a row needs {expected.with_noun("value", "values")}"
+      :negative_weight => "a weight can't be negative"
+      :too_many_changes => "totals can't take 2^63 additions and withdrawals"
+    }
+  }
+}

@@ -1,0 +1,42 @@
+// The totals at one moment, with their carries made. Every statistic is derived from these.
+
+import big { Integer }
+import ./block { pair_index }
+import ./fraction { Fraction, scaled }
+import ./layout { Layout }
+import ./problem { Problem }
+
+// Two Sums are equal exactly when their layouts, their counts of rows and all their totals are.
+pub type Sums {
+  layout: Layout,
+  // The rows that were added, less those withdrawn. A row of weight 0 isn't counted.
+  pub readonly rows: Int,
+  products: List<Integer>,
+}
+
+pub Sums is Equal
+
+pub fn of(take layout: Layout, rows: Int, take products: List<Integer>) -> Sums {
+  Sums { layout, rows, products }
+}
+
+// The sum of the weights.
+pub fn Sums.weight(self) -> Fraction { @total(0, 0) }
+
+// The sum of weight * value.
+pub fn Sums.sum(self, variable: Str) -> Fraction fails Problem {
+  @total(0, @layout.column(variable))
+}
+
+// The sum of weight * one value * the other.
+pub fn Sums.sum_of_products(self, first: Str, second: Str) -> Fraction fails Problem {
+  @total(@layout.column(first), @layout.column(second))
+}
+
+fn Sums.total(self, a: Size, b: Size) -> Fraction {
+  places = @layout.weight_places + @layout.places(a) + @layout.places(b)
+  scaled(@product(a, b), Integer.from_int(1), -places)
+}
+
+// A total in the scaled integers that the rows were given in.
+fn Sums.product(self, a: Size, b: Size) -> read Integer { @products[pair_index(a, b)] }
