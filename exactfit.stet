@@ -56,6 +56,33 @@ pub fn Totals.withdraw(edit self, values: [Int], weight: Int) fails Problem {
   @record(values, -weight)
 }
 
+// Replaces a row with its corrected version. If either is refused, the old row stays.
+pub fn Totals.correct(
+  edit self,
+  old_values: [Int],
+  old_weight: Int,
+  new_values: [Int],
+  new_weight: Int,
+) fails Problem {
+  @check_row(old_values, old_weight)
+  @check_row(new_values, new_weight)
+  @check_room(2)
+  @record(old_values, -old_weight)
+  @record(new_values, new_weight)
+}
+
+// Takes in another batch's additions and withdrawals. It has to have the same variables in the same
+// order, and the same places, or the totals would mix different quantities.
+pub fn Totals.merge(edit self, batch: Totals) fails Problem {
+  if batch.layout != @layout { fail Problem.different_layout }
+  @check_room(batch.changes)
+
+  @rows += batch.rows
+  @changes += batch.changes
+  for index, total in batch.products { @products[index].add(total) }
+  batch.pending.add_to(edit @products, edit @scratch)
+}
+
 // Makes the delayed carries, and returns the totals as they stand. Rows can still be changed
 // afterward, which doesn't affect the result.
 pub fn Totals.sums(self) -> Sums {

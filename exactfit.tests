@@ -1,3 +1,5 @@
+import big { Integer }
+import parallel
 import ./edges { edges }
 import ./plain { Row, sum_of_products }
 import ./samples { names, random_rows, totals_of }
@@ -76,4 +78,94 @@ test "a bad row is refused, and changes nothing" {
 test "two variables can't share a name" {
   twins = [Variable { name: "a" }, Variable { name: "a", places: 1 }]
   expect Totals.new(twins) fails :repeated_variable("a")
+}
+
+test "merged batches give the totals of a single pass" (seed: u64, count: Count, cut: Count) {
+  rows = random_rows(seed, 3, count)
+  batches = parallel.map(rows.chunks(max(cut, 40)).list(), batch => totals_of(3, batch))
+  var forward = totals_of(3, []), backward = totals_of(3, [])
+  for batch in batches { forward.merge(batch) }
+  for batch in reverse batches { backward.merge(batch) }
+  expect forward.sums() == totals_of(3, rows).sums()
+  expect backward.sums() == forward.sums()
+}
+
+test "a batch of corrections can be merged with the rows that it corrects" {
+  var corrections = totals_of(1, [])
+  corrections.correct([900], 2, [90], 3)
+  corrections.withdraw([5], 1)
+  expect corrections.sums().rows == -1
+
+  corrections.merge(totals_of(1, [
+    Row { values: [900], weight: 2 },
+    Row { values: [5], weight: 1 },
+  ]))
+  expect corrections.sums() == totals_of(1, [Row { values: [90], weight: 3 }]).sums()
+}
+
+test "a correction that's refused leaves the old row in place" {
+  var totals = totals_of(1, [Row { values: [900], weight: 2 }])
+  before = totals.sums()
+  expect totals.correct([900], 2, [90, 1], 2) fails :wrong_width(1)
+  expect totals.correct([900], 2, [90], -2) fails :negative_weight
+  expect totals.correct([900], -2, [90], 2) fails :negative_weight
+  expect totals.sums() == before
+}
+
+test "batches whose numbers mean different things aren't merged" {
+  (a, b) = (Variable { name: "a" }, Variable { name: "b" })
+  var totals = Totals.new([a, b])
+  expect totals.merge(Totals.new([a])) fails :different_layout
+  expect totals.merge(Totals.new([b, a])) fails :different_layout
+  expect totals.merge(Totals.new([a, Variable { name: "b", places: 1 }])) fails :different_layout
+  expect totals.merge(Totals.new([a, b], 1)) fails :different_layout
+}
+
+test "totals stay exact up to the most rows that they take" {
+  value = each(Int.max_value(), Int.min_value())
+  one = totals_of(1, [Row { values: [value], weight: Int.max_value() }])
+  var totals = totals_of(1, [])
+  for _ in 0..63 {
+    totals.merge(copy totals)
+    totals.merge(one)
+  }
+
+  full = totals.sums()
+  expect full.rows == Int.max_value()
+  squares = Integer.from_int(Int.max_value()).pow(2).mul_int(value).mul_int(value)
+  expect full.sum_of_products("a", "a").numerator == squares
+
+  expect totals.add([1], 1) fails :too_many_changes
+  expect totals.merge(one) fails :too_many_changes
+  expect totals.sums() == full
+}
+
+type Step = add(u8) | withdraw(u8) | correct(u8) | merge(u8)
+type Steps = List<Step> where it.size <= 16
+
+test "any mix of changes gives the totals of the rows that remain" (seed: u64, steps: Steps) {
+  var totals = totals_of(2, []), model = List<Row>()
+  for index, step in steps {
+    fresh = random_rows(seed +% u64(index), 2, 256)
+    match step {
+      :add(count) => for row in fresh[..count] {
+        totals.add(row.values, row.weight)
+        model.push(row)
+      }
+      :withdraw(count) => for _ in 0..min(count, model.size) {
+        row = model.swap_remove(0)
+        totals.withdraw(row.values, row.weight)
+      }
+      :correct(count) => for at in 0..min(count, model.size) {
+        totals.correct(model[at].values, model[at].weight, fresh[at].values, fresh[at].weight)
+        model[at] = fresh[at]
+      }
+      :merge(count) => {
+        totals.merge(totals_of(2, fresh[..count]))
+        model.extend(fresh[..count])
+      }
+    }
+  }
+
+  expect_sums_of(model, 2, totals.sums())
 }

@@ -6,6 +6,7 @@ pub type Problem =
   | wrong_width(Size)
   | negative_weight
   | too_many_changes
+  | different_layout
 
 pub Problem is Shown {
   fn text(self) -> Text {
@@ -15,6 +16,7 @@ pub Problem is Shown {
       :wrong_width(expected) => "a row needs {expected.with_noun("value", "values")}"
       :negative_weight => "a weight can't be negative"
       :too_many_changes => "totals can't take 2^63 additions and withdrawals"
+      :different_layout => "batches can only be merged if they have the same variables and places"
     }
   }
 }
