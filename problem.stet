@@ -7,6 +7,7 @@ pub type Problem =
   | negative_weight
   | too_many_changes
   | different_layout
+  | impossible_totals
 
 pub Problem is Shown {
   fn text(self) -> Text {
@@ -17,6 +18,7 @@ pub Problem is Shown {
       :negative_weight => "a weight can't be negative"
       :too_many_changes => "totals can't take 2^63 additions and withdrawals"
       :different_layout => "batches can only be merged if they have the same variables and places"
+      :impossible_totals => "no rows have these totals, so one was withdrawn without being added"
     }
   }
 }

@@ -1,0 +1,69 @@
+// Fraction-free elimination (Bareiss's method) on a symmetric matrix of sums of products.
+//
+// Every number along the way is a determinant of part of the matrix, so each division is exact.
+// Columns are taken in order, with no pivoting. A column's pivot is then proportional to the sum of
+// squares that the earlier columns leave unexplained, and is zero only if they explain it exactly.
+
+import big { Integer }
+import ./fraction { divide_exactly }
+import ./problem { Problem }
+
+pub type Matrix = List<List<Integer>>
+
+pub type Elimination {
+  // The upper triangle: reduced[i][j - i] is in row i and column j.
+  reduced: Matrix,
+  // The columns that aren't combinations of earlier ones, in order.
+  pub readonly kept: List<Size>,
+}
+
+// The least-squares fit of one column on those before it, with a factor for each of them. The
+// factors and the residual sum of squares are all to be divided by the denominator.
+pub data Projection { factors: List<Integer>, residual: Integer, denominator: Integer }
+
+// Fails unless the matrix is positive semidefinite, as the sums of real rows always are.
+pub fn eliminate(matrix: Matrix) -> Elimination fails Problem {
+  require every row in matrix { row.size == matrix.size }
+
+  var reduced: Matrix = List.filled_by(matrix.size, i => copy matrix[i][i..])
+  var kept = List<Size>(), last_pivot = Integer.from_int(1)
+  for column in 0..matrix.size {
+    if reduced[column].all(entry => entry.is_zero()) { continue }
+    pivot = reduced[column][0]
+    if pivot.sign() <= 0 { fail Problem.impossible_totals }
+
+    reduce(reduced[column], edit reduced[column + 1..], last_pivot)
+    last_pivot = reduced[column][0]
+    kept.push(column)
+  }
+
+  Elimination { reduced, kept }
+}
+
+fn reduce(pivot_row: [Integer], edit later_rows: [List<Integer>], last_pivot: Integer) {
+  for index, edit row in later_rows {
+    above = pivot_row[index + 1..]
+    for j, edit entry in row {
+      entry = divide_exactly(entry.mul(pivot_row[0]).sub(above[0].mul(above[j])), last_pivot)
+    }
+  }
+}
+
+// Solves for a column by back substitution. A column that wasn't kept gets a factor of zero.
+pub fn Elimination.project(self, target: Size) -> Projection {
+  require target < @reduced.size
+
+  basis = @kept.filter(column => column < target)
+
+  // The last pivot is the basis's determinant, so by Cramer's rule it makes every factor whole.
+  denominator = if basis.last() is some(last) { @reduced[last][0] } else { Integer.from_int(1) }
+  var factors = List.filled(target, Integer.from_int(0))
+  for index, column in reverse basis {
+    row = @reduced[column]
+    var rest = row[target - column].mul(denominator)
+    for later in basis[index + 1..] { rest = rest.sub(row[later - column].mul(factors[later])) }
+    factors[column] = divide_exactly(rest, row[0])
+  }
+
+  Projection { factors, residual: @reduced[target][0], denominator }
+}

@@ -1,0 +1,34 @@
+fn matrix_of(rows: [List<Int>]) -> Matrix { rows.map(row => row.map(n => Integer.from_int(n))) }
+
+// The sums of products of some columns of data.
+fn products_of(columns: [List<Int>]) -> Matrix {
+  matrix_of(columns.map(a => columns.map(b => List.filled_by(a.size, i => a[i] * b[i]).sum())))
+}
+
+fn Projection.describe(self) -> Text { "{@factors}, leaving {@residual}, over {@denominator}" }
+
+test "a line is fitted through three points" {
+  found = eliminate(products_of([[1, 1, 1], [0, 1, 2], [1, 2, 4]]))
+  expect found.kept == [0, 1, 2]
+  expect found.project(0).describe() == "[], leaving 3, over 1"
+  expect found.project(1).describe() == "[3], leaving 6, over 3"
+  expect found.project(2).describe() == "[5, 9], leaving 1, over 6"
+}
+
+test "columns that add nothing are passed over" {
+  found = eliminate(products_of([[0, 0, 0], [1, 1, 1], [0, 1, 2], [2, -1, -4], [1, 2, 4]]))
+  expect found.kept == [1, 2, 4]
+  expect found.project(0).describe() == "[], leaving 0, over 1"
+  expect found.project(3).describe() == "[0, 12, -18], leaving 0, over 6"
+  expect found.project(4).describe() == "[0, 5, 9, 0], leaving 1, over 6"
+}
+
+test "a matrix that no rows could give is refused" {
+  expect eliminate(matrix_of([[-1]])) fails :impossible_totals
+  expect eliminate(matrix_of([[1, 2], [2, 3]])) fails :impossible_totals
+
+  // The second pivot is zero, but that column isn't a multiple of the first.
+  expect eliminate(matrix_of([[1, 1, 0], [1, 1, 1], [0, 1, 5]])) fails :impossible_totals
+}
+
+test "an empty matrix has no columns" { expect eliminate([]).kept.is_empty() }
