@@ -9,6 +9,7 @@ import ./problem
 import ./sums
 import ./wide { Wide }
 
+pub type Divisor = sums.Divisor
 pub type Figure = fraction.Figure
 pub type Fraction = fraction.Fraction
 pub type Problem = problem.Problem

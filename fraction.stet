@@ -52,4 +52,4 @@ pub fn divide_exactly(dividend: Integer, divisor: Integer) -> Integer {
   division.quotient
 }
 
-fn power_of_ten(exponent: Size) -> Integer { Integer.from_int(10).pow(exponent) }
+pub fn power_of_ten(exponent: Size) -> Integer { Integer.from_int(10).pow(exponent) }

@@ -8,6 +8,8 @@ pub type Problem =
   | too_many_changes
   | different_layout
   | impossible_totals
+  | no_rows
+  | too_few_rows
 
 pub Problem is Shown {
   fn text(self) -> Text {
@@ -19,6 +21,8 @@ pub Problem is Shown {
       :too_many_changes => "totals can't take 2^63 additions and withdrawals"
       :different_layout => "batches can only be merged if they have the same variables and places"
       :impossible_totals => "no rows have these totals, so one was withdrawn without being added"
+      :no_rows => "there are no rows"
+      :too_few_rows => "the variance's divisor leaves no degrees of freedom"
     }
   }
 }

@@ -1,8 +1,12 @@
 // The totals at one moment, with their carries made. Every statistic is derived from these.
 
 import big { Integer }
+
+part spread
+
 import ./block { pair_index }
-import ./fraction { Fraction, scaled }
+import ./elimination { Elimination, eliminate }
+import ./fraction { Fraction, power_of_ten, scaled }
 import ./layout { Layout }
 import ./problem { Problem }
 
@@ -40,3 +44,16 @@ fn Sums.total(self, a: Size, b: Size) -> Fraction {
 
 // A total in the scaled integers that the rows were given in.
 fn Sums.product(self, a: Size, b: Size) -> read Integer { @products[pair_index(a, b)] }
+
+// Eliminates the matrix of these columns' totals. Every statistic starts here, so that none is
+// published from totals that show that a row was withdrawn without being added.
+fn Sums.eliminated(self, columns: [Size]) -> Elimination fails Problem {
+  if @rows == 0 and @products.all(total => total.is_zero()) { fail Problem.no_rows }
+
+  // Each row that's counted weighs at least one unit.
+  if @rows <= 0 or @product(0, 0).sub_int(@rows).negative { fail Problem.impossible_totals }
+
+  found = eliminate(columns.map(a => columns.map(b => copy @product(a, b))))
+  if found.kept.size > @rows { fail Problem.impossible_totals }
+  found
+}
