@@ -3,6 +3,7 @@
 pub module
 
 import ./block { Block, Scratch, pair_count }
+import ./fit
 import ./fraction
 import ./layout { Layout, check_distinct }
 import ./problem
@@ -11,9 +12,12 @@ import ./wide { Wide }
 
 pub type Divisor = sums.Divisor
 pub type Figure = fraction.Figure
+pub type Fit = fit.Fit
 pub type Fraction = fraction.Fraction
 pub type Problem = problem.Problem
+pub type Relation = fit.Relation
 pub type Sums = sums.Sums
+pub type Term = fit.Term
 pub type Variable = layout.Variable
 
 // The weighted sums of every product of two variables. It doesn't keep the rows themselves.

@@ -28,6 +28,10 @@ pub Figure is Shown {
   }
 }
 
+pub fn Fraction.zero() -> Fraction {
+  Fraction { numerator: Integer.from_int(0), denominator: Integer.from_int(1) }
+}
+
 // Returns numerator / denominator * 10^exponent.
 pub fn scaled(numerator: Integer, denominator: Integer, exponent: Int) -> Fraction {
   require not denominator.negative and not denominator.is_zero()

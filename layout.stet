@@ -14,6 +14,8 @@ pub fn Layout.column(self, name: Str) -> Size {
   index + 1
 }
 
+pub fn Layout.name(self, column: Size) -> Str { @variables[column - 1].name }
+
 pub fn Layout.places(self, column: Size) -> Size {
   if column == 0 { 0 } else { @variables[column - 1].places }
 }

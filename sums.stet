@@ -2,12 +2,13 @@
 
 import big { Integer }
 
-part spread
+part spread, regression
 
 import ./block { pair_index }
-import ./elimination { Elimination, eliminate }
+import ./elimination { Elimination, Projection, eliminate }
 import ./fraction { Fraction, power_of_ten, scaled }
-import ./layout { Layout }
+import ./fit { Fit, Relation, Term }
+import ./layout { Layout, check_distinct }
 import ./problem { Problem }
 
 // Two Sums are equal exactly when their layouts, their counts of rows and all their totals are.
