@@ -1,0 +1,101 @@
+// Checks generated regressions against the rows themselves, in plain fractions.
+
+import random
+import ../exactfit { Fraction, Term }
+import ../plain { Ratio, Row, dot, ratio, without }
+import ../samples { Survey, names, random_rows, ratio_of, survey_of }
+
+type Count = Int where 1 <= it <= 9
+
+// A column is free, or a combination of those before it, or one that misses by a unit in one row.
+type Kind = free | combination | near_miss
+
+fn rows_with(seed: u64, kinds: [Kind; 5], count: Count) -> List<Row> {
+  var rng = random.new(seed), rows = random_rows(seed, 5, count)
+  for column, kind in kinds {
+    factors = List.filled_by(column + 1, _ => rng.between(-2, 2))
+    for edit row in rows {
+      // This leaves room for the combinations.
+      row.values[column] >>= 9
+      if kind is :free { continue }
+      row.values[column] = List.filled_by(column + 1, i => factors[i] * row.at(i)).sum()
+    }
+
+    if kind is :near_miss { rows[rng.below(count)].values[column] += 1 }
+  }
+
+  rows[0].weight = max(rows[0].weight, 1)
+  rows
+}
+
+fn column_of(survey: Survey, name: Str) -> List<Ratio> {
+  survey.columns[names.find_where(each => each == name) else panic("it's one of the names")]
+}
+
+// What's left of a variable on each row, once a constant and some terms are taken away.
+fn residuals(survey: Survey, name: Str, constant: Fraction?, terms: [Term]) -> List<Ratio> {
+  var left = column_of(survey, name)
+  if constant is some(amount) { left = left.map(value => value.sub(ratio_of(amount))) }
+  for term in terms {
+    for row, value in column_of(survey, term.variable) {
+      left[row] = left[row].sub(value.mul(ratio_of(term.coefficient)))
+    }
+  }
+
+  left
+}
+
+// The variables that Gram-Schmidt reduces to zero on every row.
+fn redundant(survey: Survey, variables: [Text], has_constant: Bool) -> List<Text> {
+  var basis: List<List<Ratio>> = if has_constant { [survey.ones] } else { [] }
+  var found = List<Text>()
+  for name in variables {
+    var left = column_of(survey, name)
+    for earlier in basis { left = without(survey.weights, earlier, left) }
+    if left.all(value => value == ratio(0)) { found.push(name) } else { basis.push(left) }
+  }
+
+  found
+}
+
+test "a fit is the least-squares one, and drops just what's redundant" (
+  seed: u64,
+  kinds: [Kind; 5],
+  count: Count,
+  has_intercept: Bool,
+) {
+  survey = survey_of(seed, 5, rows_with(seed, kinds, count))
+  var order = copy names, rng = random.new(seed)
+  rng.shuffle(edit order)
+  (response, predictors) = (order[0], order[1..])
+  fit = survey.sums.regress(response, predictors, has_intercept)
+
+  dropped = redundant(survey, predictors, has_intercept)
+  expect fit.dropped.map(relation => relation.variable) == dropped
+  expect fit.terms.map(term => term.variable) == predictors.filter(name => not dropped.has(name))
+  expect (fit.intercept is not none) == has_intercept
+  for relation in fit.dropped {
+    expect relation.terms.all(term => fit.coefficient(term.variable) is not none)
+    expect has_intercept or relation.constant.numerator.is_zero()
+    left = residuals(survey, relation.variable, relation.constant, relation.terms)
+    expect left.all(value => value == ratio(0))
+  }
+
+  // No change to a coefficient could lower the sum of squares if the residuals are orthogonal to
+  // every predictor.
+  errors = residuals(survey, response, fit.intercept, fit.terms)
+  expect predictors.all(name => dot(survey.weights, errors, column_of(survey, name)) == ratio(0))
+  expect not has_intercept or dot(survey.weights, errors, survey.ones) == ratio(0)
+  expect ratio_of(fit.residual_sum_of_squares) == dot(survey.weights, errors, errors)
+}
+
+test "every relation is found, and holds on every row" (seed: u64, kinds: [Kind; 5], count: Count) {
+  survey = survey_of(seed, 5, rows_with(seed, kinds, count))
+  relations = survey.sums.relations()
+  expect relations.map(relation => relation.variable) == redundant(survey, names, true)
+  for relation in relations {
+    expect relation.terms.all(term => term.variable < relation.variable)
+    left = residuals(survey, relation.variable, relation.constant, relation.terms)
+    expect left.all(value => value == ratio(0))
+  }
+}
