@@ -66,7 +66,10 @@ pub simd fn Digits.push_product(edit self, column: Size, factors: Digits, left: 
 }
 
 // Makes sure that the last planes can be read in a whole group of this size.
-pub fn Digits.pad(edit self, group: Size) { @planes.grow_to(@labels.size + group, [0; block_rows]) }
+pub fn Digits.pad(edit self, group: Size) {
+  // Unlike grow_to, this doesn't make a plane of zeros when none is needed.
+  while @planes.size < @labels.size + group { @planes.push([0; block_rows]) }
+}
 
 // Digits fit in 32 bits, and saying so lets one instruction multiply a whole vector of them.
 pub inline fn digit_product(a: Int, b: Int) -> Int { Int(i32.wrap(a)) * Int(i32.wrap(b)) }

@@ -8,6 +8,9 @@ import big { Integer }
 import ./fraction { divide_exactly }
 import ./problem { Problem }
 
+// Fewer rows than this aren't worth sharing among cores.
+const parallel_rows = 16
+
 pub type Matrix = List<List<Integer>>
 
 pub type Elimination {
@@ -21,10 +24,9 @@ pub type Elimination {
 // factors and the residual sum of squares are all to be divided by the denominator.
 pub data Projection { factors: List<Integer>, residual: Integer, denominator: Integer }
 
-// Fails unless the matrix is positive semidefinite, as the sums of real rows always are.
+// The matrix is square. Fails unless it's positive semidefinite, as the sums of real rows always
+// are.
 pub fn eliminate(matrix: Matrix) -> Elimination fails Problem {
-  require every row in matrix { row.size == matrix.size }
-
   var reduced: Matrix = List.filled_by(matrix.size, i => copy matrix[i][i..])
   var kept = List<Size>(), last_pivot = Integer.from_int(1)
   for column in 0..matrix.size {
@@ -41,11 +43,20 @@ pub fn eliminate(matrix: Matrix) -> Elimination fails Problem {
 }
 
 fn reduce(pivot_row: [Integer], edit later_rows: [List<Integer>], last_pivot: Integer) {
-  for index, edit row in later_rows {
-    above = pivot_row[index + 1..]
-    for j, edit entry in row {
-      entry = divide_exactly(entry.mul(pivot_row[0]).sub(above[0].mul(above[j])), last_pivot)
-    }
+  if later_rows.size < parallel_rows {
+    for index, edit row in later_rows { reduce_row(edit row, pivot_row, index + 1, last_pivot) }
+  } else {
+    later_rows.parallel_each((index, edit row) => {
+      reduce_row(edit row, pivot_row, index + 1, last_pivot)
+    })
+  }
+}
+
+// `distance` is how far the row is below the pivot's.
+fn reduce_row(edit row: [Integer], pivot_row: [Integer], distance: Size, last_pivot: Integer) {
+  above = pivot_row[distance..]
+  for j, edit entry in row {
+    entry = divide_exactly(entry.mul(pivot_row[0]).sub(above[0].mul(above[j])), last_pivot)
   }
 }
 

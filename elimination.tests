@@ -32,3 +32,13 @@ test "a matrix that no rows could give is refused" {
 }
 
 test "an empty matrix has no columns" { expect eliminate([]).kept.is_empty() }
+
+test "a matrix that's large enough to share among cores is solved too" {
+  // Column k is 1 in the first k + 1 rows, so the counts 1 to 24 need a factor of -1 for each
+  // column but the last.
+  var columns = List.filled_by(24, k => List.filled_by(24, row => Int(row <= k)))
+  columns.push(List.filled_by(24, row => row + 1))
+  found = eliminate(products_of(columns)).project(24)
+  expect found.factors.map(factor => factor.to_int()) == List.filled(23, some(-1)) + [some(24)]
+  expect found.denominator.to_int() == 1 and found.residual.is_zero()
+}
