@@ -48,6 +48,9 @@ pub fn Totals.new(variables: [Variable], weight_places: Size = 0) -> Totals fail
 // Adds a row, which has a value for each variable, in order. The weight has no default, since what
 // stands for 1 depends on the weights' places.
 pub fn Totals.add(edit self, values: [Int], weight: Int) fails Problem {
+  claim succeeds == (old self).accepts(values, weight, 1)
+  claim if fails { identical(self, old self) }
+
   @check_row(values, weight)
   @check_room(1)
   @record(values, weight)
@@ -56,6 +59,9 @@ pub fn Totals.add(edit self, values: [Int], weight: Int) fails Problem {
 // Takes away a row, given the values and the weight that it was added with. The row may be in
 // another batch, which is merged with this one later.
 pub fn Totals.withdraw(edit self, values: [Int], weight: Int) fails Problem {
+  claim succeeds == (old self).accepts(values, weight, 1)
+  claim if fails { identical(self, old self) }
+
   @check_row(values, weight)
   @check_room(1)
   @record(values, -weight)
@@ -69,6 +75,11 @@ pub fn Totals.correct(
   new_values: [Int],
   new_weight: Int,
 ) fails Problem {
+  claim succeeds
+    == ((old self).accepts(old_values, old_weight, 2)
+      and (old self).accepts(new_values, new_weight, 2))
+  claim if fails { identical(self, old self) }
+
   @check_row(old_values, old_weight)
   @check_row(new_values, new_weight)
   @check_room(2)
@@ -79,6 +90,9 @@ pub fn Totals.correct(
 // Takes in another batch's additions and withdrawals. It has to have the same variables in the same
 // order, and the same places, or the totals would mix different quantities.
 pub fn Totals.merge(edit self, batch: Totals) fails Problem {
+  claim succeeds == (batch.layout == old @layout and old @changes + batch.changes < 1 << 63)
+  claim if fails { identical(self, old self) }
+
   if batch.layout != @layout { fail Problem.different_layout }
   @check_room(batch.changes)
 
@@ -113,4 +127,9 @@ fn Totals.record(edit self, values: [Int], signed_weight: Int) {
     @pending.add_to(edit @products, edit @scratch)
     @pending.clear()
   }
+}
+
+// Whether a row is valid, and there's room for this many more additions and withdrawals.
+spec fn Totals.accepts(self, values: [Int], weight: Int, changes: Int) -> Bool {
+  values.size == @layout.variables.size and weight >= 0 and @changes + changes < 1 << 63
 }

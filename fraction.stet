@@ -36,6 +36,9 @@ pub fn Fraction.zero() -> Fraction {
 pub fn scaled(numerator: Integer, denominator: Integer, exponent: Int) -> Fraction {
   require not denominator.negative and not denominator.is_zero()
 
+  claim result.numerator.value() * denominator.value() * big.power(10, -exponent)
+    == numerator.value() * big.power(10, exponent) * result.denominator.value()
+
   top = numerator.mul(power_of_ten(max(exponent, 0)))
   bottom = denominator.mul(power_of_ten(max(-exponent, 0)))
   common = top.magnitude.gcd(bottom.magnitude).to_integer()
@@ -44,6 +47,16 @@ pub fn scaled(numerator: Integer, denominator: Integer, exponent: Int) -> Fracti
 
 // Rounds to a number of decimal places. By default, a tie goes to the even digit.
 pub fn Fraction.round(self, places: Size, rounding: Round = :half_even) -> Figure {
+  spec exact = @numerator.value() * big.power(10, places)
+  spec error = result.units.value() * @denominator.value() - exact
+
+  claim result.places == places
+  claim big.is_rounded_quotient(result.units.value(), exact, @denominator.value(), rounding)
+
+  // No rule is out by a whole unit in the last place, and the default is never out by over half.
+  claim -@denominator.value() < error < @denominator.value()
+  claim if rounding is :half_even { -@denominator.value() <= 2 * error <= @denominator.value() }
+
   units = @numerator.mul(power_of_ten(places)).div_rounded(@denominator, rounding)
     else panic("a denominator isn't zero")
   Figure { units, places }
@@ -51,6 +64,8 @@ pub fn Fraction.round(self, places: Size, rounding: Round = :half_even) -> Figur
 
 // Divides by a number that's known to be a factor.
 pub fn divide_exactly(dividend: Integer, divisor: Integer) -> Integer {
+  claim result.value() * divisor.value() == dividend.value()
+
   division = dividend.div_rem_truncated(divisor) else panic("a factor isn't zero")
   if not division.remainder.is_zero() { panic("a factor leaves no remainder") }
   division.quotient
