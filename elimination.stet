@@ -14,6 +14,7 @@ const parallel_rows = 16
 pub type Matrix = List<List<Integer>>
 
 pub type Elimination {
+  pub readonly matrix: Matrix,
   // The upper triangle: reduced[i][j - i] is in row i and column j.
   reduced: Matrix,
   // The columns that aren't combinations of earlier ones, in order.
@@ -26,7 +27,9 @@ pub data Projection { factors: List<Integer>, residual: Integer, denominator: In
 
 // The matrix is square. Fails unless it's positive semidefinite, as the sums of real rows always
 // are.
-pub fn eliminate(matrix: Matrix) -> Elimination fails Problem {
+pub fn eliminate(take matrix: Matrix) -> Elimination fails Problem {
+  claim if succeeds { result.matrix == old matrix }
+
   var reduced: Matrix = List.filled_by(matrix.size, i => copy matrix[i][i..])
   var kept = List<Size>(), last_pivot = Integer.from_int(1)
   for column in 0..matrix.size {
@@ -39,7 +42,7 @@ pub fn eliminate(matrix: Matrix) -> Elimination fails Problem {
     kept.push(column)
   }
 
-  Elimination { reduced, kept }
+  Elimination { matrix, reduced, kept }
 }
 
 fn reduce(pivot_row: [Integer], edit later_rows: [List<Integer>], last_pivot: Integer) {
@@ -60,10 +63,31 @@ fn reduce_row(edit row: [Integer], pivot_row: [Integer], distance: Size, last_pi
   }
 }
 
-// Solves for a column by back substitution. A column that wasn't kept gets a factor of zero.
+// Fits a column to those before it. One that wasn't kept gets a factor of zero.
+//
+// The elimination isn't proved, so its answer is put back into the original equations. That takes
+// far less time than finding it did.
 pub fn Elimination.project(self, target: Size) -> Projection {
-  require target < @reduced.size
+  claim result.solves(@matrix, target)
 
+  projection = @back_substitute(target)
+  if not projection.is_solution(@matrix, target) { panic("the fit solves the normal equations") }
+  projection
+}
+
+// Returns the fit of a column if the columns before it explain it exactly, and otherwise none.
+pub fn Elimination.dependence(self, target: Size) -> Projection? {
+  claim if result is some(found) {
+    found.solves(@matrix, target) and found.residual.value() == 0
+  }
+
+  if @kept.has(target) { return none }
+  projection = @project(target)
+  if not projection.residual.is_zero() { panic("a column that wasn't kept has no residual") }
+  projection
+}
+
+fn Elimination.back_substitute(self, target: Size) -> Projection {
   basis = @kept.filter(column => column < target)
 
   // The last pivot is the basis's determinant, so by Cramer's rule it makes every factor whole.
@@ -77,4 +101,59 @@ pub fn Elimination.project(self, target: Size) -> Projection {
   }
 
   Projection { factors, residual: @reduced[target][0], denominator }
+}
+
+fn Projection.is_solution(self, matrix: Matrix, target: Size) -> Bool {
+  claim if result { @solves(matrix, target) }
+
+  if @factors.size != target or @denominator.sign() <= 0 { return false }
+  for row in 0..target {
+    invariant every done in 0..row { @gap(matrix[done]) == 0 }
+
+    if not @measure_gap(matrix[row]).is_zero() { return false }
+  }
+
+  @measure_gap(matrix[target]).sub(@residual).is_zero()
+}
+
+fn Projection.measure_gap(self, row: [Integer]) -> Integer {
+  claim row.size > @factors.size and result.value() == @gap(row)
+
+  var gap = row[@factors.size].mul(@denominator)
+  for column, factor in @factors {
+    invariant gap.value()
+      == row[@factors.size].value() * @denominator.value() - dot(row, @factors, column)
+
+    gap = gap.sub(row[column].mul(factor))
+  }
+
+  gap
+}
+
+// The normal equations: what the fit leaves over is orthogonal to every earlier column, so no other
+// factors leave less. Its product with the target is then the residual sum of squares.
+pub spec fn Projection.solves(self, matrix: Matrix, target: Int) -> Bool {
+  @factors.size == target
+    and target < matrix.size
+    and @denominator.value() > 0
+    and (every row in 0..target { @gap(matrix[row]) == 0 })
+    and @gap(matrix[target]) == @residual.value()
+}
+
+// Given a column's totals, this is its product with what the fit leaves over, times the
+// denominator.
+spec fn Projection.gap(self, row: [Integer]) -> Int {
+  value_at(row, @factors.size) * @denominator.value() - dot(row, @factors, @factors.size)
+}
+
+spec fn dot(a: [Integer], b: [Integer], count: Int) -> Int {
+  if count <= 0 {
+    0
+  } else {
+    dot(a, b, count - 1) + value_at(a, count - 1) * value_at(b, count - 1)
+  }
+}
+
+spec fn value_at(row: [Integer], index: Int) -> Int {
+  if 0 <= index < row.size { row[index].value() } else { 0 }
 }

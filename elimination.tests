@@ -42,3 +42,18 @@ test "a matrix that's large enough to share among cores is solved too" {
   expect found.factors.map(factor => factor.to_int()) == List.filled(23, some(-1)) + [some(24)]
   expect found.denominator.to_int() == 1 and found.residual.is_zero()
 }
+
+test "only a column with no residual is a dependence" {
+  found = eliminate(products_of([[1, 1, 1], [0, 1, 2], [2, 4, 6]]))
+  expect found.dependence(1) is none
+  expect found.dependence(2)?.describe() == "[12, 12], leaving 0, over 6"
+}
+
+test "the check turns down a wrong fit" {
+  matrix = products_of([[1, 1, 1], [0, 1, 2], [1, 2, 4]])
+  right = eliminate(matrix).project(2)
+  expect right.is_solution(matrix, 2)
+  expect not Projection { ..right, factors: right.factors.reversed() }.is_solution(matrix, 2)
+  expect not Projection { ..right, residual: Integer.from_int(0) }.is_solution(matrix, 2)
+  expect not Projection { ..right, denominator: Integer.from_int(0) }.is_solution(matrix, 2)
+}

@@ -40,8 +40,7 @@ fn Sums.columns_for(self, names: [Text], has_intercept: Bool) -> List<Size> fail
 fn Sums.relations_among(self, columns: [Size], found: Elimination) -> List<Relation> {
   var relations = List<Relation>()
   for position, column in columns {
-    if found.kept.has(position) { continue }
-    projection = found.project(position)
+    projection = found.dependence(position) else continue
     relations.push(Relation {
       variable: @layout.name(column),
       constant: if columns[0] == 0 {
