@@ -1,0 +1,8 @@
+#!/bin/sh
+# The other tests run vector code a lane at a time. This runs the real instructions, at both widths.
+set -e
+mkdir -p tmp
+stet build bench/census.stet -o tmp/census
+tmp/census
+stet build bench/census.stet --no-avx512 -o tmp/census-narrow
+tmp/census-narrow
