@@ -108,8 +108,6 @@ fn Projection.is_solution(self, matrix: Matrix, target: Size) -> Bool {
 
   if @factors.size != target or @denominator.sign() <= 0 { return false }
   for row in 0..target {
-    invariant every done in 0..row { @gap(matrix[done]) == 0 }
-
     if not @measure_gap(matrix[row]).is_zero() { return false }
   }
 

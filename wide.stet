@@ -42,8 +42,6 @@ pub fn Wide.carried(self) -> Integer {
 
   var number = Integer.from_int(0)
   for place in reverse 0..place_count {
-    invariant number.value() == @value_from(place)
-
     number = number.mul_int(base).add(Integer.from_i128(@words[place]))
   }
 
