@@ -12,3 +12,12 @@
 4. A published figure is the exact answer, rounded once.
 5. A variable is dropped only when it's an exact combination of the others, and that relation is reported.
 6. A call that's refused changes nothing.
+
+## Other rules
+- Names of variables are compared exactly, so "Pay" isn't "pay".
+- A refused row or merge reports the first thing wrong with it: its width, then its weight, then the limit on changes.
+- `sums()`, and the raw totals that it gives, are never refused, even for a batch that has only withdrawals.
+- A statistic looks for impossible totals only in the count, the total weight and the variables that it uses.
+- With too few rows to tell the predictors apart, the later ones are exact combinations on those rows, so they're dropped and reported like any other.
+- A response that the predictors explain exactly isn't dropped. Its residual sum of squares is 0.
+- A figure that rounds to zero prints with no minus sign.
