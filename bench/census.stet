@@ -65,7 +65,8 @@ fn main() {
   check(merged.sums() == single, "merged batches equal a single pass")
 
   fit = single.regress("y", names[..10])
-  expected = "(intercept): 11\na: 0\nb: 2\nc: 0\nd: 0\ne: 0\nf: 0\ng: -1\nh: 0\ni: 0\ndropped: net = -3 * c + f"
+  expected = "(intercept): 11\na: 0\nb: 2\nc: 0\nd: 0\ne: 0\nf: 0\ng: -1\nh: 0\ni: 0\n"
+    + "dropped: net = -3 * c + f"
   check(fit.report(0) == expected, "the planted coefficients and relation are found")
   check(fit.residual_sum_of_squares.numerator.is_zero(), "the fit is exact")
 
