@@ -1,8 +1,7 @@
 // The hot loop. Rows wait in a block, and a whole block's products are added to the totals at once.
-//
-// Column 0 is the constant 1, so the total weight and each variable's sum are products too.
 
 import ./digits { Digits, Plane, Span, block_rows, digit_product }
+import ./products { pair_count }
 import ./wide { Wide }
 
 // The planes that are multiplied together in registers.
@@ -22,11 +21,6 @@ pub type Scratch { plain: Digits, weighted: Digits, spans: List<Span> }
 pub fn Scratch.new() -> Scratch {
   Scratch { plain: Digits.new(), weighted: Digits.new(), spans: [] }
 }
-
-// The totals are the lower triangle of a symmetric matrix, a row at a time.
-pub fn pair_index(a: Size, b: Size) -> Size { pair_count(max(a, b)) + min(a, b) }
-
-pub fn pair_count(columns: Size) -> Size { columns * (columns + 1) / 2 }
 
 pub fn Block.new(variables: Size) -> Block {
   columns = List<Column>.filled(variables + 1, [1; block_rows + 8])

@@ -6,13 +6,13 @@
 
 pub module
 
-import ./block { Block, Scratch, pair_count }
+import ./block { Block, Scratch }
 import ./fit
 import ./fraction
 import ./layout { Layout, check_distinct }
 import ./problem
+import ./products { Products }
 import ./sums
-import ./wide { Wide }
 
 pub type Divisor = sums.Divisor
 pub type Figure = fraction.Figure
@@ -30,8 +30,8 @@ pub type Totals {
   rows: Int,
   // Counts additions and withdrawals alike. While this fits in an Int, no Wide can overflow.
   changes: Int,
-  // Each total is its Wide plus the products of the rows that are still pending.
-  products: List<Wide>,
+  // Each total is what `products` has, plus the products of the rows that are still pending.
+  products: Products,
   pending: Block,
   scratch: Scratch,
 }
@@ -43,7 +43,7 @@ pub fn Totals.new(variables: [Variable], weight_places: Size = 0) -> Totals fail
     layout: Layout { variables, weight_places },
     rows: 0,
     changes: 0,
-    products: List.filled(pair_count(variables.size + 1), Wide.zero()),
+    products: Products.new(variables.size + 1),
     pending: Block.new(variables.size),
     scratch: Scratch.new(),
   }
@@ -52,8 +52,8 @@ pub fn Totals.new(variables: [Variable], weight_places: Size = 0) -> Totals fail
 // Adds a row, which has a value for each variable, in order. The weight has no default, since what
 // stands for 1 depends on the weights' places.
 pub fn Totals.add(edit self, values: [Int], weight: Int) fails Problem {
-  claim succeeds == (old self).accepts(values, weight, 1)
-  claim if fails { identical(self, old self) }
+  tested claim succeeds == (old self).accepts(values, weight, 1)
+  tested claim if fails { identical(self, old self) }
 
   @check_row(values, weight)
   @check_room(1)
@@ -63,8 +63,8 @@ pub fn Totals.add(edit self, values: [Int], weight: Int) fails Problem {
 // Takes away a row, given the values and the weight that it was added with. The row may be in
 // another batch, which is merged with this one later.
 pub fn Totals.withdraw(edit self, values: [Int], weight: Int) fails Problem {
-  claim succeeds == (old self).accepts(values, weight, 1)
-  claim if fails { identical(self, old self) }
+  tested claim succeeds == (old self).accepts(values, weight, 1)
+  tested claim if fails { identical(self, old self) }
 
   @check_row(values, weight)
   @check_room(1)
@@ -79,10 +79,10 @@ pub fn Totals.correct(
   new_values: [Int],
   new_weight: Int,
 ) fails Problem {
-  claim succeeds
+  tested claim succeeds
     == ((old self).accepts(old_values, old_weight, 2)
       and (old self).accepts(new_values, new_weight, 2))
-  claim if fails { identical(self, old self) }
+  tested claim if fails { identical(self, old self) }
 
   @check_row(old_values, old_weight)
   @check_row(new_values, new_weight)
@@ -94,24 +94,24 @@ pub fn Totals.correct(
 // Takes in another batch's additions and withdrawals. It has to have the same variables in the same
 // order, and the same places, or the totals would mix different quantities.
 pub fn Totals.merge(edit self, batch: Totals) fails Problem {
-  claim succeeds == (batch.layout == old @layout and old @changes + batch.changes < 1 << 63)
-  claim if fails { identical(self, old self) }
+  tested claim succeeds == (batch.layout == old @layout and old @changes + batch.changes < 1 << 63)
+  tested claim if fails { identical(self, old self) }
 
   if batch.layout != @layout { fail Problem.different_layout }
   @check_room(batch.changes)
 
   @rows += batch.rows
   @changes += batch.changes
-  for index, total in batch.products { @products[index].add(total) }
-  batch.pending.add_to(edit @products, edit @scratch)
+  @products.merge(batch.products)
+  batch.pending.add_to(edit @products.wides(), edit @scratch)
 }
 
 // Makes the delayed carries, and returns the totals as they stand. Rows can still be changed
 // afterward, which doesn't affect the result.
 pub fn Totals.sums(self) -> Sums {
   var products = copy @products, scratch = Scratch.new()
-  @pending.add_to(edit products, edit scratch)
-  sums.of(@layout, @rows, products.map(total => total.carried()))
+  @pending.add_to(edit products.wides(), edit scratch)
+  sums.of(@layout, @rows, products.carried())
 }
 
 fn Totals.check_row(self, values: [Int], weight: Int) {
@@ -128,7 +128,7 @@ fn Totals.record(edit self, values: [Int], signed_weight: Int) {
   @changes += 1
   @pending.push(values, signed_weight)
   if @pending.is_full() {
-    @pending.add_to(edit @products, edit @scratch)
+    @pending.add_to(edit @products.wides(), edit @scratch)
     @pending.clear()
   }
 }

@@ -4,12 +4,12 @@ import big { Integer }
 
 part spread, regression
 
-import ./block { pair_index }
 import ./elimination { Elimination, Projection, eliminate }
 import ./fraction { Fraction, power_of_ten, scaled }
 import ./fit { Fit, Relation, Term }
 import ./layout { Layout, check_distinct }
 import ./problem { Problem }
+import ./products { pair_index }
 
 // Two Sums are equal exactly when their layouts, their counts of rows and all their totals are.
 pub type Sums {

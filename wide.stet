@@ -30,6 +30,16 @@ pub fn Wide.add_at(edit self, place: Place, amount: Int) {
   @words[place] += amount
 }
 
+pub fn Wide.add_i128(edit self, amount: i128) {
+  tested claim @value() == (old self).value() + amount
+
+  // It goes in as three parts of two digits each, so that no word moves far.
+  step = i128(base * base)
+  @add_at(0, Int(amount % step))
+  @add_at(2, Int(amount / step % step))
+  @add_at(4, Int(amount / step / step))
+}
+
 pub fn Wide.add(edit self, other: Wide) {
   claim @value() == (old self).value() + other.value()
 

@@ -1,0 +1,32 @@
+type Index = Int where 0 <= it < 3
+
+// Two Ints multiply to as much as 2^126, so a few of these are enough to need a carry.
+data Addition { index: Index, first: Int, second: Int }
+
+fn products_of(additions: [Addition]) -> Products {
+  var products = Products.new(2)
+  for each in additions { products.add(each.index, i128(each.first) * each.second) }
+  products
+}
+
+test "a total is the sum of what was added and merged" (
+  added: List<Addition>,
+  merged: List<Addition>,
+) {
+  var products = products_of(added), expected = List.filled(3, Integer.from_int(0))
+  products.merge(products_of(merged))
+  for each in added + merged {
+    amount = Integer.from_int(each.first).mul_int(each.second)
+    expected[each.index] = expected[each.index].add(amount)
+  }
+
+  expect products.carried() == expected
+}
+
+test "a total carries in either direction" {
+  amount = each(i128.max_value(), i128.min_value())
+  var products = Products.new(1)
+  for _ in 0..5 { products.add(0, amount) }
+  products.merge(copy products)
+  expect products.carried() == [Integer.from_i128(amount).mul_int(10)]
+}
