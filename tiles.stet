@@ -1,0 +1,192 @@
+// Multiplies columns of narrow numbers with fused multiply-adds, and never rounds.
+//
+// A float holds every whole number up to 2^53, times any power of two. So each weighted value is
+// cut into digits that are short enough for a block's sum of products to stay within that.
+
+pub const lanes = 8
+pub const block_rows = 64
+
+// A value is from -2^value_bits to 2^value_bits, and a weight is less than 2^weight_bits either
+// way.
+pub const value_bits = 29
+pub const weight_bits = 27
+
+// A sum of 2^6 products is exact if none is over 2^47.
+const product_bits = 47
+
+// Until the sums are cleared, there can be this many blocks, whose weights' sizes add up to at
+// most `max_weight`. A running sum is then within 2^92.
+pub const max_blocks = 1024
+pub const max_weight = 1 << 34
+
+// Adding one of these to a number, and then taking it away, rounds to a multiple of 2^19, 2^25...
+const rounder = 1.5 * F64(1 << 52)
+const rounder_19 = rounder * F64(1 << 19)
+const rounder_25 = rounder * F64(1 << 25)
+const rounder_38 = rounder * F64(1 << 38)
+const rounder_42 = rounder * F64(1 << 42)
+
+pub type Vector = [F64; lanes]
+
+// A block's values for eight columns. A column's position among the groups is its *slot*.
+pub type Group = [Vector; block_rows]
+
+// A running sum for each lane, which is high - rounder_42 + low. So `high` keeps the multiples of
+// 2^42, and each digit's sum leaves at most 2^41 for `low`.
+type Running { high: Vector = [rounder_42; lanes], low: Vector = [0.0; lanes] }
+
+// A tile multiplies a group's weighted values, in `digits` digits, by `size` columns that start at
+// the group `right`. A rotating tile pairs a group with itself, turned by 0 to 4 lanes, which takes
+// five products where its eight columns would take eight.
+type Tile { left: Size, right: Size, digits: Size, size: Size }
+
+const rotations = 5
+
+// The running sums of the products of every two columns. The large columns have the first slots,
+// and the small ones start a new group.
+pub type Tiles { tiles: List<Tile>, sums: List<Running> }
+
+// How many bits a small column's values can have, if the weights have this many. Two small values
+// and a weight then need only one digit, and a small one and a large one need two.
+pub fn small_bits(bits_in_weights: Size) -> Int { (product_bits - bits_in_weights) / 2 }
+
+pub fn Tiles.new(large: Size, small: Size) -> Tiles {
+  first_small = large.ceil_div(lanes)
+  end = first_small * lanes + small
+  var tiles = List<Tile>()
+  for left in 0..first_small {
+    tiles.push(Tile { left, right: left, digits: 3, size: rotations })
+    cover(edit tiles, left, left + 1, large, 3)
+    cover(edit tiles, left, first_small, end, 2)
+  }
+
+  for left in first_small..end.ceil_div(lanes) { cover(edit tiles, left, left, end, 1) }
+  Tiles { sums: List.filled(tiles.sum(tile => tile.size), Running {}), tiles }
+}
+
+// Adds tiles for the slots from the group `first` up to `end`. The registers hold 24 sums.
+fn cover(edit tiles: List<Tile>, left: Size, first: Size, end: Size, digits: Size) {
+  var right = first
+  while right * lanes < end {
+    rest = (end - right * lanes).round_up(4)
+    size = if rest <= 12 and rest * digits <= 24 { rest } else { lanes }
+    tiles.push(Tile { left, right, digits, size })
+    right += size.ceil_div(lanes)
+  }
+}
+
+// Adds a block's weighted products. There's a weight for each row that's in use.
+pub simd fn Tiles.add(edit self, groups: [Group], weights: [F64]) {
+  require weights.size <= block_rows
+
+  var at = 0
+  for tile in @tiles {
+    left = groups[tile.left..tile.left + 1]
+    right = groups[tile.right..]
+    edit sums = @sums[at..at + tile.size]
+    match (tile.digits, tile.size) {
+      (3, 8) => multiply<3, 8>(left[0], right, weights, edit sums)
+      (3, 4) => multiply<3, 4>(left[0], right, weights, edit sums)
+      (2, 12) => multiply<2, 12>(left[0], right, weights, edit sums)
+      (2, 8) => multiply<2, 8>(left[0], right, weights, edit sums)
+      (2, 4) => multiply<2, 4>(left[0], right, weights, edit sums)
+      (1, 12) => multiply<1, 12>(left[0], right, weights, edit sums)
+      (1, 8) => multiply<1, 8>(left[0], right, weights, edit sums)
+      (1, 4) => multiply<1, 4>(left[0], right, weights, edit sums)
+      else => multiply<3, rotations>(left[0], right, weights, edit sums)
+    }
+
+    at += tile.size
+  }
+}
+
+// Passes on the sum for each pair of slots, once. Slots that hold no column may be among them.
+pub fn Tiles.each_sum(self, use: fn(Size, Size, i128)) {
+  var at = 0
+  for tile in @tiles {
+    for step, sum in @sums[at..at + tile.size] {
+      for lane in 0..lanes {
+        left = tile.left * lanes + lane
+        right = tile.right * lanes
+          + if tile.size == rotations { (lane + step) % lanes } else { step }
+
+        // Half a turn brings each pair together twice.
+        is_repeat = if tile.size == rotations { step == 4 and lane >= 4 } else { right < left }
+        if not is_repeat { use(left, right, sum.total(lane)) }
+      }
+    }
+
+    at += tile.size
+  }
+}
+
+pub fn Tiles.clear(edit self) { @sums.fill(Running {}) }
+
+inline fn multiply<digits, size>(
+  left: Group,
+  right: [Group],
+  weights: [F64],
+  edit sums: [Running],
+) {
+  require weights.size <= block_rows, right.size * lanes >= size, sums.size == size
+
+  var partial = [[[0.0; lanes]; digits]; size]
+  for row, weight in weights {
+    values = left[row]
+    weighted = weighted_digits<digits>(values, weight)
+    for step in 0..size {
+      var factors = [0.0; lanes]
+      for lane in 0..lanes {
+        factors[lane] = if size == rotations {
+          values[(lane + step) % lanes]
+        } else {
+          right[step / lanes][row][step % lanes]
+        }
+      }
+
+      for digit in 0..digits {
+        for lane in 0..lanes {
+          partial[step][digit][lane] =
+            weighted[digit][lane].mul_add(factors[lane], partial[step][digit][lane])
+        }
+      }
+    }
+  }
+
+  for step in 0..size {
+    for digit in 0..digits { sums[step].add(partial[step][digit]) }
+  }
+}
+
+// Returns digits that add up to weight * value. Each keeps its place, so none is ever shifted.
+// - Three digits are each at most 2^18 of their unit, which leaves 29 bits for a large column.
+// - Two are at most 2^24, and 2^4 times the weight, which leaves room for a small one.
+inline fn weighted_digits<digits>(values: Vector, weight: F64) -> [Vector; 3] {
+  var parts = [[0.0; lanes]; 3]
+  top_rounder = if digits == 3 { rounder_38 } else { rounder_25 }
+  for lane in 0..lanes {
+    top = values[lane].mul_add(weight, top_rounder) - top_rounder
+    rest = values[lane].mul_add(weight, -top)
+    middle = (rest + rounder_19) - rounder_19
+    parts[0][lane] = if digits == 1 { values[lane] * weight } else { top }
+    parts[1][lane] = if digits == 2 { rest } else { middle }
+    parts[2][lane] = rest - middle
+  }
+
+  parts
+}
+
+// `high` is far larger than an amount, so what its addition rounds off can be found exactly.
+inline fn Running.add(edit self, amounts: Vector) {
+  for lane in 0..lanes {
+    high = @high[lane] + amounts[lane]
+    @low[lane] += amounts[lane] - (high - @high[lane])
+    @high[lane] = high
+  }
+}
+
+inline fn Running.total(self, lane: Size) -> i128 {
+  high = ((@high[lane] - rounder_42) / F64(1 << 42)).to_int() else panic("a sum is in range")
+  low = @low[lane].to_int() else panic("a sum is in range")
+  i128(high) * (1 << 42) + low
+}
