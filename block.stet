@@ -1,4 +1,5 @@
-// The hot loop. Rows wait in a block, and a whole block's products are added to the totals at once.
+// The path for rows of any size. They wait in a block, and a whole block's products are added to
+// the totals at once.
 
 import ./digits { Digits, Plane, Span, block_rows, digit_product }
 import ./products { pair_count }
@@ -13,62 +14,57 @@ const lanes = 8
 type Column = [Int; block_rows + 8]
 
 // Unused rows have a weight of 0, so whatever values they hold add nothing.
-pub type Block { columns: List<Column>, weights: Plane, size: Size }
+pub type Block { columns: List<Column>, weights: Plane, size: Size, scratch: Scratch }
 
 // Space that's reused from one block to the next.
-pub type Scratch { plain: Digits, weighted: Digits, spans: List<Span> }
+type Scratch { plain: Digits, weighted: Digits, spans: List<Span> }
 
-pub fn Scratch.new() -> Scratch {
+fn Scratch.new() -> Scratch {
   Scratch { plain: Digits.new(), weighted: Digits.new(), spans: [] }
 }
 
 pub fn Block.new(variables: Size) -> Block {
   columns = List<Column>.filled(variables + 1, [1; block_rows + 8])
-  Block { columns, weights: [0; block_rows], size: 0 }
+  Block { columns, weights: [0; block_rows], size: 0, scratch: Scratch.new() }
 }
 
-pub fn Block.is_full(self) -> Bool { @size == block_rows }
-
 // A negative weight takes the row away.
-pub fn Block.push(edit self, values: [Int], weight: Int) {
-  require @size < block_rows, values.size + 1 == @columns.size
+pub fn Block.push(edit self, values: [Int], weight: Int, edit totals: [Wide]) {
+  require values.size + 1 == @columns.size
 
   row = @size
   for index, value in values { @columns[index + 1][row] = value }
   @weights[row] = weight
   @size += 1
+  if @size == block_rows {
+    @scratch.add_products(@columns, @weights, edit totals)
+    @weights.fill(0)
+    @size = 0
+  }
 }
 
-pub fn Block.clear(edit self) {
-  @weights.fill(0)
-  @size = 0
+// Adds the products of the rows that are still waiting.
+pub fn Block.add_to(self, edit totals: [Wide]) {
+  var scratch = Scratch.new()
+  if @size > 0 { scratch.add_products(@columns, @weights, edit totals) }
 }
 
 // For each pair of columns, adds weight * one value * the other to its total, for every row.
-pub fn Block.add_to(self, edit totals: [Wide], edit scratch: Scratch) {
-  require totals.size == pair_count(@columns.size)
+fn Scratch.add_products(edit self, columns: [Column], weights: Plane, edit totals: [Wide]) {
+  require totals.size == pair_count(columns.size)
 
-  if @size == 0 { return }
-  @split(edit scratch)
-  multiply(scratch.weighted, scratch.plain, edit totals)
-}
-
-fn Block.split(self, edit scratch: Scratch) {
-  scratch.plain.clear()
-  scratch.weighted.clear()
-  scratch.spans.clear()
-  for index, column in @columns {
-    scratch.spans.push(scratch.plain.push(index, column[..block_rows]))
-  }
+  @plain.clear()
+  @weighted.clear()
+  @spans.clear()
+  for index, column in columns { @spans.push(@plain.push(index, column[..block_rows])) }
 
   // The weights come after every column, so no pair includes them.
-  weights = scratch.plain.push(@columns.size, @weights)
-  for index, span in scratch.spans {
-    scratch.weighted.push_product(index, scratch.plain, weights, span)
-  }
+  weight_span = @plain.push(columns.size, weights)
+  for index, span in @spans { @weighted.push_product(index, @plain, weight_span, span) }
 
-  scratch.weighted.pad(tile_height)
-  scratch.plain.pad(tile_width)
+  @weighted.pad(tile_height)
+  @plain.pad(tile_width)
+  multiply(@weighted, @plain, edit totals)
 }
 
 // Multiplies each weighted column's digits by those of the plain columns up to and including it.

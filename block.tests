@@ -5,13 +5,10 @@ import ./products { pair_index }
 
 // Runs rows through one block and its scratch space, and compares every total with the plain sum.
 fn expect_exact_totals(variables: Size, rows: [Row]) {
-  var block = Block.new(variables), scratch = Scratch.new()
+  var block = Block.new(variables)
   var totals = List.filled(pair_count(variables + 1), Wide.zero())
-  for chunk in rows.chunks(block_rows) {
-    for row in chunk { block.push(row.values, row.weight) }
-    block.add_to(edit totals, edit scratch)
-    block.clear()
-  }
+  for row in rows { block.push(row.values, row.weight, edit totals) }
+  block.add_to(edit totals)
 
   for a in 0..=variables {
     for b in 0..=a {

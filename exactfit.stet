@@ -6,10 +6,11 @@
 
 pub module
 
-import ./block { Block, Scratch }
+import ./block { Block }
 import ./fit
 import ./fraction
 import ./layout { Layout, check_distinct }
+import ./narrow { Narrow }
 import ./problem
 import ./products { Products }
 import ./sums
@@ -30,10 +31,11 @@ pub type Totals {
   rows: Int,
   // Counts additions and withdrawals alike. While this fits in an Int, no Wide can overflow.
   changes: Int,
-  // Each total is what `products` has, plus the products of the rows that are still pending.
+  // Each total is what `products` has, plus the products of the rows that are still in the blocks.
   products: Products,
-  pending: Block,
-  scratch: Scratch,
+  narrow: Narrow,
+  // This is for the rows that aren't narrow, and is only made if there's one.
+  block: Box<Block>?,
 }
 
 // Starts with no rows. Weights are scaled integers too, with `weight_places` decimal places.
@@ -44,8 +46,8 @@ pub fn Totals.new(variables: [Variable], weight_places: Size = 0) -> Totals fail
     rows: 0,
     changes: 0,
     products: Products.new(variables.size + 1),
-    pending: Block.new(variables.size),
-    scratch: Scratch.new(),
+    narrow: Narrow.new(variables.size),
+    block: none,
   }
 }
 
@@ -103,14 +105,16 @@ pub fn Totals.merge(edit self, batch: Totals) fails Problem {
   @rows += batch.rows
   @changes += batch.changes
   @products.merge(batch.products)
-  batch.pending.add_to(edit @products.wides(), edit @scratch)
+  @narrow.merge(batch.narrow, edit @products)
+  if batch.block is some(block) { block.add_to(edit @products.wides()) }
 }
 
 // Makes the delayed carries, and returns the totals as they stand. Rows can still be changed
 // afterward, which doesn't affect the result.
 pub fn Totals.sums(self) -> Sums {
-  var products = copy @products, scratch = Scratch.new()
-  @pending.add_to(edit products.wides(), edit scratch)
+  var products = copy @products
+  (copy @narrow).finish(edit products)
+  if @block is some(block) { block.add_to(edit products.wides()) }
   sums.of(@layout, @rows, products.carried())
 }
 
@@ -126,11 +130,13 @@ fn Totals.check_room(self, changes: Int) {
 fn Totals.record(edit self, values: [Int], signed_weight: Int) {
   @rows += signed_weight.sign()
   @changes += 1
-  @pending.push(values, signed_weight)
-  if @pending.is_full() {
-    @pending.add_to(edit @products.wides(), edit @scratch)
-    @pending.clear()
-  }
+  if not @narrow.push(values, signed_weight, edit @products) { @record_wide(values, signed_weight) }
+}
+
+fn Totals.record_wide(edit self, values: [Int], signed_weight: Int) {
+  if @block is none { @block = Box.of(Block.new(values.size)) }
+  edit block = @block else panic("it was just made")
+  block.push(values, signed_weight, edit @products.wides())
 }
 
 // Whether a row is valid, and there's room for this many more additions and withdrawals.

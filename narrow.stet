@@ -1,0 +1,209 @@
+// The fast path, for rows whose values have up to 29 bits and whose weight has up to 27.
+//
+// Rows wait in a block, as 32-bit cells. A full block's products go to running sums of a word or
+// two, which are only carried into the totals once in thousands of rows.
+
+import ./plan { Kind, Move, Plan, kind_of, panel_slots }
+import ./products { Products, pair_index }
+import ./tiles { Group, Tiles, block_rows, lanes, max_blocks, max_weight, value_bits, weight_bits }
+
+// The cells in a vector.
+const chunk = 16
+
+pub type Narrow {
+  // A row has a cell for each variable, then one for the constant, and then zeros.
+  width: Size,
+  stride: Size,
+  cells: List<i32>,
+  weights: [i32; block_rows] = [0; block_rows],
+  size: Size = 0,
+  // Every bit that was ever set in the size of a cell, or of a weight. Since these only grow, the
+  // plan soon stops changing.
+  cell_sizes: List<i32>,
+  weight_sizes: Size = 0,
+  running: Running,
+}
+
+// The sums of the blocks since the last carry.
+type Running { plan: Plan, tiles: Tiles, blocks: Size = 0, weight: Size = 0 }
+
+pub fn Narrow.new(width: Size) -> Narrow {
+  stride = (width + 1).round_up(chunk)
+
+  // A move can read past the last row's end.
+  var cells = List.filled(block_rows * stride + lanes, i32(0))
+  for row in 0..block_rows { cells[row * stride + width] = 1 }
+  Narrow { width, stride, cells, cell_sizes: List.filled(stride, i32(0)), running: Running.new([]) }
+}
+
+// Returns false, and adds nothing, if the row isn't narrow. A negative weight takes it away.
+pub inline fn Narrow.push(edit self, values: [Int], weight: Int, edit products: Products) -> Bool {
+  if not -(1 << weight_bits) < weight < 1 << weight_bits { return false }
+  start = @size * @stride
+  if not narrow_to(edit @cells[start..start + values.size], values) { return false }
+  @keep_row(i32(weight), edit products)
+  true
+}
+
+// Adds another block's rows, and its running sums.
+pub fn Narrow.merge(edit self, other: Narrow, edit products: Products) {
+  other.running.add_to(edit products)
+  for row in 0..other.size {
+    @cells.chunk(@size, @stride).copy_from(other.cells.chunk(row, @stride))
+    @keep_row(other.weights[row], edit products)
+  }
+}
+
+// Adds everything that's been pushed and not yet carried.
+pub fn Narrow.finish(take self, edit products: Products) {
+  if @size > 0 { @add_block(edit products) }
+  @running.add_to(edit products)
+}
+
+inline fn Narrow.keep_row(edit self, weight: i32, edit products: Products) {
+  @weights[@size] = weight
+  @size += 1
+  if @size == block_rows { @add_block(edit products) }
+}
+
+// Copies the low half of each value, and returns whether they're all narrow.
+simd fn narrow_to(edit cells: [i32], values: [Int]) -> Bool {
+  require cells.size == values.size
+
+  if values.size < chunk {
+    var excess = 0
+    for index, value in values {
+      excess |= value ^ (value >> 63)
+      cells[index] = i32.wrap(value)
+    }
+
+    return excess >> value_bits == 0
+  }
+
+  // The last chunk overlaps the one before it.
+  var excess = [0; lanes], at = 0
+  while at < values.size - chunk {
+    narrow_chunk(edit cells[at..at + chunk], values[at..at + chunk], edit excess)
+    at += chunk
+  }
+
+  narrow_chunk(edit cells[values.size - chunk..], values[values.size - chunk..], edit excess)
+  var all = 0
+  for lane in 0..lanes { all |= excess[lane] }
+  all >> value_bits == 0
+}
+
+inline fn narrow_chunk(edit cells: [i32], values: [Int], edit excess: [Int; lanes]) {
+  require cells.size == chunk, values.size == chunk
+
+  var halves = [i32(0); chunk]
+  for lane in 0..chunk { halves[lane] = i32.wrap(values[lane]) }
+  for lane in 0..lanes {
+    (a, b) = (values[lane], values[lanes + lane])
+    excess[lane] |= (a ^ (a >> 63)) | (b ^ (b >> 63))
+  }
+
+  for lane in 0..chunk { cells[lane] = halves[lane] }
+}
+
+simd fn Narrow.add_block(edit self, edit products: Products) {
+  var weights = [0.0; block_rows], weight = 0, weight_sizes = 0
+  for row, each in @weights[..@size] {
+    weights[row] = F64(each)
+    weight += Int(each).abs()
+    weight_sizes |= Int(each).abs()
+  }
+
+  has_grown = @note_sizes() | (weight_sizes.bit_width() > @weight_sizes.bit_width())
+  @weight_sizes |= weight_sizes
+  if has_grown { @revise_plan(edit products) }
+  if @running.blocks == max_blocks or @running.weight + weight >= max_weight {
+    @running.add_to(edit products)
+    @running.clear()
+  }
+
+  var groups =
+    List<Group>.filled(@running.plan.panels.size * panel_slots / lanes, [[0.0; lanes]; block_rows])
+
+  var panel = [[i32(0); panel_slots + lanes]; block_rows]
+  for index, moves in @running.plan.panels {
+    for move in moves { @move(move, edit panel) }
+    to_floats(panel[..@size], edit groups.chunk(index, panel_slots / lanes))
+  }
+
+  @running.tiles.add(groups, weights[..@size])
+  @running.blocks += 1
+  @running.weight += weight
+  @size = 0
+}
+
+// Returns whether a column has a larger value than the plan has allowed for.
+inline fn Narrow.note_sizes(edit self) -> Bool {
+  var new_bits = [i32(0); chunk]
+  for start in 0..@stride by chunk {
+    var sizes = [i32(0); chunk]
+    for row in 0..@size {
+      cells = @cells[row * @stride + start..][..chunk]
+      for lane in 0..chunk { sizes[lane] |= cells[lane] ^ (cells[lane] >> 31) }
+    }
+
+    edit known = @cell_sizes[start..start + chunk]
+    for lane in 0..chunk { new_bits[lane] |= sizes[lane] & ~known[lane] }
+    for lane in 0..chunk { known[lane] |= sizes[lane] }
+  }
+
+  var all: i32 = 0
+  for lane in 0..chunk { all |= new_bits[lane] }
+  all != 0
+}
+
+fn Narrow.revise_plan(edit self, edit products: Products) {
+  kinds = @cell_sizes[..@width + 1].map(sizes => kind_of(sizes, @weight_sizes.bit_width()))
+  if kinds == @running.plan.kinds { return }
+  @running.add_to(edit products)
+  @running = Running.new(kinds)
+}
+
+inline fn Narrow.move(self, move: Move, edit panel: [[i32; panel_slots + lanes]; block_rows]) {
+  require move.slot < panel_slots
+
+  for row in 0..@size {
+    cells = @cells[row * @stride + move.cell..][..lanes]
+    for lane in 0..lanes { panel[row][move.slot + lane] = cells[lane] }
+  }
+}
+
+inline fn to_floats(panel: [[i32; panel_slots + lanes]], edit groups: [Group]) {
+  require panel.size <= block_rows, groups.size == panel_slots / lanes
+
+  for row, slots in panel {
+    for group in 0..panel_slots / lanes {
+      for lane in 0..lanes { groups[group][row][lane] = F64(slots[group * lanes + lane]) }
+    }
+  }
+}
+
+fn Running.new(take kinds: List<Kind>) -> Running {
+  plan = Plan.new(kinds)
+  Running { tiles: Tiles.new(plan.count(:large), plan.count(:small)), plan }
+}
+
+fn Running.add_to(self, edit products: Products) {
+  if @blocks == 0 { return }
+  @tiles.each_sum((a, b, sum) => {
+    if @plan.cells.get(a) is some(some(first)) and @plan.cells.get(b) is some(some(second)) {
+      products.add(pair_index(@column(first), @column(second)), sum)
+    }
+  })
+}
+
+// The totals have the constant first, where a row's cells have it last.
+inline fn Running.column(self, cell: Size) -> Size {
+  if cell + 1 == @plan.kinds.size { 0 } else { cell + 1 }
+}
+
+fn Running.clear(edit self) {
+  @tiles.clear()
+  @blocks = 0
+  @weight = 0
+}

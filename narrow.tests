@@ -1,0 +1,81 @@
+import big { Integer }
+import random
+import ./plain { Row, sum_of_products }
+
+fn products_of(width: Size, batches: [[Row]]) -> List<Integer> {
+  var products = Products.new(width + 1), all = Narrow.new(width)
+  for rows in batches {
+    var batch = Narrow.new(width)
+    for row in rows { expect batch.push(row.values, row.weight, edit products) }
+    all.merge(batch, edit products)
+  }
+
+  all.finish(edit products)
+  products.carried()
+}
+
+fn plain_products(width: Size, rows: [Row]) -> List<Integer> {
+  var totals = List<Integer>()
+  for a in 0..=width {
+    for b in 0..=a { totals.push(sum_of_products(rows, a, b)) }
+  }
+
+  totals
+}
+
+// Half of the numbers are at an end of their range.
+fn any_number(edit rng: random.Rng, bits: Size) -> Int {
+  match rng.below(4) {
+    0 => (1 << bits) - 1
+    1 => -(1 << bits)
+    else => rng.between(-(1 << bits), (1 << bits) - 1)
+  }
+}
+
+// Now and then a column or the weights change their size, so that the plan has to as well.
+fn drifting_rows(seed: u64, width: Size, count: Size) -> List<Row> {
+  var rng = random.new(seed), bits_in_weights = rng.between(1, weight_bits)
+  var bits = List.filled_by(width, _ => rng.below(value_bits + 1))
+  List.filled_by(count, _ => {
+    if rng.below(100) == 0 { bits_in_weights = rng.between(1, weight_bits) }
+    if width > 0 and rng.below(30) == 0 { bits[rng.below(width)] = rng.below(value_bits + 1) }
+    Row {
+      values: bits.map(each => any_number(edit rng, each)),
+      weight: max(any_number(edit rng, bits_in_weights), 1 - (1 << bits_in_weights)),
+    }
+  })
+}
+
+type Width = Int where 0 <= it <= 36
+type Count = Int where 0 <= it <= 200
+
+test "totals are exact as the columns change" (seed: u64, width: Width, count: Count, cut: Count) {
+  rows = drifting_rows(seed, width, count)
+  at = min(cut, count)
+  expect products_of(width, [rows[..at], rows[at..]]) == plain_products(width, rows)
+}
+
+test "the running sums are carried before they could lose a bit" {
+  // The first runs out of blocks, and the second out of weight.
+  (weight, count) = each((1, block_rows * (max_blocks + 2)), ((1 << weight_bits) - 1, 1000))
+  row = Row { values: [-(1 << value_bits), (1 << value_bits) - 1, 1], weight }
+  expected = plain_products(3, [row]).map(total => total.mul_int(count))
+  expect products_of(3, [List.filled(count, row)]) == expected
+}
+
+test "a row that isn't narrow is turned down, wherever its value is" {
+  width = each(3, chunk, 37)
+  var products = Products.new(width + 1), block = Narrow.new(width)
+  for at in 0..width {
+    for value in [1 << value_bits, -(1 << value_bits) - 1, 1 << 32, Int.min_value()] {
+      expect not block.push(List.filled_by(width, i => value * Int(i == at)), 1, edit products)
+    }
+  }
+
+  for weight in [1 << weight_bits, -(1 << weight_bits)] {
+    expect not block.push(List.filled(width, 1), weight, edit products)
+  }
+
+  block.finish(edit products)
+  expect products.carried().all(total => total.is_zero())
+}
