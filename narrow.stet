@@ -1,4 +1,5 @@
-// The fast path, for rows whose values have up to 29 bits and whose weight has up to 27.
+// The fast path, for rows whose values have up to 29 bits and whose weight has up to 27. A row can
+// also have a few larger values, its *outliers*, whose products go straight to the totals.
 //
 // Rows wait in a block, as 32-bit cells. A full block's products go to running sums of a word or
 // two, which are only carried into the totals once in thousands of rows.
@@ -9,6 +10,9 @@ import ./tiles { Group, Tiles, block_rows, lanes, max_blocks, max_weight, value_
 
 // The cells in a vector.
 const chunk = 16
+
+// With more outliers than one in this many values, a row is quicker in block.stet.
+const values_per_outlier = 8
 
 pub type Narrow {
   // A row has a cell for each variable, then one for the constant, and then zeros.
@@ -40,7 +44,12 @@ pub fn Narrow.new(width: Size) -> Narrow {
 pub inline fn Narrow.push(edit self, values: [Int], weight: Int, edit products: Products) -> Bool {
   if not -(1 << weight_bits) < weight < 1 << weight_bits { return false }
   start = @size * @stride
-  if not narrow_to(edit @cells[start..start + values.size], values) { return false }
+  edit cells = @cells[start..start + values.size]
+  if not narrow_to(edit cells, values)
+      and not take_outliers(edit cells, values, weight, edit products) {
+    return false
+  }
+
   @keep_row(i32(weight), edit products)
   true
 }
@@ -104,6 +113,27 @@ inline fn narrow_chunk(edit cells: [i32], values: [Int], edit excess: [Int; lane
   }
 
   for lane in 0..chunk { cells[lane] = halves[lane] }
+}
+
+// Adds every product that has an outlier in it, and leaves 0 in the outliers' cells. Returns false,
+// and adds nothing, if one is too large for that, or there are so many that it would be slow.
+fn take_outliers(edit cells: [i32], values: [Int], weight: Int, edit products: Products) -> Bool {
+  var outliers = List<(Size, Int)>()
+  for index, value in values {
+    if -(1 << value_bits) <= value < 1 << value_bits { continue }
+    if outliers.size == values.size / values_per_outlier { return false }
+    outliers.push((index, value.checked_mul(weight) else return false))
+  }
+
+  for (index, _) in outliers { cells[index] = 0 }
+  for position, (index, weighted) in outliers {
+    products.add_multiples(index + 1, weighted, cells)
+    for (other, _) in outliers[..position + 1] {
+      products.add(pair_index(index + 1, other + 1), i128(weighted) * values[other])
+    }
+  }
+
+  true
 }
 
 simd fn Narrow.add_block(edit self, edit products: Products) {

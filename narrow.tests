@@ -28,7 +28,7 @@ fn any_number(edit rng: random.Rng, bits: Size) -> Int {
   match rng.below(4) {
     0 => (1 << bits) - 1
     1 => -(1 << bits)
-    else => rng.between(-(1 << bits), (1 << bits) - 1)
+    else => Int.wrap(rng.next()) >> (63 - bits)
   }
 }
 
@@ -63,18 +63,41 @@ test "the running sums are carried before they could lose a bit" {
   expect products_of(3, [List.filled(count, row)]) == expected
 }
 
-test "a row that isn't narrow is turned down, wherever its value is" {
-  width = each(3, chunk, 37)
-  var products = Products.new(width + 1), block = Narrow.new(width)
-  for at in 0..width {
-    for value in [1 << value_bits, -(1 << value_bits) - 1, 1 << 32, Int.min_value()] {
-      expect not block.push(List.filled_by(width, i => value * Int(i == at)), 1, edit products)
+test "outliers are exact, alone and together" (seed: u64, count: Count) {
+  var rng = random.new(seed), rows = drifting_rows(seed, 25, count)
+  for edit row in rows {
+    for _ in 0..rng.below(4) {
+      bits = rng.between(value_bits, 62 - row.weight.abs().bit_width())
+      row.values[rng.below(25)] = any_number(edit rng, bits)
     }
   }
 
-  for weight in [1 << weight_bits, -(1 << weight_bits)] {
-    expect not block.push(List.filled(width, 1), weight, edit products)
+  expect products_of(25, [rows]) == plain_products(25, rows)
+}
+
+test "an outlier is found wherever it is" {
+  width = each(8, chunk, 37)
+  var rows = List<Row>()
+  for at in 0..width {
+    for value in [1 << value_bits, -(1 << value_bits) - 1, 1 << 32, Int.min_value()] {
+      rows.push(Row {
+        values: List.filled_by(width, i => if i == at { value } else { i }),
+        weight: 1,
+      })
+    }
   }
+
+  expect products_of(width, [rows]) == plain_products(width, rows)
+}
+
+test "a row that's too wide is turned down, and adds nothing" {
+  var products = Products.new(17), block = Narrow.new(16)
+  ones = List.filled(16, 1)
+  expect not block.push(ones, 1 << weight_bits, edit products)
+  expect not block.push(ones, -(1 << weight_bits), edit products)
+  expect not block.push(ones[..13] + List.filled(3, 1 << value_bits), 1, edit products)
+  expect not block.push(ones[..14] + [1 << 40, 1 << 62], 2, edit products)
+  expect not block.push(ones[..15] + [Int.min_value()], -1, edit products)
 
   block.finish(edit products)
   expect products.carried().all(total => total.is_zero())

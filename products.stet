@@ -25,6 +25,12 @@ pub inline fn Products.add(edit self, index: Size, amount: i128) {
   }
 }
 
+// Adds an amount times each of a row's values, and times the constant, to one column's totals.
+pub fn Products.add_multiples(edit self, column: Size, amount: Int, values: [i32]) {
+  @add(pair_index(column, 0), amount)
+  for index, value in values { @add(pair_index(column, index + 1), i128(amount) * value) }
+}
+
 // Lends the totals' wide parts, for amounts that an i128 can't hold.
 pub fn Products.wides(edit self) -> edit [Wide] {
   if @high.is_empty() { @high = List.filled(@count, Wide.zero()) }
