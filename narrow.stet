@@ -4,7 +4,8 @@
 // Rows wait in a block, as 32-bit cells. A full block's products go to running sums of a word or
 // two, which are only carried into the totals once in thousands of rows.
 
-import ./plan { Kind, Move, Plan, kind_of, panel_slots }
+import ./flags { Flags, mask_cells }
+import ./plan { Kind, Move, Panel, Plan, kind_of, panel_slots }
 import ./products { Products, pair_index }
 import ./tiles { Group, Tiles, block_rows, lanes, max_blocks, max_weight, value_bits, weight_bits }
 
@@ -21,23 +22,27 @@ pub type Narrow {
   cells: List<i32>,
   weights: [i32; block_rows] = [0; block_rows],
   size: Size = 0,
-  // Every bit that was ever set in the size of a cell, or of a weight. Since these only grow, the
-  // plan soon stops changing.
-  cell_sizes: List<i32>,
-  weight_sizes: Size = 0,
+  // What the plan has to allow for. These only ever grow, so it soon stops changing.
+  ranges: List<Ranges>,
+  bits_in_weights: Size = 0,
+  is_crowded: Bool = false,
   running: Running,
 }
 
+// The least and the greatest value that each of a chunk's columns has had, or else 0.
+data Ranges { low: [i32; chunk] = [0; chunk], high: [i32; chunk] = [0; chunk] }
+
 // The sums of the blocks since the last carry.
-type Running { plan: Plan, tiles: Tiles, blocks: Size = 0, weight: Size = 0 }
+type Running { plan: Plan, tiles: Tiles, flags: Flags, blocks: Size = 0, weight: Size = 0 }
 
 pub fn Narrow.new(width: Size) -> Narrow {
   stride = (width + 1).round_up(chunk)
 
-  // A move can read past the last row's end.
-  var cells = List.filled(block_rows * stride + lanes, i32(0))
+  // A move or a mask can read past the last row's end.
+  var cells = List.filled(block_rows * stride + mask_cells, i32(0))
   for row in 0..block_rows { cells[row * stride + width] = 1 }
-  Narrow { width, stride, cells, cell_sizes: List.filled(stride, i32(0)), running: Running.new([]) }
+  ranges = List.filled(stride / chunk, Ranges {})
+  Narrow { width, stride, cells, ranges, running: Running.new([]) }
 }
 
 // Returns false, and adds nothing, if the row isn't narrow. A negative weight takes it away.
@@ -144,8 +149,8 @@ simd fn Narrow.add_block(edit self, edit products: Products) {
     weight_sizes |= Int(each).abs()
   }
 
-  has_grown = @note_sizes() | (weight_sizes.bit_width() > @weight_sizes.bit_width())
-  @weight_sizes |= weight_sizes
+  has_grown = @widen_ranges() | (weight_sizes.bit_width() > @bits_in_weights)
+  @bits_in_weights = max(@bits_in_weights, weight_sizes.bit_width())
   if has_grown { @revise_plan(edit products) }
   if @running.blocks == max_blocks or @running.weight + weight >= max_weight {
     @running.add_to(edit products)
@@ -155,46 +160,60 @@ simd fn Narrow.add_block(edit self, edit products: Products) {
   var groups =
     List<Group>.filled(@running.plan.panels.size * panel_slots / lanes, [[0.0; lanes]; block_rows])
 
-  var panel = [[i32(0); panel_slots + lanes]; block_rows]
+  found = @running.flags.find(@cells, @stride, @size)
+  @running.flags.add_pairs(found, @weights[..@size])
+  var panel: Panel = [[0; panel_slots + lanes]; block_rows]
   for index, moves in @running.plan.panels {
     for move in moves { @move(move, edit panel) }
     to_floats(panel[..@size], edit groups.chunk(index, panel_slots / lanes))
+    @running.flags.add_panel(index, panel, found, @weights[..@size])
   }
 
   @running.tiles.add(groups, weights[..@size])
   @running.blocks += 1
   @running.weight += weight
   @size = 0
+  if @running.flags.are_crowded(found) {
+    @is_crowded = true
+    @revise_plan(edit products)
+  }
 }
 
-// Returns whether a column has a larger value than the plan has allowed for.
-inline fn Narrow.note_sizes(edit self) -> Bool {
-  var new_bits = [i32(0); chunk]
-  for start in 0..@stride by chunk {
-    var sizes = [i32(0); chunk]
+// Takes in the block's values, and returns whether any was outside its column's range.
+inline fn Narrow.widen_ranges(edit self) -> Bool {
+  var has_grown = false
+  for index, edit known in @ranges {
+    var low = known.low, high = known.high
     for row in 0..@size {
-      cells = @cells[row * @stride + start..][..chunk]
-      for lane in 0..chunk { sizes[lane] |= cells[lane] ^ (cells[lane] >> 31) }
+      cells = @cells[row * @stride + index * chunk..][..chunk]
+      for lane in 0..chunk {
+        low[lane] = min(low[lane], cells[lane])
+        high[lane] = max(high[lane], cells[lane])
+      }
     }
 
-    edit known = @cell_sizes[start..start + chunk]
-    for lane in 0..chunk { new_bits[lane] |= sizes[lane] & ~known[lane] }
-    for lane in 0..chunk { known[lane] |= sizes[lane] }
+    if known != (Ranges { low, high }) {
+      known = Ranges { low, high }
+      has_grown = true
+    }
   }
 
-  var all: i32 = 0
-  for lane in 0..chunk { all |= new_bits[lane] }
-  all != 0
+  has_grown
 }
 
 fn Narrow.revise_plan(edit self, edit products: Products) {
-  kinds = @cell_sizes[..@width + 1].map(sizes => kind_of(sizes, @weight_sizes.bit_width()))
+  kinds = List.filled_by(@width + 1, cell => {
+    (low, high) =
+      (@ranges[cell / chunk].low[cell % chunk], @ranges[cell / chunk].high[cell % chunk])
+    kind_of(low, high, @bits_in_weights, can_be_flag: cell < @width and not @is_crowded)
+  })
+
   if kinds == @running.plan.kinds { return }
   @running.add_to(edit products)
   @running = Running.new(kinds)
 }
 
-inline fn Narrow.move(self, move: Move, edit panel: [[i32; panel_slots + lanes]; block_rows]) {
+inline fn Narrow.move(self, move: Move, edit panel: Panel) {
   require move.slot < panel_slots
 
   for row in 0..@size {
@@ -215,7 +234,7 @@ inline fn to_floats(panel: [[i32; panel_slots + lanes]], edit groups: [Group]) {
 
 fn Running.new(take kinds: List<Kind>) -> Running {
   plan = Plan.new(kinds)
-  Running { tiles: Tiles.new(plan.count(:large), plan.count(:small)), plan }
+  Running { tiles: Tiles.new(plan.count(:large), plan.count(:small)), flags: Flags.new(plan), plan }
 }
 
 fn Running.add_to(self, edit products: Products) {
@@ -225,6 +244,8 @@ fn Running.add_to(self, edit products: Products) {
       products.add(pair_index(@column(first), @column(second)), sum)
     }
   })
+
+  @flags.each_sum(@plan, (a, b, sum) => products.add(pair_index(@column(a), @column(b)), sum))
 }
 
 // The totals have the constant first, where a row's cells have it last.
@@ -234,6 +255,7 @@ inline fn Running.column(self, cell: Size) -> Size {
 
 fn Running.clear(edit self) {
   @tiles.clear()
+  @flags.clear()
   @blocks = 0
   @weight = 0
 }

@@ -55,12 +55,48 @@ test "totals are exact as the columns change" (seed: u64, width: Width, count: C
   expect products_of(width, [rows[..at], rows[at..]]) == plain_products(width, rows)
 }
 
+// Two columns in three are flags, which are each set in `percent` of the rows. Rarely, one gets a
+// value that ends its time as a flag.
+fn flagged_rows(seed: u64, width: Size, count: Size, percent: Int) -> List<Row> {
+  var rng = random.new(seed), rows = drifting_rows(seed, width, count)
+  for column in 0..width {
+    if rng.below(3) == 0 { continue }
+    for edit row in rows {
+      row.values[column] = if rng.below(2000) == 0 {
+        rng.between(-2, 2)
+      } else {
+        Int(rng.below(100) < percent)
+      }
+    }
+  }
+
+  rows
+}
+
+type Percent = Int where 0 <= it <= 40
+
+test "flags are exact, however many are set" (
+  seed: u64,
+  width: Width,
+  count: Count,
+  percent: Percent,
+) {
+  rows = flagged_rows(seed, width, count, percent)
+  expect products_of(width, [rows]) == plain_products(width, rows)
+}
+
+test "flags are exact across several masks and panels" {
+  width = each(63, 64, 130)
+  rows = flagged_rows(1, width, block_rows + 5, each(8, 100))
+  expect products_of(width, [rows]) == plain_products(width, rows)
+}
+
 test "the running sums are carried before they could lose a bit" {
   // The first runs out of blocks, and the second out of weight.
   (weight, count) = each((1, block_rows * (max_blocks + 2)), ((1 << weight_bits) - 1, 1000))
-  row = Row { values: [-(1 << value_bits), (1 << value_bits) - 1, 1], weight }
-  expected = plain_products(3, [row]).map(total => total.mul_int(count))
-  expect products_of(3, [List.filled(count, row)]) == expected
+  row = Row { values: [-(1 << value_bits), (1 << value_bits) - 1, 2, 1], weight }
+  expected = plain_products(4, [row]).map(total => total.mul_int(count))
+  expect products_of(4, [List.filled(count, row)]) == expected
 }
 
 test "outliers are exact, alone and together" (seed: u64, count: Count) {

@@ -1,11 +1,13 @@
 // Sorts the columns of narrow rows by how their products are best worked out.
 
-import ./tiles { lanes, small_bits }
+import ./tiles { block_rows, lanes, small_bits }
 
-pub type Kind = small | large
+// A flag is always 0 or 1, and has no slot.
+pub type Kind = flag | small | large
 
 // Slots are filled a panel at a time.
 pub const panel_slots = 32
+pub type Panel = [[i32; panel_slots + lanes]; block_rows]
 
 // Moves eight neighboring cells of a row to eight neighboring slots. Those that don't belong there
 // are overwritten by the next move, or land in slots that hold no column.
@@ -20,9 +22,10 @@ pub type Plan {
   pub readonly panels: List<List<Move>> = [],
 }
 
-// `sizes` has every bit that's set in the size of one of a column's values.
-pub fn kind_of(sizes: Size, bits_in_weights: Size) -> Kind {
-  if sizes.bit_width() <= small_bits(bits_in_weights) { :small } else { :large }
+// The kind of a column whose values are from `low` to `high`.
+pub inline fn kind_of(low: Int, high: Int, bits_in_weights: Size, can_be_flag: Bool) -> Kind {
+  if can_be_flag and low >= 0 and high <= 1 { return :flag }
+  if max(-low, high) <= 1 << small_bits(bits_in_weights) { :small } else { :large }
 }
 
 pub fn Plan.new(take kinds: List<Kind>) -> Plan {
