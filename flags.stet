@@ -2,155 +2,154 @@
 // indicator. Few flags are set in any row, so this only visits those that are.
 
 import masks
-import ./plan { Panel, Plan, panel_slots }
-import ./tiles { block_rows, lanes }
+import ./plan { Plan }
+import ./tiles { Group, Vector, block_rows, lanes }
 
 // A mask has a bit for each of this many cells.
-pub const mask_cells = 64
+const mask_cells = 64
 
-// Which of those cells are flags that are set, in each of a block's rows.
-pub type Masks = [u64; block_rows]
+// A large value is multiplied by its weight in two parts: the multiples of this, and the rest.
+// Within `max_blocks` and `max_weight`, neither part's sum is then over 2^53 of its unit. Nor is a
+// small value's, with the whole weight.
+const weight_step = 1 << 10
 
-// The flags are numbered in the order of their cells.
+// A flag that's set. The flags are numbered in the order of their cells.
+data Mark { row: u8 where it < block_rows, flag: u32 }
+
+// Which of 64 cells are flags, and their numbers.
+type Word { filter: u64 = 0, numbers: [u32; mask_cells] = [0; mask_cells] }
+
 pub type Flags {
   cells: List<Size>,
-  // Each cell's number, if it's a flag, and a mask of the flags among each 64 cells.
-  numbers: List<[u32; mask_cells]>,
-  filters: List<u64>,
-  // For each panel and then each flag, the slots' weighted sums over the rows where it's set.
-  sums: List<[Int; panel_slots]>,
+  words: List<Word>,
+  // For each group and then each flag, the weighted sums over the rows where it's set.
+  large: List<[Vector; 2]>,
+  small: List<Vector>,
   // The weight of the rows where two different flags are both set.
   pairs: List<Int>,
+  marks: List<Mark> = [],
 }
 
 pub fn Flags.new(plan: Plan) -> Flags {
-  words = plan.kinds.size.ceil_div(mask_cells)
-  var cells = List<Size>(), filters = List<u64>.filled(words, 0)
-  var numbers = List.filled(words, [u32(0); mask_cells])
+  var cells = List<Size>(), words = List.filled(plan.kinds.size.ceil_div(mask_cells), Word {})
   for cell, kind in plan.kinds {
     if kind is not :flag { continue }
-    numbers[cell / mask_cells][cell % mask_cells] = u32(cells.size)
-    filters[cell / mask_cells] |= u64(1) << (cell % mask_cells)
+    edit word = words[cell / mask_cells]
+    word.filter |= u64(1) << (cell % mask_cells)
+    word.numbers[cell % mask_cells] = u32(cells.size)
     cells.push(cell)
   }
 
-  sums = List.filled(plan.panels.size * cells.size, [0; panel_slots])
-  Flags { pairs: List.filled(first_pair(cells.size), 0), cells, numbers, filters, sums }
-}
-
-// Finds the flags that are set. `cells` has to go on for a whole mask after its last row's end.
-pub simd fn Flags.find(self, cells: [i32], stride: Size, rows: Size) -> List<Masks> {
-  require rows <= block_rows
-
-  if @cells.is_empty() { return [] }
-  var found = List<Masks>.filled(@filters.size, [0; block_rows])
-  for word, filter in @filters {
-    edit row_masks = found[word]
-    for row in 0..rows {
-      some_cells = cells[row * stride + word * mask_cells..][..mask_cells]
-      var mask: u64 = 0
-      for part in 0..4 {
-        mask |= u64(masks.bitmask_x16(k => some_cells[16 * part + k] == 1)) << (16 * part)
-      }
-
-      row_masks[row] = mask & filter
-    }
+  Flags {
+    large: List.filled(plan.count(:large).ceil_div(lanes) * cells.size, [[0.0; lanes]; 2]),
+    small: List.filled(plan.count(:small).ceil_div(lanes) * cells.size, [0.0; lanes]),
+    pairs: List.filled(first_pair(u32(cells.size)), 0),
+    cells,
+    words,
   }
-
-  found
 }
 
-// Adds each row's weighted slots to the sums of the flags that are set in it.
-pub simd fn Flags.add_panel(edit self, index: Size, panel: Panel, found: [Masks], weights: [i32]) {
+// Adds a block's products, and returns whether few enough flags were set for that to be quick.
+// `cells` has to go on for a whole mask after its last row's end.
+pub simd fn Flags.add(
+  edit self,
+  cells: [i32],
+  stride: Size,
+  groups: [Group],
+  weights: [i32],
+) -> Bool {
   require weights.size <= block_rows
 
-  edit sums = @sums.chunk(index, @cells.size)
-  for word, row_masks in found {
-    numbers = @numbers[word][..]
-    for row, weight in weights {
-      var weighted = [[0; lanes]; panel_slots / lanes]
-      for group in 0..panel_slots / lanes {
-        for lane in 0..lanes {
-          weighted[group][lane] = Int(panel[row][group * lanes + lane]) * Int(weight)
-        }
+  count = @cells.size
+  if count == 0 { return true }
+  @marks.clear()
+  for row, weight in weights { @mark(u8(row), cells[row * stride..], weight) }
+
+  var parts = [[0.0; block_rows]; 3]
+  for row, weight in weights {
+    parts[0][row] = F64(weight / weight_step * weight_step)
+    parts[2][row] = F64(weight)
+    parts[1][row] = parts[2][row] - parts[0][row]
+  }
+
+  large_groups = @large.size / count
+  for index, group in groups {
+    if index < large_groups {
+      edit sums = @large.chunk(index, count)
+      for mark in @marks {
+        edit sum = sums[mark.flag]
+        values = group[mark.row]
+        for part in 0..2 { add_multiple(edit sum[part], values, parts[part][mark.row]) }
       }
-
-      var mask = row_masks[row]
-      while mask != 0 {
-        edit sum = sums[numbers[masks.first_set_bit(mask)]]
-        for group in 0..panel_slots / lanes {
-          for lane in 0..lanes { sum[group * lanes + lane] += weighted[group][lane] }
-        }
-
-        mask = masks.clear_first_set_bit(mask)
+    } else {
+      edit sums = @small.chunk(index - large_groups, count)
+      for mark in @marks {
+        add_multiple(edit sums[mark.flag], group[mark.row], parts[2][mark.row])
       }
     }
   }
-}
 
-// Adds each row's weight to the sum for every two flags that are set in it.
-pub simd fn Flags.add_pairs(edit self, found: [Masks], weights: [i32]) {
-  require weights.size <= block_rows
-
-  for word, row_masks in found {
-    numbers = @numbers[word][..]
-    for row, weight in weights {
-      var mask = row_masks[row]
-      while mask != 0 {
-        bit = masks.first_set_bit(mask)
-        edit pairs = @pairs[first_pair(numbers[bit])..]
-        add_to_each(edit pairs, numbers, row_masks[row] ^ mask, weight)
-        for earlier in 0..word {
-          add_to_each(edit pairs, @numbers[earlier], found[earlier][row], weight)
-        }
-
-        mask = masks.clear_first_set_bit(mask)
-      }
-    }
-  }
+  @marks.size <= block_rows * (3 + count / 6)
 }
 
 // Passes on the sum for each flag's cell with every other cell, once, and with itself.
-pub fn Flags.each_sum(self, plan: Plan, use: fn(Size, Size, Int)) {
-  for number, cell in @cells {
+pub fn Flags.each_sum(self, plan: Plan, use: fn(Size, Size, i128)) {
+  for flag, cell in @cells {
     for slot, held in plan.cells {
       other = held else continue
-      sum = @sums[slot / panel_slots * @cells.size + number][slot % panel_slots]
+      (at, lane) = (slot / lanes * @cells.size + flag, slot % lanes)
+      sum = if at < @large.size {
+        i128(whole(@large[at][0][lane] / F64(weight_step))) * weight_step
+          + whole(@large[at][1][lane])
+      } else {
+        i128(whole(@small[at - @large.size][lane]))
+      }
+
       use(cell, other, sum)
 
       // A flag is its own square, and the last cell is the constant.
       if other == plan.kinds.size - 1 { use(cell, cell, sum) }
     }
 
-    for earlier in 0..number {
-      use(cell, @cells[earlier], @pairs[first_pair(number) + earlier])
+    for earlier in 0..flag {
+      use(cell, @cells[earlier], @pairs[first_pair(u32(flag)) + earlier])
     }
   }
 }
 
 pub fn Flags.clear(edit self) {
-  @sums.fill([0; panel_slots])
+  @large.fill([[0.0; lanes]; 2])
+  @small.fill([0.0; lanes])
   @pairs.fill(0)
 }
 
-// Whether so many of a block's flags are set that multiplying them all would be quicker. Each two
-// cost an addition here.
-pub simd fn Flags.are_crowded(self, found: [Masks]) -> Bool {
-  var count = 0
-  for row_masks in found {
-    for mask in row_masks { count += mask.count_ones() }
-  }
+// Lists the flags that are set in a row, and adds its weight for each two of them.
+inline fn Flags.mark(edit self, row: u8, cells: [i32], weight: Int) {
+  require row < block_rows
 
-  count > block_rows * (3 + @cells.size / 6)
+  first = @marks.size
+  for index, word in @words {
+    some_cells = cells[index * mask_cells..][..mask_cells]
+    var mask: u64 = 0
+    for part in 0..4 {
+      mask |= u64(masks.bitmask_x16(k => some_cells[16 * part + k] == 1)) << (16 * part)
+    }
+
+    mask &= word.filter
+    while mask != 0 {
+      flag = word.numbers[masks.first_set_bit(mask)]
+      for earlier in @marks[first..] { @pairs[first_pair(flag) + earlier.flag] += weight }
+      @marks.push(Mark { row, flag })
+      mask = masks.clear_first_set_bit(mask)
+    }
+  }
 }
 
 // Where a flag's pairs with the earlier ones start.
-inline fn first_pair(number: Size) -> Size { number * (number - 1) / 2 }
+inline fn first_pair(flag: u32) -> Int { (Int(flag) * (Int(flag) - 1)) >> 1 }
 
-inline fn add_to_each(edit sums: [Int], numbers: [u32], mask: u64, weight: Int) {
-  var rest = mask
-  while rest != 0 {
-    sums[numbers[masks.first_set_bit(rest)]] += weight
-    rest = masks.clear_first_set_bit(rest)
-  }
+inline fn add_multiple(edit sums: Vector, values: Vector, weight: F64) {
+  for lane in 0..lanes { sums[lane] = values[lane].mul_add(weight, sums[lane]) }
 }
+
+inline fn whole(sum: F64) -> Int { sum.to_int() else panic("a sum is in range") }

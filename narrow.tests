@@ -1,6 +1,7 @@
 import big { Integer }
 import random
 import ./plain { Row, sum_of_products }
+import ./tiles { max_blocks, value_bits }
 
 fn products_of(width: Size, batches: [[Row]]) -> List<Integer> {
   var products = Products.new(width + 1), all = Narrow.new(width)

@@ -1,15 +1,11 @@
 test "the moves put each cell in its slot" (kinds: List<Kind>, repeats: u8) {
   plan = Plan.new(kinds.flat_map(kind => List.filled(1 + repeats % 11, kind)))
-  for panel, moves in plan.panels {
-    var slots = [-1; panel_slots + lanes]
-    for move in moves {
-      for lane in 0..lanes { slots[move.slot + lane] = move.cell + lane }
-    }
-
-    for slot, cell in plan.cells.chunk_up_to(panel, panel_slots) {
-      expect cell is none or cell == slots[slot]
-    }
+  var slots = List.filled(plan.cells.size.round_up(lanes), -1)
+  for move in plan.moves {
+    for step in 0..lanes - move.slot % lanes { slots[move.slot + step] = move.cell + step }
   }
+
+  for slot, cell in plan.cells { expect cell is none or cell == slots[slot] }
 }
 
 test "large columns come first, and small ones start a group" {

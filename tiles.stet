@@ -16,7 +16,7 @@ const product_bits = 47
 
 // Until the sums are cleared, there can be this many blocks, whose weights' sizes add up to at
 // most `max_weight`. A running sum is then within 2^92.
-pub const max_blocks = 1024
+pub const max_blocks = 256
 pub const max_weight = 1 << 34
 
 // Adding one of these to a number, and then taking it away, rounds to a multiple of 2^19, 2^25...
@@ -81,19 +81,19 @@ pub simd fn Tiles.add(edit self, groups: [Group], weights: [F64]) {
 
   var at = 0
   for tile in @tiles {
-    left = groups[tile.left..tile.left + 1]
-    right = groups[tile.right..]
+    (left, right) = (groups[tile.left][..], groups[tile.right][..])
+    next = groups[tile.right + (tile.size - 1) / lanes][..]
     edit sums = @sums[at..at + tile.size]
     match (tile.digits, tile.size) {
-      (3, 8) => multiply<3, 8>(left[0], right, weights, edit sums)
-      (3, 4) => multiply<3, 4>(left[0], right, weights, edit sums)
-      (2, 12) => multiply<2, 12>(left[0], right, weights, edit sums)
-      (2, 8) => multiply<2, 8>(left[0], right, weights, edit sums)
-      (2, 4) => multiply<2, 4>(left[0], right, weights, edit sums)
-      (1, 12) => multiply<1, 12>(left[0], right, weights, edit sums)
-      (1, 8) => multiply<1, 8>(left[0], right, weights, edit sums)
-      (1, 4) => multiply<1, 4>(left[0], right, weights, edit sums)
-      else => multiply<3, rotations>(left[0], right, weights, edit sums)
+      (3, 8) => multiply<3, 8>(left, right, next, weights, edit sums)
+      (3, 4) => multiply<3, 4>(left, right, next, weights, edit sums)
+      (2, 12) => multiply<2, 12>(left, right, next, weights, edit sums)
+      (2, 8) => multiply<2, 8>(left, right, next, weights, edit sums)
+      (2, 4) => multiply<2, 4>(left, right, next, weights, edit sums)
+      (1, 12) => multiply<1, 12>(left, right, next, weights, edit sums)
+      (1, 8) => multiply<1, 8>(left, right, next, weights, edit sums)
+      (1, 4) => multiply<1, 4>(left, right, next, weights, edit sums)
+      else => multiply<3, rotations>(left, right, next, weights, edit sums)
     }
 
     at += tile.size
@@ -123,12 +123,14 @@ pub fn Tiles.each_sum(self, use: fn(Size, Size, i128)) {
 pub fn Tiles.clear(edit self) { @sums.fill(Running {}) }
 
 inline fn multiply<digits, size>(
-  left: Group,
-  right: [Group],
+  left: [Vector],
+  right: [Vector],
+  next: [Vector],
   weights: [F64],
   edit sums: [Running],
 ) {
-  require weights.size <= block_rows, right.size * lanes >= size, sums.size == size
+  require weights.size <= block_rows, sums.size == size
+  require left.size == block_rows, right.size == block_rows, next.size == block_rows
 
   var partial = [[[0.0; lanes]; digits]; size]
   for row, weight in weights {
@@ -139,8 +141,10 @@ inline fn multiply<digits, size>(
       for lane in 0..lanes {
         factors[lane] = if size == rotations {
           values[(lane + step) % lanes]
+        } else if step < lanes {
+          right[row][step % lanes]
         } else {
-          right[step / lanes][row][step % lanes]
+          next[row][step % lanes]
         }
       }
 

@@ -1,0 +1,109 @@
+// The sums of the narrow rows' products since they were last carried into the totals.
+
+import ./flags { Flags }
+import ./plan { Kind, Move, Plan }
+import ./products { Products, pair_index }
+import ./tiles { Group, Tiles, block_rows, lanes, max_blocks, max_weight }
+
+// A block's cells have this many more on each side, since vectors are read across their ends.
+pub const margin = 64
+
+pub type Running {
+  plan: Plan,
+  tiles: Tiles,
+  flags: Flags,
+  groups: List<Group> = [],
+  blocks: Size = 0,
+  // The sum of the weights' sizes.
+  weight: Size = 0,
+}
+
+pub fn Running.new(take kinds: List<Kind>) -> Running {
+  plan = Plan.new(kinds)
+  Running { tiles: Tiles.new(plan.count(:large), plan.count(:small)), flags: Flags.new(plan), plan }
+}
+
+// Starts again with a new plan, if the columns' kinds have changed.
+pub fn Running.adopt(edit self, kinds: [Kind], edit products: Products) {
+  if kinds == @plan.kinds { return }
+  @add_to(edit products)
+  self = Running.new(kinds)
+}
+
+// Adds a block of rows whose values suit their columns' kinds. Returns false if so many flags were
+// set that multiplying them would have been quicker.
+pub simd fn Running.add_block(
+  edit self,
+  cells: [i32],
+  stride: Size,
+  weights: [i32],
+  edit products: Products,
+) -> Bool {
+  require weights.size <= block_rows
+
+  var floats = [0.0; block_rows], weight = 0
+  for row, each in weights {
+    floats[row] = F64(each)
+    weight += Int(each).abs()
+  }
+
+  if @blocks == max_blocks or @weight + weight > max_weight {
+    @add_to(edit products)
+    @clear()
+  }
+
+  @blocks += 1
+  @weight += weight
+  count = @plan.cells.size.ceil_div(lanes)
+  if @groups.size != count { @groups = List.filled(count, [[0.0; lanes]; block_rows]) }
+  for move in @plan.moves {
+    load(edit @groups[move.slot / lanes][..weights.size], move, cells, stride)
+  }
+
+  were_sparse = @flags.add(cells[margin..], stride, @groups, weights)
+  @tiles.add(@groups, floats[..weights.size])
+  were_sparse
+}
+
+pub fn Running.add_to(self, edit products: Products) {
+  if @blocks == 0 { return }
+  @tiles.each_sum((a, b, sum) => {
+    if @plan.cells.get(a) is some(some(first)) and @plan.cells.get(b) is some(some(second)) {
+      products.add(pair_index(@column(first), @column(second)), sum)
+    }
+  })
+
+  @flags.each_sum(@plan, (a, b, sum) => products.add(pair_index(@column(a), @column(b)), sum))
+}
+
+// Makes a move in every row of a block.
+inline fn load(edit rows: [[F64; lanes]], move: Move, cells: [i32], stride: Size) {
+  first_lane = move.slot % lanes
+  start = margin + move.cell - first_lane
+  if first_lane == 0 {
+    for index, edit row in rows {
+      values = cells[start + index * stride..][..lanes]
+      for lane in 0..lanes { row[lane] = F64(values[lane]) }
+    }
+  } else {
+    for index, edit row in rows {
+      values = cells[start + index * stride..][..lanes]
+      for lane in 0..lanes {
+        value = F64(values[lane])
+        row[lane] = if lane >= first_lane { value } else { row[lane] }
+      }
+    }
+  }
+}
+
+// The totals have the constant first, where a row's cells have it last.
+inline fn Running.column(self, cell: Size) -> Size {
+  if cell + 1 == @plan.kinds.size { 0 } else { cell + 1 }
+}
+
+fn Running.clear(edit self) {
+  @tiles.clear()
+  @flags.clear()
+  @blocks = 0
+  @weight = 0
+}
