@@ -3,7 +3,8 @@
 
 import masks
 import ./plan { Plan }
-import ./tiles { Group, Vector, block_rows, lanes }
+import ./tiles { Group, block_rows }
+import ./vector { Vector, lanes, whole }
 
 // A mask has a bit for each of this many cells.
 const mask_cells = 64
@@ -151,5 +152,3 @@ inline fn first_pair(flag: u32) -> Int { (Int(flag) * (Int(flag) - 1)) >> 1 }
 inline fn add_multiple(edit sums: Vector, values: Vector, weight: F64) {
   for lane in 0..lanes { sums[lane] = values[lane].mul_add(weight, sums[lane]) }
 }
-
-inline fn whole(sum: F64) -> Int { sum.to_int() else panic("a sum is in range") }

@@ -3,7 +3,8 @@
 // soon stop changing.
 
 import ./plan { Kind }
-import ./tiles { lanes, small_bits, value_bits }
+import ./tiles { small_bits, value_bits }
+import ./vector { lanes }
 
 // The cells in a vector.
 pub const chunk = 16

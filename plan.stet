@@ -1,6 +1,6 @@
 // Sorts the columns of narrow rows by how their products are best worked out.
 
-import ./tiles { lanes }
+import ./vector { lanes }
 
 // A flag is always 0 or 1, and has no slot.
 pub type Kind = flag | small | large

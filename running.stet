@@ -3,7 +3,8 @@
 import ./flags { Flags }
 import ./plan { Kind, Move, Plan }
 import ./products { Products, pair_index }
-import ./tiles { Group, Tiles, block_rows, lanes, max_blocks, max_weight }
+import ./tiles { Group, Tiles, block_rows, max_blocks, max_weight }
+import ./vector { Vector, lanes }
 
 // A block's cells have this many more on each side, since vectors are read across their ends.
 pub const margin = 64
@@ -77,7 +78,7 @@ pub fn Running.add_to(self, edit products: Products) {
 }
 
 // Makes a move in every row of a block.
-inline fn load(edit rows: [[F64; lanes]], move: Move, cells: [i32], stride: Size) {
+inline fn load(edit rows: [Vector], move: Move, cells: [i32], stride: Size) {
   first_lane = move.slot % lanes
   start = margin + move.cell - first_lane
   if first_lane == 0 {

@@ -1,9 +1,10 @@
 // Multiplies columns of narrow numbers with fused multiply-adds, and never rounds.
 //
-// A float holds every whole number up to 2^53, times any power of two. So each weighted value is
-// cut into digits that are short enough for a block's sum of products to stay within that.
+// Each weighted value is cut into digits that are short enough for a block's sum of products to
+// stay within 2^53 of its unit.
 
-pub const lanes = 8
+import ./vector { Vector, lanes, rounder, whole }
+
 pub const block_rows = 64
 
 // A value is from -2^value_bits to 2^value_bits, and a weight is less than 2^weight_bits either
@@ -19,14 +20,10 @@ const product_bits = 47
 pub const max_blocks = 256
 pub const max_weight = 1 << 34
 
-// Adding one of these to a number, and then taking it away, rounds to a multiple of 2^19, 2^25...
-const rounder = 1.5 * F64(1 << 52)
 const rounder_19 = rounder * F64(1 << 19)
 const rounder_25 = rounder * F64(1 << 25)
 const rounder_38 = rounder * F64(1 << 38)
 const rounder_42 = rounder * F64(1 << 42)
-
-pub type Vector = [F64; lanes]
 
 // A block's values for eight columns. A column's position among the groups is its *slot*.
 pub type Group = [Vector; block_rows]
@@ -190,7 +187,5 @@ inline fn Running.add(edit self, amounts: Vector) {
 }
 
 inline fn Running.total(self, lane: Size) -> i128 {
-  high = ((@high[lane] - rounder_42) / F64(1 << 42)).to_int() else panic("a sum is in range")
-  low = @low[lane].to_int() else panic("a sum is in range")
-  i128(high) * (1 << 42) + low
+  i128(whole((@high[lane] - rounder_42) / F64(1 << 42))) * (1 << 42) + whole(@low[lane])
 }
