@@ -1,3 +1,5 @@
+import big { Integer }
+
 fn matrix_of(rows: [List<Int>]) -> Matrix { rows.map(row => row.map(n => Integer.from_int(n))) }
 
 // The sums of products of some columns of data.
@@ -7,12 +9,17 @@ fn products_of(columns: [List<Int>]) -> Matrix {
 
 fn Projection.describe(self) -> Text { "{@factors}, leaving {@residual}, over {@denominator}" }
 
+// The fit of one column on those before it.
+fn fit_of(columns: [List<Int>], target: Size) -> Text {
+  eliminate(products_of(columns[..target + 1])).project(target).describe()
+}
+
 test "a line is fitted through three points" {
-  found = eliminate(products_of([[1, 1, 1], [0, 1, 2], [1, 2, 4]]))
-  expect found.kept == [0, 1, 2]
-  expect found.project(0).describe() == "[], leaving 3, over 1"
-  expect found.project(1).describe() == "[3], leaving 6, over 3"
-  expect found.project(2).describe() == "[5, 9], leaving 1, over 6"
+  columns: List<List<Int>> = [[1, 1, 1], [0, 1, 2], [1, 2, 4]]
+  expect eliminate(products_of(columns)).kept == [0, 1, 2]
+  expect fit_of(columns, 0) == "[], leaving 3, over 1"
+  expect fit_of(columns, 1) == "[3], leaving 6, over 3"
+  expect fit_of(columns, 2) == "[5, 9], leaving 1, over 6"
 }
 
 test "columns that add nothing are passed over" {
@@ -56,4 +63,12 @@ test "the check turns down a wrong fit" {
   expect not Projection { ..right, factors: right.factors.reversed() }.is_solution(matrix, 2)
   expect not Projection { ..right, residual: Integer.from_int(0) }.is_solution(matrix, 2)
   expect not Projection { ..right, denominator: Integer.from_int(0) }.is_solution(matrix, 2)
+}
+
+test "a matrix that residues can't decide is still solved" {
+  // 2^26 - 5 is the first of their primes, and the columns are in different rows.
+  size = least_for_residues
+  matrix = matrix_of(List.filled_by(size, i => List.filled_by(size, j => Int(i == j) * 67_108_859)))
+  expect bareiss_residues.eliminate(matrix) is none
+  expect eliminate(matrix).kept.size == size
 }

@@ -4,12 +4,13 @@ import big { Integer }
 
 part spread, regression
 
-import ./elimination { Elimination, Projection, eliminate }
+import ./elimination { Elimination, eliminate }
 import ./fraction { Fraction, power_of_ten, scaled }
 import ./fit { Fit, Relation, Term }
 import ./layout { Layout, check_distinct }
 import ./problem { Problem }
 import ./products { pair_index }
+import ./projection { Projection }
 
 // Two Sums are equal exactly when their layouts, their counts of rows and all their totals are.
 pub type Sums {

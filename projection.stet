@@ -1,0 +1,63 @@
+// A least-squares fit in whole numbers, and the check that it's right.
+
+import big { Integer }
+
+pub type Matrix = List<List<Integer>>
+
+// The least-squares fit of one column on those before it, with a factor for each of them. The
+// factors and the residual sum of squares are all to be divided by the denominator. A column that
+// wasn't kept gets a factor of zero.
+pub data Projection { factors: List<Integer>, residual: Integer, denominator: Integer }
+
+pub fn Projection.is_solution(self, matrix: Matrix, target: Size) -> Bool {
+  tested claim if result { @solves(matrix, target) }
+
+  if @factors.size != target or @denominator.sign() <= 0 { return false }
+  for row in 0..target {
+    if not @measure_gap(matrix[row]).is_zero() { return false }
+  }
+
+  @measure_gap(matrix[target]).sub(@residual).is_zero()
+}
+
+fn Projection.measure_gap(self, row: [Integer]) -> Integer {
+  tested claim row.size > @factors.size and result.value() == @gap(row)
+
+  var gap = row[@factors.size].mul(@denominator)
+  for column, factor in @factors {
+    invariant gap.value()
+      == row[@factors.size].value() * @denominator.value() - dot(row, @factors, column)
+
+    gap = gap.sub(row[column].mul(factor))
+  }
+
+  gap
+}
+
+// The normal equations: what the fit leaves over is orthogonal to every earlier column, so no other
+// factors leave less. Its product with the target is then the residual sum of squares.
+pub spec fn Projection.solves(self, matrix: Matrix, target: Int) -> Bool {
+  @factors.size == target
+    and target < matrix.size
+    and @denominator.value() > 0
+    and (every row in 0..target { @gap(matrix[row]) == 0 })
+    and @gap(matrix[target]) == @residual.value()
+}
+
+// Given a column's totals, this is its product with what the fit leaves over, times the
+// denominator.
+spec fn Projection.gap(self, row: [Integer]) -> Int {
+  value_at(row, @factors.size) * @denominator.value() - dot(row, @factors, @factors.size)
+}
+
+spec fn dot(a: [Integer], b: [Integer], count: Int) -> Int {
+  if count <= 0 {
+    0
+  } else {
+    dot(a, b, count - 1) + value_at(a, count - 1) * value_at(b, count - 1)
+  }
+}
+
+spec fn value_at(row: [Integer], index: Int) -> Int {
+  if 0 <= index < row.size { row[index].value() } else { 0 }
+}
