@@ -45,6 +45,37 @@ pub fn scaled(numerator: Integer, denominator: Integer, exponent: Int) -> Fracti
   Fraction { numerator: divide_exactly(top, common), denominator: divide_exactly(bottom, common) }
 }
 
+type Positive = Int where it > 0
+
+// Returns a whole number divided by the product of some Ints. It's quicker to cancel those one at a
+// time than to find a common factor of two big integers.
+pub fn over_product(take numerator: Integer, factors: [Int]) -> Fraction {
+  require every factor in factors { factor > 0 }
+
+  tested claim result.numerator.value() * product(factors, factors.size)
+    == old numerator.value() * result.denominator.value()
+
+  var top = numerator, bottom = Integer.from_int(1)
+  for factor in factors {
+    common = common_factor(top, factor)
+    if factor % common != 0 { panic("a factor leaves no remainder") }
+    if common > 1 { top = divide_exactly(top, Integer.from_int(common)) }
+    bottom = bottom.mul_int(factor / common)
+  }
+
+  Fraction { numerator: top, denominator: bottom }
+}
+
+spec fn product(factors: [Int], count: Int) -> Int {
+  if 0 < count <= factors.size { product(factors, count - 1) * factors[count - 1] } else { 1 }
+}
+
+fn common_factor(number: Integer, other: Positive) -> Positive {
+  var remainder: u64 = 0
+  for limb in reverse number.magnitude.limbs { remainder = remainder.div_wide(limb, u64(other)).1 }
+  Int(remainder.gcd(u64(other)))
+}
+
 // Rounds to a number of decimal places. By default, a tie goes to the even digit.
 pub fn Fraction.round(self, places: Size, rounding: Round = :half_even) -> Figure {
   spec exact = @numerator.value() * big.power(10, places)
@@ -71,4 +102,11 @@ pub fn divide_exactly(dividend: Integer, divisor: Integer) -> Integer {
   division.quotient
 }
 
-pub fn power_of_ten(exponent: Size) -> Integer { Integer.from_int(10).pow(exponent) }
+pub fn power_of_ten(exponent: Size) -> Integer {
+  claim result.value() == big.power(10, exponent)
+
+  if exponent > 18 { return Integer.from_int(10).pow(exponent) }
+  var power = 1
+  for _ in 0..exponent { power *= 10 }
+  Integer.from_int(power)
+}

@@ -46,3 +46,10 @@ test "equal values are equal fractions" (top: i32, bottom: u16, factor: u8) {
   times = Int(factor) + 1
   expect of(times * top, times * (Int(bottom) + 1)) == of(top, Int(bottom) + 1)
 }
+
+test "cancelling factors in turn gives lowest terms" (top: Int, wide: Int, factors: List<u16>) {
+  words = factors.map(factor => Int(factor) + 1)
+  var numerator = Integer.from_int(top).mul_int(wide), denominator = Integer.from_int(1)
+  for word in words { denominator = denominator.mul_int(word) }
+  expect over_product(numerator, words) == scaled(numerator, denominator, 0)
+}

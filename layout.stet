@@ -8,12 +8,6 @@ pub data Variable { name: Text, places: Size = 0 }
 // Column 0 is the constant 1, and the variables follow it.
 pub data Layout { variables: List<Variable>, weight_places: Size }
 
-pub fn Layout.column(self, name: Str) -> Size {
-  index = @variables.find_where(variable => variable.name == name)
-    else fail Problem.unknown_variable(name)
-  index + 1
-}
-
 pub fn Layout.name(self, column: Size) -> Str { @variables[column - 1].name }
 
 pub fn Layout.places(self, column: Size) -> Size {

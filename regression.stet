@@ -32,7 +32,7 @@ pub fn Sums.relations(self) -> List<Relation> fails Problem {
 fn Sums.columns_for(self, names: [Text], has_intercept: Bool) -> List<Size> fails Problem {
   check_distinct(names)
   var columns: List<Size> = if has_intercept { [0] } else { [] }
-  for name in names { columns.push(@layout.column(name)) }
+  for name in names { columns.push(@column(name)) }
   columns
 }
 

@@ -5,7 +5,7 @@ import big { Integer }
 part spread, regression
 
 import ./elimination { Elimination, eliminate }
-import ./fraction { Fraction, power_of_ten, scaled }
+import ./fraction { Fraction, over_product, power_of_ten, scaled }
 import ./fit { Fit, Relation, Term }
 import ./layout { Layout, check_distinct }
 import ./problem { Problem }
@@ -18,25 +18,33 @@ pub type Sums {
   // The rows that were added, less those withdrawn. A row of weight 0 isn't counted.
   pub readonly rows: Int,
   products: List<Integer>,
+  // These follow from the rest, and save time when every covariance is asked for.
+  columns: Map<Text, Size>,
+  spreads: List<Integer>,
 }
 
 pub Sums is Equal
 
 pub fn of(take layout: Layout, rows: Int, take products: List<Integer>) -> Sums {
-  Sums { layout, rows, products }
+  var columns = Map<Text, Size>()
+  for index, variable in layout.variables { columns[variable.name] = index + 1 }
+  spreads = List.filled_by(columns.size + 1, column => centered(products, column, column))
+  Sums { layout, rows, products, columns, spreads }
 }
 
 // The sum of the weights.
 pub fn Sums.weight(self) -> Fraction { @total(0, 0) }
 
 // The sum of weight * value.
-pub fn Sums.sum(self, variable: Str) -> Fraction fails Problem {
-  @total(0, @layout.column(variable))
-}
+pub fn Sums.sum(self, variable: Str) -> Fraction fails Problem { @total(0, @column(variable)) }
 
 // The sum of weight * one value * the other.
 pub fn Sums.sum_of_products(self, first: Str, second: Str) -> Fraction fails Problem {
-  @total(@layout.column(first), @layout.column(second))
+  @total(@column(first), @column(second))
+}
+
+fn Sums.column(self, name: Str) -> Size {
+  @columns.get(name) else fail Problem.unknown_variable(name)
 }
 
 fn Sums.total(self, a: Size, b: Size) -> Fraction {
@@ -47,15 +55,21 @@ fn Sums.total(self, a: Size, b: Size) -> Fraction {
 // A total in the scaled integers that the rows were given in.
 fn Sums.product(self, a: Size, b: Size) -> read Integer { @products[pair_index(a, b)] }
 
-// Eliminates the matrix of these columns' totals. Every statistic starts here, so that none is
-// published from totals that show that a row was withdrawn without being added.
+// Eliminates the matrix of these columns' totals.
 fn Sums.eliminated(self, columns: [Size]) -> Elimination fails Problem {
-  if @rows == 0 and @products.all(total => total.is_zero()) { fail Problem.no_rows }
-
-  // Each row that's counted weighs at least one unit.
-  if @rows <= 0 or @product(0, 0).sub_int(@rows).negative { fail Problem.impossible_totals }
-
+  @check_weight()
   found = eliminate(columns.map(a => columns.map(b => copy @product(a, b))))
   if found.kept.size > @rows { fail Problem.impossible_totals }
   found
+}
+
+// Every statistic starts here, and then checks the totals that it uses, so that none is published
+// from totals that show that a row was withdrawn without being added.
+fn Sums.check_weight(self) fails Problem {
+  if @rows == 0 and @products.all(total => total.is_zero()) { fail Problem.no_rows }
+
+  // Each row that's counted weighs at least one unit.
+  weight = @product(0, 0)
+  is_light = if weight.to_int() is some(units) { units < @rows } else { weight.negative }
+  if @rows <= 0 or is_light { fail Problem.impossible_totals }
 }
