@@ -4,15 +4,12 @@
 // on any core. Only the pivots and the fits are then turned back into big integers.
 
 import big { Integer }
-import parallel
 import ./bareiss { Outcome, targets }
 import ./problem { Problem }
 import ./projection { Matrix, Projection }
 import ./residues { Moduli, moduli_for, negated, numbers_from }
+import ./spare_cores
 import ./vector { Vector, lanes }
-
-// A smaller matrix isn't worth sharing among cores.
-const least_for_cores = 20
 
 // What one set of moduli found: the pivots, and then each target's residual and factors.
 data Pass { kept: List<Size>, results: List<Vector> }
@@ -21,11 +18,7 @@ data Pass { kept: List<Size>, results: List<Vector> }
 // the primes happens to divide a pivot, or for some matrices that no rows could give.
 pub fn eliminate(matrix: Matrix) -> Outcome? fails Problem {
   moduli = moduli_for(try determinant_bits(matrix))
-  passes = if matrix.size < least_for_cores {
-    moduli.map(each => run(matrix, each))
-  } else {
-    parallel.map(moduli, each => run(matrix, each))
-  }
+  passes = spare_cores.filled_by(matrix.size, moduli.size, index => run(matrix, moduli[index]))
 
   // A row was only passed over if it was zero for every prime, and so is zero.
   kept = try passes[0]?.kept
@@ -36,7 +29,7 @@ pub fn eliminate(matrix: Matrix) -> Outcome? fails Problem {
     residues.push(pass.results)
   }
 
-  numbers = numbers_from(residues, moduli)
+  numbers = numbers_from(residues, moduli, matrix.size)
   pivots = numbers[..kept.size]
   if pivots.any(pivot => pivot.negative) { fail Problem.impossible_totals }
 

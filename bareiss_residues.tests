@@ -57,7 +57,7 @@ test "residues give the same numbers as big integers" (seed: u64, size: Columns,
 }
 
 test "so they do for a matrix that's shared among cores" {
-  expect_plain_outcome(any_matrix(each(u64(1), 2), least_for_cores + 3, each(9, 30), 0))
+  expect_plain_outcome(any_matrix(each(u64(1), 2), spare_cores.least_columns + 3, each(9, 30), 0))
 }
 
 test "they never accept a matrix that big integers refuse" (seed: u64, size: Columns) {

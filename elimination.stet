@@ -6,7 +6,7 @@ import ./problem { Problem }
 import ./projection { Matrix, Projection }
 
 // A smaller matrix is quicker in plain big integers.
-const least_for_residues = 6
+const least_for_residues = 10
 
 pub type Elimination {
   pub readonly matrix: Matrix,

@@ -1,6 +1,7 @@
 // A least-squares fit in whole numbers, and the check that it's right.
 
 import big { Integer }
+import ./spare_cores
 
 pub type Matrix = List<List<Integer>>
 
@@ -13,11 +14,8 @@ pub fn Projection.is_solution(self, matrix: Matrix, target: Size) -> Bool {
   tested claim if result { @solves(matrix, target) }
 
   if @factors.size != target or @denominator.sign() <= 0 { return false }
-  for row in 0..target {
-    if not @measure_gap(matrix[row]).is_zero() { return false }
-  }
-
-  @measure_gap(matrix[target]).sub(@residual).is_zero()
+  gaps = spare_cores.filled_by(target, target + 1, row => @measure_gap(matrix[row]))
+  gaps[..target].all(gap => gap.is_zero()) and gaps[target].sub(@residual).is_zero()
 }
 
 fn Projection.measure_gap(self, row: [Integer]) -> Integer {
@@ -28,7 +26,7 @@ fn Projection.measure_gap(self, row: [Integer]) -> Integer {
     invariant gap.value()
       == row[@factors.size].value() * @denominator.value() - dot(row, @factors, column)
 
-    gap = gap.sub(row[column].mul(factor))
+    if not factor.is_zero() and not row[column].is_zero() { gap = gap.sub(row[column].mul(factor)) }
   }
 
   gap

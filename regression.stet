@@ -48,7 +48,8 @@ fn Sums.relations_among(self, columns: [Size], found: Elimination) -> List<Relat
       } else {
         Fraction.zero()
       },
-      terms: @terms(columns, found, projection).filter(term => term.coefficient != Fraction.zero()),
+      terms: @terms(columns, found, projection)
+        .filter(term => not term.coefficient.numerator.is_zero()),
     })
   }
 
@@ -57,9 +58,9 @@ fn Sums.relations_among(self, columns: [Size], found: Elimination) -> List<Relat
 
 fn Sums.terms(self, columns: [Size], found: Elimination, projection: Projection) -> List<Term> {
   positions = found.kept.filter(at => at < projection.factors.size and columns[at] != 0)
-  positions.map(position => Term {
-    variable: @layout.name(columns[position]),
-    coefficient: @coefficient(columns, projection, position),
+  spare_cores.filled_by(positions.size, positions.size, index => Term {
+    variable: @layout.name(columns[positions[index]]),
+    coefficient: @coefficient(columns, projection, positions[index]),
   })
 }
 

@@ -3,7 +3,7 @@
 // A residue is a whole float of at most 2^25 either way, so a sum of a few products is exact.
 
 import big { Integer, Nat }
-import parallel
+import ./spare_cores
 import ./vector { Vector, lanes, rounder, whole }
 
 // Every prime is between 2^25 and 2^26. There are nearly two million of those, which is more than
@@ -99,22 +99,20 @@ pub inline fn negated(residues: Vector) -> Vector {
   opposite
 }
 
-// Returns the numbers that have these residues, given a list of theirs for each of the moduli.
-pub fn numbers_from(residues: [List<Vector>], moduli: [Moduli]) -> List<Integer> {
+// Returns the numbers that have these residues, given a list of theirs for each of the moduli. They
+// came from a matrix with this many columns.
+pub fn numbers_from(residues: [List<Vector>], moduli: [Moduli], columns: Size) -> List<Integer> {
   inverses = place_inverses(moduli)
   count = residues[0].size
-  parallel
-    .filled_by(count.ceil_div(numbers_per_job), job => {
-      start = job * numbers_per_job
-      var digits = List.filled_by(
-        min(numbers_per_job, count - start),
-        at => residues.map(list => list[start + at]),
-      )
+  jobs = spare_cores.filled_by(columns, count.ceil_div(numbers_per_job), job => {
+    start = job * numbers_per_job
+    size = min(numbers_per_job, count - start)
+    var digits = List.filled_by(size, at => residues.map(list => list[start + at]))
+    to_digits(edit digits, moduli, inverses)
+    digits.map(number => from_digits(number, moduli))
+  })
 
-      to_digits(edit digits, moduli, inverses)
-      digits.map(number => from_digits(number, moduli))
-    })
-    .flatten()
+  jobs.flatten()
 }
 
 // The quotient is rounded to the nearest, or very nearly, so this is at most prime / 2 + 2.

@@ -2,7 +2,8 @@ import random
 
 fn round_trip(numbers: [Integer], bits: Size) -> List<Integer> {
   moduli = moduli_for(bits)
-  numbers_from(moduli.map(each => numbers.map(number => each.residues_of(number))), moduli)
+  residues = moduli.map(each => numbers.map(number => each.residues_of(number)))
+  numbers_from(residues, moduli, columns: numbers.size)
 }
 
 type Bits = Int where 0 <= it <= 900

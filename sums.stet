@@ -11,6 +11,7 @@ import ./layout { Layout, check_distinct }
 import ./problem { Problem }
 import ./products { pair_index }
 import ./projection { Projection }
+import ./spare_cores
 
 // Two Sums are equal exactly when their layouts, their counts of rows and all their totals are.
 pub type Sums {
