@@ -127,7 +127,7 @@ fn Totals.check_room(self, changes: Int) {
   if @changes > Int.max_value() - changes { fail Problem.too_many_changes }
 }
 
-fn Totals.record(edit self, values: [Int], signed_weight: Int) {
+inline fn Totals.record(edit self, values: [Int], signed_weight: Int) {
   @rows += signed_weight.sign()
   @changes += 1
   if not @narrow.push(values, signed_weight, edit @products) { @record_wide(values, signed_weight) }

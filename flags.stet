@@ -1,21 +1,22 @@
 // Sums the products that have a *flag* in them, which is a column of 0s and 1s such as a region's
 // indicator. Few flags are set in any row, so this only visits those that are.
 
+import hint
 import masks
 import ./plan { Plan }
 import ./tiles { Group, block_rows }
-import ./vector { Vector, lanes, whole }
+import ./vector { Vector, lanes, rounder, whole }
 
 // A mask has a bit for each of this many cells.
 const mask_cells = 64
 
-// A large value is multiplied by its weight in two parts: the multiples of this, and the rest.
-// Within `max_blocks` and `max_weight`, neither part's sum is then over 2^53 of its unit. Nor is a
-// small value's, with the whole weight.
-const weight_step = 1 << 10
+// A large value is multiplied by its weight in two parts: the nearest multiple of this, and the
+// rest. Within `max_blocks` and `max_weight`, neither part's sum is then over 2^53 of its unit. Nor
+// is a small value's, with the whole weight.
+const weight_step = 1 << 11
 
 // A flag that's set. The flags are numbered in the order of their cells.
-data Mark { row: u8 where it < block_rows, flag: u32 }
+data Mark { row: u32 where it < block_rows, flag: u32 }
 
 // Which of 64 cells are flags, and their numbers.
 type Word { filter: u64 = 0, numbers: [u32; mask_cells] = [0; mask_cells] }
@@ -23,11 +24,15 @@ type Word { filter: u64 = 0, numbers: [u32; mask_cells] = [0; mask_cells] }
 pub type Flags {
   cells: List<Size>,
   words: List<Word>,
-  // For each group and then each flag, the weighted sums over the rows where it's set.
-  large: List<[Vector; 2]>,
-  small: List<Vector>,
+  large_groups: Size,
+  // For each flag, the groups' weighted sums over the rows where it's set. A large group has a
+  // vector for each part of the weight.
+  sums: List<Vector>,
+  sums_per_flag: Size,
   // The weight of the rows where two different flags are both set.
   pairs: List<Int>,
+  // Space that's reused from one block to the next.
+  masks: List<u64>,
   marks: List<Mark> = [],
 }
 
@@ -41,69 +46,42 @@ pub fn Flags.new(plan: Plan) -> Flags {
     cells.push(cell)
   }
 
+  large_groups = plan.count(:large).ceil_div(lanes)
+  sums_per_flag = 2 * large_groups + plan.count(:small).ceil_div(lanes)
   Flags {
-    large: List.filled(plan.count(:large).ceil_div(lanes) * cells.size, [[0.0; lanes]; 2]),
-    small: List.filled(plan.count(:small).ceil_div(lanes) * cells.size, [0.0; lanes]),
+    sums: List.filled(cells.size * sums_per_flag, [0.0; lanes]),
     pairs: List.filled(first_pair(u32(cells.size)), 0),
+    masks: List.filled(block_rows * words.size, 0),
     cells,
     words,
+    large_groups,
+    sums_per_flag,
   }
 }
 
 // Adds a block's products, and returns whether few enough flags were set for that to be quick.
 // `cells` has to go on for a whole mask after its last row's end.
-pub simd fn Flags.add(
-  edit self,
-  cells: [i32],
-  stride: Size,
-  groups: [Group],
-  weights: [i32],
-) -> Bool {
-  require weights.size <= block_rows
-
-  count = @cells.size
-  if count == 0 { return true }
-  @marks.clear()
-  for row, weight in weights { @mark(u8(row), cells[row * stride..], weight) }
-
-  var parts = [[0.0; block_rows]; 3]
-  for row, weight in weights {
-    parts[0][row] = F64(weight / weight_step * weight_step)
-    parts[2][row] = F64(weight)
-    parts[1][row] = parts[2][row] - parts[0][row]
-  }
-
-  large_groups = @large.size / count
-  for index, group in groups {
-    if index < large_groups {
-      edit sums = @large.chunk(index, count)
-      for mark in @marks {
-        edit sum = sums[mark.flag]
-        values = group[mark.row]
-        for part in 0..2 { add_multiple(edit sum[part], values, parts[part][mark.row]) }
-      }
-    } else {
-      edit sums = @small.chunk(index - large_groups, count)
-      for mark in @marks {
-        add_multiple(edit sums[mark.flag], group[mark.row], parts[2][mark.row])
-      }
-    }
-  }
-
-  @marks.size <= block_rows * (3 + count / 6)
+pub fn Flags.add(edit self, cells: [i32], stride: Size, groups: [Group], weights: [i32]) -> Bool {
+  if @cells.is_empty() { return true }
+  count = find_masks(edit @masks[..weights.size * @words.size], @words, cells, stride)
+  @marks.grow_to(count, Mark { row: 0, flag: 0 })
+  list_marks(edit @marks, edit @pairs, @masks, @words, weights)
+  @add_marks(count, groups, weights)
+  count <= block_rows * (3 + @cells.size / 6)
 }
 
 // Passes on the sum for each flag's cell with every other cell, once, and with itself.
 pub fn Flags.each_sum(self, plan: Plan, use: fn(Size, Size, i128)) {
   for flag, cell in @cells {
+    sums = @sums.chunk(flag, @sums_per_flag)
     for slot, held in plan.cells {
       other = held else continue
-      (at, lane) = (slot / lanes * @cells.size + flag, slot % lanes)
-      sum = if at < @large.size {
-        i128(whole(@large[at][0][lane] / F64(weight_step))) * weight_step
-          + whole(@large[at][1][lane])
+      (group, lane) = (slot / lanes, slot % lanes)
+      sum = if group < @large_groups {
+        high = whole(sums[2 * group][lane] / F64(weight_step))
+        i128(high) * weight_step + whole(sums[2 * group + 1][lane])
       } else {
-        i128(whole(@small[at - @large.size][lane]))
+        i128(whole(sums[@large_groups + group][lane]))
       }
 
       use(cell, other, sum)
@@ -119,29 +97,116 @@ pub fn Flags.each_sum(self, plan: Plan, use: fn(Size, Size, i128)) {
 }
 
 pub fn Flags.clear(edit self) {
-  @large.fill([[0.0; lanes]; 2])
-  @small.fill([0.0; lanes])
+  @sums.fill([0.0; lanes])
   @pairs.fill(0)
 }
 
-// Lists the flags that are set in a row, and adds its weight for each two of them.
-inline fn Flags.mark(edit self, row: u8, cells: [i32], weight: Int) {
-  require row < block_rows
+// Finds each row's masks of the flags that are set, and returns how many are.
+simd fn find_masks(edit found: [u64], words: [Word], cells: [i32], stride: Size) -> Size {
+  var count = 0
+  rows = found.size / max(1, words.size)
+  for index, word in words {
+    filter = word.filter
+    for row in 0..rows {
+      some_cells = cells[row * stride + index * mask_cells..][..mask_cells]
+      var mask: u64 = 0
+      for part in 0..4 {
+        mask |= u64(masks.bitmask_x16(k => some_cells[16 * part + k] == 1)) << (16 * part)
+      }
 
-  first = @marks.size
-  for index, word in @words {
-    some_cells = cells[index * mask_cells..][..mask_cells]
-    var mask: u64 = 0
-    for part in 0..4 {
-      mask |= u64(masks.bitmask_x16(k => some_cells[16 * part + k] == 1)) << (16 * part)
+      found[row * words.size + index] = mask & filter
+      count += (mask & filter).count_ones()
     }
+  }
 
-    mask &= word.filter
-    while mask != 0 {
-      flag = word.numbers[masks.first_set_bit(mask)]
-      for earlier in @marks[first..] { @pairs[first_pair(flag) + earlier.flag] += weight }
-      @marks.push(Mark { row, flag })
-      mask = masks.clear_first_set_bit(mask)
+  count
+}
+
+// Lists the flags that are set, and adds a row's weight for each two of its own.
+simd fn list_marks(
+  edit marks: [Mark],
+  edit pairs: [Int],
+  found: [u64],
+  words: [Word],
+  weights: [i32],
+) {
+  require weights.size <= block_rows
+
+  hint.no_inline()
+  var count = 0, at = 0
+  for row, weight in weights {
+    first = count
+    for word in words {
+      var mask = found[at]
+      while mask != 0 {
+        flag = word.numbers[masks.first_set_bit(mask)]
+        marks[count] = Mark { row: u32(row), flag }
+        for earlier in first..count { pairs[first_pair(flag) + marks[earlier].flag] += weight }
+        count += 1
+        mask = masks.clear_first_set_bit(mask)
+      }
+
+      at += 1
+    }
+  }
+}
+
+simd fn Flags.add_marks(edit self, count: Size, groups: [Group], weights: [i32]) {
+  require weights.size <= block_rows
+
+  hint.no_inline()
+  var whole_weights = [[0.0; block_rows]; 1], parts = [[0.0; block_rows]; 2]
+  for row, weight in weights { whole_weights[0][row] = F64(weight) }
+  for row, weight in whole_weights[0] {
+    parts[0][row] = (weight + rounder * F64(weight_step)) - rounder * F64(weight_step)
+    parts[1][row] = weight - parts[0][row]
+  }
+
+  marks = @marks[..count]
+  add_groups(edit @sums[..], @sums_per_flag, marks, groups[..@large_groups], parts)
+  add_groups(
+    edit @sums[2 * @large_groups..],
+    @sums_per_flag,
+    marks,
+    groups[@large_groups..],
+    whole_weights,
+  )
+}
+
+inline fn add_groups<parts>(
+  edit sums: [Vector],
+  step: Size,
+  marks: [Mark],
+  groups: [Group],
+  weights: [[F64; block_rows]; parts],
+) {
+  for first in 0..groups.size by 2 {
+    edit later = sums[first * parts..]
+    if first + 1 < groups.size {
+      add_rows<parts, 2>(edit later, u32(step), marks, groups[first..first + 2], weights)
+    } else {
+      add_rows<parts, 1>(edit later, u32(step), marks, groups[first..first + 1], weights)
+    }
+  }
+}
+
+inline fn add_rows<parts, count>(
+  edit sums: [Vector],
+  step: u32,
+  marks: [Mark],
+  groups: [Group],
+  weights: [[F64; block_rows]; parts],
+) {
+  require groups.size == count
+
+  for mark in marks {
+    start = Int(mark.flag) * Int(step)
+    edit own = sums[start..start + parts * count]
+    for group in 0..count {
+      values = groups[group][mark.row]
+      for part in 0..parts {
+        add_multiple(edit own[group * parts + part], values, weights[part][mark.row])
+      }
     }
   }
 }

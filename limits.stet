@@ -14,7 +14,8 @@ pub const chunk = 16
 pub type Limits {
   offsets: List<Int>,
   forbidden: List<Int>,
-  pub readonly bits_in_weights: Size = 0,
+  // Every weight is less than this either way. It's a power of two.
+  pub readonly weight: Size = 1,
   has_grown: Bool = true,
 }
 
@@ -29,7 +30,7 @@ pub inline fn Limits.allows(self, index: Size, value: Int) -> Bool {
 }
 
 // Copies the low half of each value, and returns whether they're all in range.
-pub simd fn Limits.copy_row(self, values: [Int], edit cells: [i32]) -> Bool {
+pub inline fn Limits.copy_row(self, values: [Int], edit cells: [i32]) -> Bool {
   require cells.size == values.size
 
   offsets = @offsets[..values.size]
@@ -75,17 +76,17 @@ pub fn Limits.allow(edit self, index: Size, value: Int) {
   require is_narrow(value)
 
   bits = max(1, max(value, ~value).bit_width())
-  @widen(index, 1 << if bits <= small_bits(@bits_in_weights) { bits } else { value_bits })
+  @widen(index, 1 << if bits <= @small_bits() { bits } else { value_bits })
 }
 
-pub fn Limits.allow_weights(edit self, bits: Size) {
-  if bits <= @bits_in_weights { return }
-  @bits_in_weights = bits
+pub fn Limits.allow_weight(edit self, weight: Int) {
+  if weight.abs() < @weight { return }
+  @weight = 1 << weight.abs().bit_width()
   @has_grown = true
 }
 
 pub fn Limits.allow_all(edit self, other: Limits) {
-  @allow_weights(other.bits_in_weights)
+  @allow_weight(other.weight - 1)
   for index, offset in other.offsets { @widen(index, offset) }
 }
 
@@ -97,7 +98,7 @@ pub fn Limits.end_flags(edit self) {
 // Returns each variable's kind and then the constant's, unless nothing has grown since last time.
 pub fn Limits.new_kinds(edit self) -> List<Kind>? {
   if not replace(edit @has_grown, false) { return none }
-  small = 1 << small_bits(@bits_in_weights)
+  small = 1 << @small_bits()
   var kinds = @offsets.map(offset => {
     if offset == 0 { Kind.flag } else if offset <= small { Kind.small } else { Kind.large }
   })
@@ -105,6 +106,8 @@ pub fn Limits.new_kinds(edit self) -> List<Kind>? {
   kinds.push(:small)
   kinds
 }
+
+fn Limits.small_bits(self) -> Int { small_bits(@weight.trailing_zeros()) }
 
 fn Limits.widen(edit self, index: Size, offset: Int) {
   if offset <= @offsets[index] { return }

@@ -4,6 +4,7 @@
 // Rows wait in a block, as 32-bit cells. A full block's products go to running sums of a word or
 // two, which are only carried into the totals once in thousands of rows.
 
+import hint
 import ./limits { Limits, chunk, is_narrow }
 import ./products { Products, pair_index }
 import ./running { Running, margin }
@@ -30,15 +31,11 @@ pub fn Narrow.new(width: Size) -> Narrow {
 }
 
 // Returns false, and adds nothing, if the row isn't narrow. A negative weight takes it away.
-pub inline fn Narrow.push(edit self, values: [Int], weight: Int, edit products: Products) -> Bool {
-  if not -(1 << weight_bits) < weight < 1 << weight_bits { return false }
-  @limits.allow_weights(weight.abs().bit_width())
+pub simd fn Narrow.push(edit self, values: [Int], weight: Int, edit products: Products) -> Bool {
   start = margin + @size * @stride
-  if not @limits.copy_row(values, edit @cells[start..start + values.size])
-      and not @admit(values, weight, edit products) {
-    return false
-  }
-
+  is_in_range = @limits.copy_row(values, edit @cells[start..start + values.size])
+    and -@limits.weight < weight < @limits.weight
+  if not is_in_range and not @admit(values, weight, edit products) { return false }
   @keep_row(i32(weight), edit products)
   true
 }
@@ -69,6 +66,9 @@ inline fn Narrow.keep_row(edit self, weight: i32, edit products: Products) {
 // ones. Every product with an outlier in it is added now, which leaves 0 in the outlier's cell.
 // Returns false, and adds nothing, if an outlier is too large for that, or there are too many.
 fn Narrow.admit(edit self, values: [Int], weight: Int, edit products: Products) -> Bool {
+  hint.no_inline()
+  if not -(1 << weight_bits) < weight < 1 << weight_bits { return false }
+  @limits.allow_weight(weight)
   var outliers = List<(Size, Int)>()
   for index, value in values {
     if @limits.allows(index, value) { continue }
@@ -93,6 +93,7 @@ fn Narrow.admit(edit self, values: [Int], weight: Int, edit products: Products) 
 }
 
 fn Narrow.add_block(edit self, edit products: Products) {
+  hint.no_inline()
   if @limits.new_kinds() is some(kinds) { @running.adopt(kinds, edit products) }
   were_sparse = @running.add_block(@cells, @stride, @weights[..@size], edit products)
   if not were_sparse { @limits.end_flags() }
