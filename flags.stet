@@ -18,7 +18,7 @@ const weight_step = 1 << 11
 // A flag that's set. The flags are numbered in the order of their cells.
 data Mark { row: u32 where it < block_rows, flag: u32 }
 
-// Which of 64 cells are flags, and their numbers.
+// Which of 64 variables are flags, and their numbers.
 type Word { filter: u64 = 0, numbers: [u32; mask_cells] = [0; mask_cells] }
 
 pub type Flags {
@@ -37,13 +37,14 @@ pub type Flags {
 }
 
 pub fn Flags.new(plan: Plan) -> Flags {
-  var cells = List<Size>(), words = List.filled(plan.kinds.size.ceil_div(mask_cells), Word {})
-  for cell, kind in plan.kinds {
+  var cells = List<Size>(), words = List<Word>()
+  for index, kind in plan.kinds[1..] {
+    if index % mask_cells == 0 { words.push(Word {}) }
     if kind is not :flag { continue }
-    edit word = words[cell / mask_cells]
-    word.filter |= u64(1) << (cell % mask_cells)
-    word.numbers[cell % mask_cells] = u32(cells.size)
-    cells.push(cell)
+    edit word = words[index / mask_cells]
+    word.filter |= u64(1) << (index % mask_cells)
+    word.numbers[index % mask_cells] = u32(cells.size)
+    cells.push(index + 1)
   }
 
   large_groups = plan.count(:large).ceil_div(lanes)
@@ -60,10 +61,10 @@ pub fn Flags.new(plan: Plan) -> Flags {
 }
 
 // Adds a block's products, and returns whether few enough flags were set for that to be quick.
-// `cells` has to go on for a whole mask after its last row's end.
+// A mask is read across the last row's end, so `cells` has to go on after it.
 pub fn Flags.add(edit self, cells: [i32], stride: Size, groups: [Group], weights: [i32]) -> Bool {
   if @cells.is_empty() { return true }
-  count = find_masks(edit @masks[..weights.size * @words.size], @words, cells, stride)
+  count = find_masks(edit @masks[..weights.size * @words.size], @words, cells[1..], stride)
   @marks.grow_to(count, Mark { row: 0, flag: 0 })
   list_marks(edit @marks, edit @pairs, @masks, @words, weights)
   @add_marks(count, groups, weights)
@@ -86,8 +87,8 @@ pub fn Flags.each_sum(self, plan: Plan, use: fn(Size, Size, i128)) {
 
       use(cell, other, sum)
 
-      // A flag is its own square, and the last cell is the constant.
-      if other == plan.kinds.size - 1 { use(cell, cell, sum) }
+      // A flag is its own square, and cell 0 is the constant.
+      if other == 0 { use(cell, cell, sum) }
     }
 
     for earlier in 0..flag {

@@ -25,8 +25,16 @@ pub fn Limits.new(width: Size) -> Limits {
 
 pub inline fn is_narrow(value: Int) -> Bool { -(1 << value_bits) <= value < 1 << value_bits }
 
-pub inline fn Limits.allows(self, index: Size, value: Int) -> Bool {
-  excess(value, @offsets[index], @forbidden[index]) == 0
+// Returns a mask of the values that are out of range, among the 64 from `start`.
+pub inline fn Limits.strays(self, values: [Int], start: Size) -> u64 {
+  count = min(64, values.size - start)
+  (offsets, forbidden) = (@offsets[start..start + count], @forbidden[start..start + count])
+  var mask: u64 = 0
+  for bit, value in values[start..start + count] {
+    mask |= if excess(value, offsets[bit], forbidden[bit]) != 0 { u64(1) << bit } else { 0 }
+  }
+
+  mask
 }
 
 // Copies the low half of each value, and returns whether they're all in range.
@@ -95,15 +103,15 @@ pub fn Limits.end_flags(edit self) {
   for index in 0..@offsets.size { @widen(index, 2) }
 }
 
-// Returns each variable's kind and then the constant's, unless nothing has grown since last time.
+// Returns the constant's kind and then each variable's, unless nothing has grown since last time.
 pub fn Limits.new_kinds(edit self) -> List<Kind>? {
   if not replace(edit @has_grown, false) { return none }
   small = 1 << @small_bits()
-  var kinds = @offsets.map(offset => {
-    if offset == 0 { Kind.flag } else if offset <= small { Kind.small } else { Kind.large }
-  })
+  var kinds: List<Kind> = [:small]
+  for offset in @offsets {
+    kinds.push(if offset == 0 { :flag } else if offset <= small { :small } else { :large })
+  }
 
-  kinds.push(:small)
   kinds
 }
 

@@ -5,8 +5,9 @@
 // two, which are only carried into the totals once in thousands of rows.
 
 import hint
+import masks
 import ./limits { Limits, chunk, is_narrow }
-import ./products { Products, pair_index }
+import ./products { Products }
 import ./running { Running, margin }
 import ./tiles { block_rows, weight_bits }
 
@@ -14,7 +15,7 @@ import ./tiles { block_rows, weight_bits }
 const values_per_outlier = 8
 
 pub type Narrow {
-  // A row has a cell for each variable, then one for the constant, and then zeros.
+  // A row has a cell for the constant, then one for each variable, and then zeros.
   stride: Size,
   cells: List<i32>,
   weights: [i32; block_rows] = [0; block_rows],
@@ -26,13 +27,13 @@ pub type Narrow {
 pub fn Narrow.new(width: Size) -> Narrow {
   stride = (width + 1).round_up(chunk)
   var cells = List.filled(block_rows * stride + 2 * margin, i32(0))
-  for row in 0..block_rows { cells[margin + row * stride + width] = 1 }
-  Narrow { stride, cells, limits: Limits.new(width), running: Running.new([]) }
+  for row in 0..block_rows { cells[margin + row * stride] = 1 }
+  Narrow { stride, cells, limits: Limits.new(width), running: Running.new([:small]) }
 }
 
 // Returns false, and adds nothing, if the row isn't narrow. A negative weight takes it away.
 pub simd fn Narrow.push(edit self, values: [Int], weight: Int, edit products: Products) -> Bool {
-  start = margin + @size * @stride
+  start = margin + @size * @stride + 1
   is_in_range = @limits.copy_row(values, edit @cells[start..start + values.size])
     and -@limits.weight < weight < @limits.weight
   if not is_in_range and not @admit(values, weight, edit products) { return false }
@@ -65,27 +66,31 @@ inline fn Narrow.keep_row(edit self, weight: i32, edit products: Products) {
 // Deals with the latest row's values that were out of range. The limits grow to allow the narrow
 // ones. Every product with an outlier in it is added now, which leaves 0 in the outlier's cell.
 // Returns false, and adds nothing, if an outlier is too large for that, or there are too many.
-fn Narrow.admit(edit self, values: [Int], weight: Int, edit products: Products) -> Bool {
+simd fn Narrow.admit(edit self, values: [Int], weight: Int, edit products: Products) -> Bool {
   hint.no_inline()
   if not -(1 << weight_bits) < weight < 1 << weight_bits { return false }
   @limits.allow_weight(weight)
   var outliers = List<(Size, Int)>()
-  for index, value in values {
-    if @limits.allows(index, value) { continue }
-    if is_narrow(value) {
-      @limits.allow(index, value)
-    } else {
-      if outliers.size == values.size / values_per_outlier { return false }
-      outliers.push((index, value.checked_mul(weight) else return false))
+  for start in 0..values.size by 64 {
+    var strays = @limits.strays(values, start)
+    while strays != 0 {
+      index = start + masks.first_set_bit(strays)
+      strays = masks.clear_first_set_bit(strays)
+      if is_narrow(values[index]) {
+        @limits.allow(index, values[index])
+      } else {
+        if outliers.size == values.size / values_per_outlier { return false }
+        outliers.push((index + 1, values[index].checked_mul(weight) else return false))
+      }
     }
   }
 
-  edit cells = @cells[margin + @size * @stride..][..values.size]
-  for (index, _) in outliers { cells[index] = 0 }
-  for position, (index, weighted) in outliers {
-    products.add_multiples(index + 1, weighted, cells)
+  edit cells = @cells[margin..].chunk(@size, @stride)
+  for (column, _) in outliers { cells[column] = 0 }
+  for position, (column, weighted) in outliers {
+    products.add_multiples(column, weighted, cells)
     for (other, _) in outliers[..position + 1] {
-      products.add(pair_index(index + 1, other + 1), i128(weighted) * values[other])
+      products.add(column, other, i128(weighted) * values[other - 1])
     }
   }
 

@@ -1,11 +1,11 @@
-type Index = Int where 0 <= it < 3
+type Column = Int where 0 <= it < 3
 
 // Two Ints multiply to as much as 2^126, so a few of these are enough to need a carry.
-data Addition { index: Index, first: Int, second: Int }
+data Addition { a: Column, b: Column, first: Int, second: Int }
 
 fn products_of(additions: [Addition]) -> Products {
-  var products = Products.new(2)
-  for each in additions { products.add(each.index, i128(each.first) * each.second) }
+  var products = Products.new(3)
+  for each in additions { products.add(each.a, each.b, i128(each.first) * each.second) }
   products
 }
 
@@ -13,11 +13,12 @@ test "a total is the sum of what was added and merged" (
   added: List<Addition>,
   merged: List<Addition>,
 ) {
-  var products = products_of(added), expected = List.filled(3, Integer.from_int(0))
+  var products = products_of(added), expected = List.filled(6, Integer.from_int(0))
   products.merge(products_of(merged))
   for each in added + merged {
     amount = Integer.from_int(each.first).mul_int(each.second)
-    expected[each.index] = expected[each.index].add(amount)
+    index = pair_index(each.a, each.b)
+    expected[index] = expected[index].add(amount)
   }
 
   expect products.carried() == expected
@@ -26,7 +27,15 @@ test "a total is the sum of what was added and merged" (
 test "a total carries in either direction" {
   amount = each(i128.max_value(), i128.min_value())
   var products = Products.new(1)
-  for _ in 0..5 { products.add(0, amount) }
+  for _ in 0..5 { products.add(0, 0, amount) }
   products.merge(copy products)
   expect products.carried() == [Integer.from_i128(amount).mul_int(10)]
+}
+
+test "a column's multiples count toward the totals on both sides of it" {
+  var products = Products.new(3), values = [i32(0); 16]
+  (values[0], values[1], values[2]) = (1, -2, 3)
+  products.add_multiples(1, 10, values)
+  products.add(1, 2, 5)
+  expect "{products.carried()}" == "[0, 10, -20, 0, 35, 0]"
 }

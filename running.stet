@@ -2,12 +2,13 @@
 
 import ./flags { Flags }
 import ./plan { Kind, Move, Plan }
-import ./products { Products, pair_index }
+import ./products { Products }
 import ./tiles { Group, Tiles, block_rows, max_blocks, max_weight }
 import ./vector { Vector, lanes }
 
-// A block's cells have this many more on each side, since vectors are read across their ends.
-pub const margin = 64
+// A block's cells have this many more on each side, since vectors are read across their ends. It
+// also puts the first variable, which follows the constant, at the start of a cache line.
+pub const margin = 63
 
 pub type Running {
   plan: Plan,
@@ -70,11 +71,11 @@ pub fn Running.add_to(self, edit products: Products) {
   if @blocks == 0 { return }
   @tiles.each_sum((a, b, sum) => {
     if @plan.cells.get(a) is some(some(first)) and @plan.cells.get(b) is some(some(second)) {
-      products.add(pair_index(@column(first), @column(second)), sum)
+      products.add(first, second, sum)
     }
   })
 
-  @flags.each_sum(@plan, (a, b, sum) => products.add(pair_index(@column(a), @column(b)), sum))
+  @flags.each_sum(@plan, (a, b, sum) => products.add(a, b, sum))
 }
 
 // Makes a move in every row of a block.
@@ -95,11 +96,6 @@ inline fn load(edit rows: [Vector], move: Move, cells: [i32], stride: Size) {
       }
     }
   }
-}
-
-// The totals have the constant first, where a row's cells have it last.
-inline fn Running.column(self, cell: Size) -> Size {
-  if cell + 1 == @plan.kinds.size { 0 } else { cell + 1 }
 }
 
 fn Running.clear(edit self) {
