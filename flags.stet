@@ -97,6 +97,14 @@ pub fn Flags.each_sum(self, plan: Plan, use: fn(Size, Size, i128)) {
   }
 }
 
+// The other has the same plan, and the two together are within `max_blocks` and `max_weight`.
+pub simd fn Flags.merge(edit self, other: Flags) {
+  require other.sums.size == @sums.size, other.pairs.size == @pairs.size
+
+  for index, sum in other.sums { add_multiple(edit @sums[index], sum, 1.0) }
+  for index, weight in other.pairs { @pairs[index] += weight }
+}
+
 pub fn Flags.clear(edit self) {
   @sums.fill([0.0; lanes])
   @pairs.fill(0)

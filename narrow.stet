@@ -43,7 +43,7 @@ pub simd fn Narrow.push(edit self, values: [Int], weight: Int, edit products: Pr
 
 // Adds another block's rows, and its running sums.
 pub fn Narrow.merge(edit self, other: Narrow, edit products: Products) {
-  other.running.add_to(edit products)
+  @running.merge(other.running, edit products)
   @limits.allow_all(other.limits)
   for row in 0..other.size {
     @cells[margin..].chunk(@size, @stride).copy_from(other.cells[margin..].chunk(row, @stride))

@@ -86,6 +86,12 @@ test "flags are exact, however many are set" (
   expect products_of(width, [rows]) == plain_products(width, rows)
 }
 
+test "batches with the same plan are merged exactly" (seed: u64, width: Width) {
+  rows = flagged_rows(seed, width, block_rows + 40, 10)
+  expected = plain_products(width, rows).map(total => total.mul_int(4))
+  expect products_of(width, List.filled(4, rows[..])) == expected
+}
+
 test "flags are exact across several masks and panels" {
   width = each(63, 64, 130)
   rows = flagged_rows(1, width, block_rows + 5, each(8, 100))
@@ -97,7 +103,9 @@ test "the running sums are carried before they could lose a bit" {
   (weight, count) = each((1, block_rows * (max_blocks + 2)), ((1 << weight_bits) - 1, 1000))
   row = Row { values: [-(1 << value_bits), (1 << value_bits) - 1, 2, 1], weight }
   expected = plain_products(4, [row]).map(total => total.mul_int(count))
-  expect products_of(4, [List.filled(count, row)]) == expected
+  rows = List.filled(count, row)
+  expect products_of(4, [rows]) == expected
+  expect products_of(4, rows.chunks(3 * block_rows + 33).list()) == expected
 }
 
 test "outliers are exact, alone and together" (seed: u64, count: Count) {

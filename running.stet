@@ -10,10 +10,14 @@ import ./vector { Vector, lanes }
 // also puts the first variable, which follows the constant, at the start of a cache line.
 pub const margin = 63
 
+// A caller may hold thousands of short batches, so only a longer one keeps its working space.
+const blocks_to_keep_space = 16
+
 pub type Running {
   plan: Plan,
   tiles: Tiles,
   flags: Flags,
+  // The block's values as floats, in their slots.
   groups: List<Group> = [],
   blocks: Size = 0,
   // The sum of the weights' sizes.
@@ -49,13 +53,7 @@ pub simd fn Running.add_block(
     weight += Int(each).abs()
   }
 
-  if @blocks == max_blocks or @weight + weight > max_weight {
-    @add_to(edit products)
-    @clear()
-  }
-
-  @blocks += 1
-  @weight += weight
+  @make_room(1, weight, edit products)
   count = @plan.cells.size.ceil_div(lanes)
   if @groups.size != count { @groups = List.filled(count, [[0.0; lanes]; block_rows]) }
   for move in @plan.moves {
@@ -64,7 +62,18 @@ pub simd fn Running.add_block(
 
   were_sparse = @flags.add(cells[margin..], stride, @groups, weights)
   @tiles.add(@groups, floats[..weights.size])
+  if @blocks < blocks_to_keep_space { @groups = [] }
   were_sparse
+}
+
+pub fn Running.merge(edit self, other: Running, edit products: Products) {
+  if other.plan.kinds == @plan.kinds {
+    @make_room(other.blocks, other.weight, edit products)
+    @tiles.merge(other.tiles)
+    @flags.merge(other.flags)
+  } else {
+    other.add_to(edit products)
+  }
 }
 
 pub fn Running.add_to(self, edit products: Products) {
@@ -98,9 +107,15 @@ inline fn load(edit rows: [Vector], move: Move, cells: [i32], stride: Size) {
   }
 }
 
-fn Running.clear(edit self) {
-  @tiles.clear()
-  @flags.clear()
-  @blocks = 0
-  @weight = 0
+// Counts some more blocks, after carrying the sums into the totals if they couldn't take them.
+fn Running.make_room(edit self, blocks: Size, weight: Size, edit products: Products) {
+  if @blocks + blocks > max_blocks or @weight + weight > max_weight {
+    @add_to(edit products)
+    @tiles.clear()
+    @flags.clear()
+    (@blocks, @weight) = (0, 0)
+  }
+
+  @blocks += blocks
+  @weight += weight
 }

@@ -117,6 +117,19 @@ pub fn Tiles.each_sum(self, use: fn(Size, Size, i128)) {
   }
 }
 
+// The other has the same slots, and the two together are within `max_blocks` and `max_weight`.
+pub simd fn Tiles.merge(edit self, other: Tiles) {
+  require other.sums.size == @sums.size
+
+  for index, sum in other.sums {
+    edit own = @sums[index]
+    for lane in 0..lanes {
+      own.high[lane] += sum.high[lane] - rounder_42
+      own.low[lane] += sum.low[lane]
+    }
+  }
+}
+
 pub fn Tiles.clear(edit self) { @sums.fill(Running {}) }
 
 inline fn multiply<digits, size>(
