@@ -25,6 +25,13 @@ pub type Sums = sums.Sums
 pub type Term = fit.Term
 pub type Variable = layout.Variable
 
+// Fewer variables than this would leave most of a vector empty on the narrow path.
+const least_narrow_width = 6
+
+// After this many rows in succession that aren't narrow, the rest of a stretch isn't even tried.
+const telling_streak = 4
+const wide_stretch = 256
+
 // The weighted sums of every product of two variables. It doesn't keep the rows themselves.
 pub type Totals {
   layout: Layout,
@@ -34,8 +41,10 @@ pub type Totals {
   // Each total is what `products` has, plus the products of the rows that are still in the blocks.
   products: Products,
   narrow: Narrow,
-  // This is for the rows that aren't narrow, and is only made if there's one.
+  // This takes all the other rows, and is only made if there's one.
   block: Box<Block>?,
+  // How many rows in succession have gone to `block`, up to `wide_stretch`.
+  wide_streak: Size,
 }
 
 // Starts with no rows. Weights are scaled integers too, with `weight_places` decimal places.
@@ -48,6 +57,7 @@ pub fn Totals.new(variables: [Variable], weight_places: Size = 0) -> Totals fail
     products: Products.new(variables.size + 1),
     narrow: Narrow.new(variables.size),
     block: none,
+    wide_streak: 0,
   }
 }
 
@@ -130,13 +140,19 @@ fn Totals.check_room(self, changes: Int) {
 inline fn Totals.record(edit self, values: [Int], signed_weight: Int) {
   @rows += signed_weight.sign()
   @changes += 1
-  if not @narrow.push(values, signed_weight, edit @products) { @record_wide(values, signed_weight) }
+  is_worth_trying = values.size >= least_narrow_width and @wide_streak < telling_streak
+  if is_worth_trying and @narrow.push(values, signed_weight, edit @products) {
+    @wide_streak = 0
+  } else {
+    @record_wide(values, signed_weight)
+  }
 }
 
 fn Totals.record_wide(edit self, values: [Int], signed_weight: Int) {
   if @block is none { @block = Box.of(Block.new(values.size)) }
   edit block = @block else panic("it was just made")
   block.push(values, signed_weight, edit @products.wides())
+  @wide_streak = (@wide_streak + 1) % wide_stretch
 }
 
 // Whether a row is valid, and there's room for this many more additions and withdrawals.

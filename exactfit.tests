@@ -2,7 +2,7 @@ import big { Integer }
 import parallel
 import ./edges { edges }
 import ./plain { Row, sum_of_products }
-import ./samples { names, random_rows, totals_of }
+import ./samples { names, random_rows, survey_rows, totals_of }
 
 // Enough for a few blocks.
 type Count = Int where 0 <= it <= 600
@@ -143,10 +143,10 @@ test "totals stay exact up to the most rows that they take" {
 type Step = add(u8) | withdraw(u8) | correct(u8) | merge(u8)
 type Steps = List<Step> where it.size <= 16
 
-test "any mix of changes gives the totals of the rows that remain" (seed: u64, steps: Steps) {
-  var totals = totals_of(2, []), model = List<Row>()
+fn expect_mix_is_exact(width: Size, steps: Steps, fresh_rows: fn(u64) -> List<Row>) {
+  var totals = totals_of(width, []), model = List<Row>()
   for index, step in steps {
-    fresh = random_rows(seed +% u64(index), 2, 256)
+    fresh = fresh_rows(u64(index))
     match step {
       :add(count) => for row in fresh[..count] {
         totals.add(row.values, row.weight)
@@ -161,11 +161,32 @@ test "any mix of changes gives the totals of the rows that remain" (seed: u64, s
         model[at] = fresh[at]
       }
       :merge(count) => {
-        totals.merge(totals_of(2, fresh[..count]))
+        totals.merge(totals_of(width, fresh[..count]))
         model.extend(fresh[..count])
       }
     }
   }
 
-  expect_sums_of(model, 2, totals.sums())
+  expect_sums_of(model, width, totals.sums())
+}
+
+test "any mix of changes gives the totals of the rows that remain" (seed: u64, steps: Steps) {
+  expect_mix_is_exact(2, steps, index => random_rows(seed +% index, 2, 256))
+}
+
+test "so it does for a survey's rows, which take both paths" (seed: u64, steps: Steps) {
+  expect_mix_is_exact(names.size, steps, index => survey_rows(seed +% index, 256))
+}
+
+test "narrow totals stay exact up to the most rows that they take" {
+  rows = survey_rows(each(u64(1), 2, 3), 127)
+  var totals = totals_of(names.size, rows)
+  for _ in 0..56 { totals.merge(copy totals) }
+  full = totals.sums()
+  for a, first in names {
+    for b, second in names {
+      expect full.sum_of_products(first, second).numerator
+        == sum_of_products(rows, a + 1, b + 1).shl(56)
+    }
+  }
 }

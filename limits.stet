@@ -43,15 +43,19 @@ pub inline fn Limits.copy_row(self, values: [Int], edit cells: [i32]) -> Bool {
 
   offsets = @offsets[..values.size]
   forbidden = @forbidden[..values.size]
-  if values.size < chunk {
-    var all = 0
-    for index, value in values {
-      all |= excess(value, offsets[index], forbidden[index])
-      cells[index] = i32.wrap(value)
-    }
-
-    return all == 0
+  if values.size >= chunk { return copy_chunks(values, offsets, forbidden, edit cells) }
+  var found = 0
+  for index, value in values {
+    found |= excess(value, offsets[index], forbidden[index])
+    cells[index] = i32.wrap(value)
   }
+
+  found == 0
+}
+
+simd fn copy_chunks(values: [Int], offsets: [Int], forbidden: [Int], edit cells: [i32]) -> Bool {
+  require values.size >= chunk, cells.size == values.size
+  require offsets.size == values.size, forbidden.size == values.size
 
   // The last chunk overlaps the one before it.
   var found = [0; lanes], at = 0

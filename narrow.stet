@@ -32,7 +32,7 @@ pub fn Narrow.new(width: Size) -> Narrow {
 }
 
 // Returns false, and adds nothing, if the row isn't narrow. A negative weight takes it away.
-pub simd fn Narrow.push(edit self, values: [Int], weight: Int, edit products: Products) -> Bool {
+pub inline fn Narrow.push(edit self, values: [Int], weight: Int, edit products: Products) -> Bool {
   start = margin + @size * @stride + 1
   is_in_range = @limits.copy_row(values, edit @cells[start..start + values.size])
     and -@limits.weight < weight < @limits.weight

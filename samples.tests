@@ -4,7 +4,8 @@ import random
 import ./exactfit { Fraction, Sums, Totals, Variable }
 import ./plain { Ratio, Row, ratio }
 
-pub const names: List<Text> = ["a", "b", "c", "d", "e"]
+pub const names: List<Text> =
+  ["a", "b", "c", "d", "e"] + ["f", "g", "h", "i", "j", "k", "l", "m", "n", "o", "p", "q", "r"]
 
 // Totals of the first few variables above, which have no decimal places.
 pub fn totals_of(width: Size, rows: [Row]) -> Totals {
@@ -21,6 +22,33 @@ pub fn random_rows(seed: u64, width: Size, count: Size) -> List<Row> {
   List.filled_by(count, _ => Row {
     values: shifts.map(shift => Int.wrap(rng.next()) >> shift),
     weight: Int(rng.next() >> weight_shift),
+  })
+}
+
+// Rows of every variable, like a survey's: nine amounts with some outliers, four counts, and an
+// indicator for each of five regions. In some samples, runs of rows are too wide to be narrow.
+pub fn survey_rows(seed: u64, count: Size) -> List<Row> {
+  var rng = random.new(seed), wide_run = 0
+  has_wide_runs = rng.below(2) == 0
+  List.filled_by(count, _ => {
+    wide_run = if has_wide_runs and rng.below(40) == 0 {
+      rng.below(7)
+    } else {
+      max(0, wide_run - 1)
+    }
+
+    amounts = List.filled_by(9, _ => {
+      shift = if rng.below(50) == 0 { rng.below(34) } else { rng.between(34, 63) }
+      Int.wrap(rng.next()) >> shift
+    })
+
+    region = rng.below(5)
+    Row {
+      values: amounts
+        + List.filled_by(4, _ => rng.below(1000))
+        + List.filled_by(5, i => Int(i == region)),
+      weight: rng.below(if wide_run > 0 { 1 << 40 } else { 2_000_000 }),
+    }
   })
 }
 

@@ -3,7 +3,9 @@
 import random
 import ../exactfit { Fraction, Term }
 import ../plain { Ratio, Row, dot, ratio, without }
-import ../samples { Survey, names, random_rows, ratio_of, survey_of }
+import ../samples { Survey, random_rows, ratio_of, survey_of }
+
+const names: List<Text> = samples.names[..5]
 
 type Count = Int where 1 <= it <= 9
 
