@@ -15,11 +15,18 @@ const mask_cells = 64
 // is a small value's, with the whole weight.
 const weight_step = 1 << 11
 
-// A flag that's set. The flags are numbered in the order of their cells.
-data Mark { row: u32 where it < block_rows, flag: u32 }
+// A flag that's set in a row, and where its sums start.
+data Mark { row: u8 where it < block_rows, first_sum: Size }
 
-// Which of 64 variables are flags, and their numbers.
-type Word { filter: u64 = 0, numbers: [u32; mask_cells] = [0; mask_cells] }
+// The flags are numbered in the order of their cells. Each has a pair with every earlier one.
+data Flag { number: Size = 0, first_pair: Size = 0, first_sum: Size = 0 }
+
+// The flags among 64 variables, and which of them are set in each row of the latest block.
+type Word {
+  filter: u64 = 0,
+  flags: [Flag; mask_cells] = [Flag {}; mask_cells],
+  masks: [u64; block_rows] = [0; block_rows],
+}
 
 pub type Flags {
   cells: List<Size>,
@@ -32,30 +39,33 @@ pub type Flags {
   // The weight of the rows where two different flags are both set.
   pairs: List<Int>,
   // Space that's reused from one block to the next.
-  masks: List<u64>,
   marks: List<Mark> = [],
 }
 
 pub fn Flags.new(plan: Plan) -> Flags {
-  var cells = List<Size>(), words = List<Word>()
+  large_groups = plan.count(:large).ceil_div(lanes)
+  sums_per_flag = 2 * large_groups + plan.count(:small).ceil_div(lanes)
+  var cells = List<Size>(), words = List.filled((plan.kinds.size - 1).ceil_div(mask_cells), Word {})
   for index, kind in plan.kinds[1..] {
-    if index % mask_cells == 0 { words.push(Word {}) }
     if kind is not :flag { continue }
     edit word = words[index / mask_cells]
     word.filter |= u64(1) << (index % mask_cells)
-    word.numbers[index % mask_cells] = u32(cells.size)
+    word.flags[index % mask_cells] = Flag {
+      number: cells.size,
+      first_pair: pairs_among(cells.size),
+      first_sum: cells.size * sums_per_flag,
+    }
+
     cells.push(index + 1)
   }
 
-  large_groups = plan.count(:large).ceil_div(lanes)
-  sums_per_flag = 2 * large_groups + plan.count(:small).ceil_div(lanes)
+  sums = List.filled(cells.size * sums_per_flag, [0.0; lanes])
   Flags {
-    sums: List.filled(cells.size * sums_per_flag, [0.0; lanes]),
-    pairs: List.filled(first_pair(u32(cells.size)), 0),
-    masks: List.filled(block_rows * words.size, 0),
+    pairs: List.filled(pairs_among(cells.size), 0),
     cells,
     words,
     large_groups,
+    sums,
     sums_per_flag,
   }
 }
@@ -64,10 +74,24 @@ pub fn Flags.new(plan: Plan) -> Flags {
 // A mask is read across the last row's end, so `cells` has to go on after it.
 pub fn Flags.add(edit self, cells: [i32], stride: Size, groups: [Group], weights: [i32]) -> Bool {
   if @cells.is_empty() { return true }
-  count = find_masks(edit @masks[..weights.size * @words.size], @words, cells[1..], stride)
-  @marks.grow_to(count, Mark { row: 0, flag: 0 })
-  list_marks(edit @marks, edit @pairs, @masks, @words, weights)
-  @add_marks(count, groups, weights)
+  var count = 0
+  for index, edit word in @words {
+    count += find_set(
+      edit word.masks[..weights.size],
+      word.filter,
+      cells[1 + index * mask_cells..],
+      stride,
+    )
+  }
+
+  @marks.grow_to(count, Mark { row: 0, first_sum: 0 })
+  var listed = 0
+  for index, word in @words {
+    listed += word.list(edit @marks[listed..], edit @pairs, weights)
+    for earlier in @words[..index] { word.pair_with(earlier, edit @pairs, weights) }
+  }
+
+  add_marks(edit @sums, @marks[..count], groups, @large_groups, weights)
   count <= block_rows * (3 + @cells.size / 6)
 }
 
@@ -92,7 +116,7 @@ pub fn Flags.each_sum(self, plan: Plan, use: fn(Size, Size, i128)) {
     }
 
     for earlier in 0..flag {
-      use(cell, @cells[earlier], @pairs[first_pair(u32(flag)) + earlier])
+      use(cell, @cells[earlier], @pairs[pairs_among(flag) + earlier])
     }
   }
 }
@@ -110,98 +134,107 @@ pub fn Flags.clear(edit self) {
   @pairs.fill(0)
 }
 
-// Finds each row's masks of the flags that are set, and returns how many are.
-simd fn find_masks(edit found: [u64], words: [Word], cells: [i32], stride: Size) -> Size {
-  var count = 0
-  rows = found.size / max(1, words.size)
-  for index, word in words {
-    filter = word.filter
-    for row in 0..rows {
-      some_cells = cells[row * stride + index * mask_cells..][..mask_cells]
-      var mask: u64 = 0
-      for part in 0..4 {
-        mask |= u64(masks.bitmask_x16(k => some_cells[16 * part + k] == 1)) << (16 * part)
-      }
+fn pairs_among(flags: Size) -> Size { flags * (flags - 1) / 2 }
 
-      found[row * words.size + index] = mask & filter
-      count += (mask & filter).count_ones()
+// Finds the flags that are set in each row, and returns how many are.
+simd fn find_set(edit found: [u64], filter: u64, cells: [i32], stride: Size) -> Size {
+  var count = 0
+  for row in 0..found.size {
+    own = cells[row * stride..row * stride + mask_cells]
+    var mask: u64 = 0
+    for part in 0..4 {
+      // Without this copy, the comparisons are made one at a time.
+      var values = [i32(0); 16]
+      for lane in 0..16 { values[lane] = own[16 * part + lane] }
+      mask |= u64(masks.bitmask_x16(lane => values[lane] == 1)) << (16 * part)
+    }
+
+    found[row] = mask & filter
+    count += (mask & filter).count_ones()
+  }
+
+  count
+}
+
+// Makes a mark for each flag that's set, and returns how many that is. It also adds a row's weight
+// for each two of them.
+simd fn Word.list(self, edit marks: [Mark], edit pairs: [Int], weights: [i32]) -> Size {
+  require weights.size <= block_rows
+
+  hint.no_inline()
+  var count = 0
+  for row, weight in weights {
+    var rest = @masks[row]
+    while rest != 0 {
+      flag = @flags[masks.first_set_bit(rest)]
+      marks[count] = Mark { row: u8(row), first_sum: flag.first_sum }
+      count += 1
+      rest = masks.clear_first_set_bit(rest)
+      @add_pairs(flag, rest, edit pairs, weight)
     }
   }
 
   count
 }
 
-// Lists the flags that are set, and adds a row's weight for each two of its own.
-simd fn list_marks(
-  edit marks: [Mark],
-  edit pairs: [Int],
-  found: [u64],
-  words: [Word],
-  weights: [i32],
-) {
-  require weights.size <= block_rows
-
-  hint.no_inline()
-  var count = 0, at = 0
+// Adds a row's weight for each two flags that are set, where one is in an earlier word.
+simd fn Word.pair_with(self, earlier: Word, edit pairs: [Int], weights: [i32]) {
   for row, weight in weights {
-    first = count
-    for word in words {
-      var mask = found[at]
-      while mask != 0 {
-        flag = word.numbers[masks.first_set_bit(mask)]
-        marks[count] = Mark { row: u32(row), flag }
-        for earlier in first..count { pairs[first_pair(flag) + marks[earlier].flag] += weight }
-        count += 1
-        mask = masks.clear_first_set_bit(mask)
-      }
-
-      at += 1
+    var rest = earlier.masks[row]
+    while rest != 0 {
+      @add_pairs(earlier.flags[masks.first_set_bit(rest)], @masks[row], edit pairs, weight)
+      rest = masks.clear_first_set_bit(rest)
     }
   }
 }
 
-simd fn Flags.add_marks(edit self, count: Size, groups: [Group], weights: [i32]) {
-  require weights.size <= block_rows
-
-  hint.no_inline()
-  var whole_weights = [[0.0; block_rows]; 1], parts = [[0.0; block_rows]; 2]
-  for row, weight in weights { whole_weights[0][row] = F64(weight) }
-  for row, weight in whole_weights[0] {
-    parts[0][row] = (weight + rounder * F64(weight_step)) - rounder * F64(weight_step)
-    parts[1][row] = weight - parts[0][row]
+inline fn Word.add_pairs(self, earlier: Flag, later: u64, edit pairs: [Int], weight: Int) {
+  var rest = later
+  while rest != 0 {
+    pairs[@flags[masks.first_set_bit(rest)].first_pair + earlier.number] += weight
+    rest = masks.clear_first_set_bit(rest)
   }
-
-  marks = @marks[..count]
-  add_groups(edit @sums[..], @sums_per_flag, marks, groups[..@large_groups], parts)
-  add_groups(
-    edit @sums[2 * @large_groups..],
-    @sums_per_flag,
-    marks,
-    groups[@large_groups..],
-    whole_weights,
-  )
 }
 
+// Adds each marked row's weighted values to its flag's sums.
+simd fn add_marks(
+  edit sums: [Vector],
+  marks: [Mark],
+  groups: [Group],
+  large: Size,
+  weights: [i32],
+) {
+  require weights.size <= block_rows
+
+  var unsplit = [[0.0; block_rows]; 1], split = [[0.0; block_rows]; 2]
+  for row, weight in weights { unsplit[0][row] = F64(weight) }
+  for row, weight in unsplit[0] {
+    split[0][row] = (weight + rounder * F64(weight_step)) - rounder * F64(weight_step)
+    split[1][row] = weight - split[0][row]
+  }
+
+  add_groups(edit sums, marks, groups[..large], split)
+  add_groups(edit sums[2 * large..], marks, groups[large..], unsplit)
+}
+
+// Takes two groups in each pass over the marks.
 inline fn add_groups<parts>(
   edit sums: [Vector],
-  step: Size,
   marks: [Mark],
   groups: [Group],
   weights: [[F64; block_rows]; parts],
 ) {
   for first in 0..groups.size by 2 {
-    edit later = sums[first * parts..]
     if first + 1 < groups.size {
-      add_rows<parts, 2>(edit later, u32(step), marks, groups[first..first + 2], weights)
+      add_rows<parts, 2>(edit sums[first * parts..], marks, groups[first..first + 2], weights)
     } else {
-      add_rows<parts, 1>(edit later, u32(step), marks, groups[first..first + 1], weights)
+      add_rows<parts, 1>(edit sums[first * parts..], marks, groups[first..first + 1], weights)
     }
   }
 }
 
 inline fn add_rows<parts, count>(
   edit sums: [Vector],
-  step: u32,
   marks: [Mark],
   groups: [Group],
   weights: [[F64; block_rows]; parts],
@@ -209,8 +242,7 @@ inline fn add_rows<parts, count>(
   require groups.size == count
 
   for mark in marks {
-    start = Int(mark.flag) * Int(step)
-    edit own = sums[start..start + parts * count]
+    edit own = sums[mark.first_sum..mark.first_sum + parts * count]
     for group in 0..count {
       values = groups[group][mark.row]
       for part in 0..parts {
@@ -219,9 +251,6 @@ inline fn add_rows<parts, count>(
     }
   }
 }
-
-// Where a flag's pairs with the earlier ones start.
-inline fn first_pair(flag: u32) -> Int { (Int(flag) * (Int(flag) - 1)) >> 1 }
 
 inline fn add_multiple(edit sums: Vector, values: Vector, weight: F64) {
   for lane in 0..lanes { sums[lane] = values[lane].mul_add(weight, sums[lane]) }
