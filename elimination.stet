@@ -18,7 +18,7 @@ pub type Elimination {
 // The matrix is square. Fails unless it's positive semidefinite, as the sums of real rows always
 // are.
 pub fn eliminate(take matrix: Matrix) -> Elimination fails Problem {
-  tested claim if succeeds { result.matrix == old matrix }
+  claim if succeeds { result.matrix == old matrix }
 
   quick = if matrix.size >= least_for_residues { bareiss_residues.eliminate(matrix) } else { none }
   outcome = quick else bareiss.eliminate(matrix)
@@ -30,7 +30,7 @@ pub fn eliminate(take matrix: Matrix) -> Elimination fails Problem {
 // The elimination isn't proved, so its answer is put back into the original equations. That takes
 // far less time than finding it did.
 pub fn Elimination.project(self, target: Size) -> Projection {
-  tested claim result.solves(@matrix, target)
+  claim result.solves(@matrix, target)
 
   projection = @fits[target] else panic("the column has a fit")
   if not projection.is_solution(@matrix, target) { panic("the fit solves the normal equations") }
@@ -39,7 +39,7 @@ pub fn Elimination.project(self, target: Size) -> Projection {
 
 // Returns the fit of a column if the columns before it explain it exactly, and otherwise none.
 pub fn Elimination.dependence(self, target: Size) -> Projection? {
-  tested claim if result is some(found) {
+  claim if result is some(found) {
     found.solves(@matrix, target) and found.residual.value() == 0
   }
 

@@ -64,8 +64,8 @@ pub fn Totals.new(variables: [Variable], weight_places: Size = 0) -> Totals fail
 // Adds a row, which has a value for each variable, in order. The weight has no default, since what
 // stands for 1 depends on the weights' places.
 pub fn Totals.add(edit self, values: [Int], weight: Int) fails Problem {
-  tested claim succeeds == (old self).accepts(values, weight, 1)
-  tested claim if fails { identical(self, old self) }
+  claim succeeds == (old self).accepts(values, weight, 1)
+  claim if fails { identical(self, old self) }
 
   @check_row(values, weight)
   @check_room(1)
@@ -75,8 +75,8 @@ pub fn Totals.add(edit self, values: [Int], weight: Int) fails Problem {
 // Takes away a row, given the values and the weight that it was added with. The row may be in
 // another batch, which is merged with this one later.
 pub fn Totals.withdraw(edit self, values: [Int], weight: Int) fails Problem {
-  tested claim succeeds == (old self).accepts(values, weight, 1)
-  tested claim if fails { identical(self, old self) }
+  claim succeeds == (old self).accepts(values, weight, 1)
+  claim if fails { identical(self, old self) }
 
   @check_row(values, weight)
   @check_room(1)
@@ -91,10 +91,10 @@ pub fn Totals.correct(
   new_values: [Int],
   new_weight: Int,
 ) fails Problem {
-  tested claim succeeds
+  claim succeeds
     == ((old self).accepts(old_values, old_weight, 2)
       and (old self).accepts(new_values, new_weight, 2))
-  tested claim if fails { identical(self, old self) }
+  claim if fails { identical(self, old self) }
 
   @check_row(old_values, old_weight)
   @check_row(new_values, new_weight)
@@ -106,8 +106,8 @@ pub fn Totals.correct(
 // Takes in another batch's additions and withdrawals. It has to have the same variables in the same
 // order, and the same places, or the totals would mix different quantities.
 pub fn Totals.merge(edit self, batch: Totals) fails Problem {
-  tested claim succeeds == (batch.layout == old @layout and old @changes + batch.changes < 1 << 63)
-  tested claim if fails { identical(self, old self) }
+  claim succeeds == (batch.layout == old @layout and old @changes + batch.changes < 1 << 63)
+  claim if fails { identical(self, old self) }
 
   if batch.layout != @layout { fail Problem.different_layout }
   @check_room(batch.changes)

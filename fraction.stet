@@ -52,7 +52,7 @@ type Positive = Int where it > 0
 pub fn over_product(take numerator: Integer, factors: [Int]) -> Fraction {
   require every factor in factors { factor > 0 }
 
-  tested claim result.numerator.value() * product(factors, factors.size)
+  claim result.numerator.value() * product(factors, factors.size)
     == old numerator.value() * result.denominator.value()
 
   var top = numerator, bottom = Integer.from_int(1)

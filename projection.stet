@@ -11,7 +11,7 @@ pub type Matrix = List<List<Integer>>
 pub data Projection { factors: List<Integer>, residual: Integer, denominator: Integer }
 
 pub fn Projection.is_solution(self, matrix: Matrix, target: Size) -> Bool {
-  tested claim if result { @solves(matrix, target) }
+  claim if result { @solves(matrix, target) }
 
   if @factors.size != target or @denominator.sign() <= 0 { return false }
   gaps = spare_cores.filled_by(target, target + 1, row => @measure_gap(matrix[row]))
@@ -19,7 +19,7 @@ pub fn Projection.is_solution(self, matrix: Matrix, target: Size) -> Bool {
 }
 
 fn Projection.measure_gap(self, row: [Integer]) -> Integer {
-  tested claim row.size > @factors.size and result.value() == @gap(row)
+  claim row.size > @factors.size and result.value() == @gap(row)
 
   var gap = row[@factors.size].mul(@denominator)
   for column, factor in @factors {

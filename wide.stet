@@ -31,7 +31,7 @@ pub fn Wide.add_at(edit self, place: Place, amount: Int) {
 }
 
 pub fn Wide.add_i128(edit self, amount: i128) {
-  tested claim @value() == (old self).value() + amount
+  claim @value() == (old self).value() + amount
 
   // It goes in as three parts of two digits each, so that no word moves far.
   step = i128(base * base)
