@@ -99,8 +99,11 @@ test "flags are exact across several masks and panels" {
 }
 
 test "the running sums are carried before they could lose a bit" {
-  // The first runs out of blocks, and the second out of weight.
-  (weight, count) = each((1, block_rows * (max_blocks + 2)), ((1 << weight_bits) - 1, 1000))
+  // The light weights run out of blocks, and the heavy ones out of weight. Each is the worst for
+  // some way of cutting a weight in two.
+  top = 1 << weight_bits
+  weight = each(1, 1023, 2047, top - 2048, top - 512, top - 1)
+  count = if weight < 2048 { 2 * block_rows * (max_blocks + 1) } else { 1000 }
   row = Row { values: [-(1 << value_bits), (1 << value_bits) - 1, 2, 1], weight }
   expected = plain_products(4, [row]).map(total => total.mul_int(count))
   rows = List.filled(count, row)

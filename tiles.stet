@@ -30,7 +30,7 @@ pub type Group = [Vector; block_rows]
 
 // A running sum for each lane, which is high - rounder_42 + low. So `high` keeps the multiples of
 // 2^42, and each digit's sum leaves at most 2^41 for `low`.
-type Running { high: Vector = [rounder_42; lanes], low: Vector = [0.0; lanes] }
+type Sum { high: Vector = [rounder_42; lanes], low: Vector = [0.0; lanes] }
 
 // A tile multiplies a group's weighted values, in `digits` digits, by `size` columns that start at
 // the group `right`. A rotating tile pairs a group with itself, turned by 0 to 4 lanes, which takes
@@ -41,7 +41,7 @@ const rotations = 5
 
 // The running sums of the products of every two columns. The large columns have the first slots,
 // and the small ones start a new group.
-pub type Tiles { tiles: List<Tile>, sums: List<Running> }
+pub type Tiles { tiles: List<Tile>, sums: List<Sum> }
 
 // How many bits a small column's values can have, if the weights have this many. Two small values
 // and a weight then need only one digit, and a small one and a large one need two.
@@ -58,7 +58,7 @@ pub fn Tiles.new(large: Size, small: Size) -> Tiles {
   }
 
   for left in first_small..end.ceil_div(lanes) { cover(edit tiles, left, left, end, 1) }
-  Tiles { sums: List.filled(tiles.sum(tile => tile.size), Running {}), tiles }
+  Tiles { sums: List.filled(tiles.sum(tile => tile.size), Sum {}), tiles }
 }
 
 // Adds tiles for the slots from the group `first` up to `end`. The registers hold 24 sums.
@@ -130,14 +130,14 @@ pub simd fn Tiles.merge(edit self, other: Tiles) {
   }
 }
 
-pub fn Tiles.clear(edit self) { @sums.fill(Running {}) }
+pub fn Tiles.clear(edit self) { @sums.fill(Sum {}) }
 
 inline fn multiply<digits, size>(
   left: [Vector],
   right: [Vector],
   next: [Vector],
   weights: [F64],
-  edit sums: [Running],
+  edit sums: [Sum],
 ) {
   require weights.size <= block_rows, sums.size == size
   require left.size == block_rows, right.size == block_rows, next.size == block_rows
@@ -191,7 +191,7 @@ inline fn weighted_digits<digits>(values: Vector, weight: F64) -> [Vector; 3] {
 }
 
 // `high` is far larger than an amount, so what its addition rounds off can be found exactly.
-inline fn Running.add(edit self, amounts: Vector) {
+inline fn Sum.add(edit self, amounts: Vector) {
   for lane in 0..lanes {
     high = @high[lane] + amounts[lane]
     @low[lane] += amounts[lane] - (high - @high[lane])
@@ -199,6 +199,6 @@ inline fn Running.add(edit self, amounts: Vector) {
   }
 }
 
-inline fn Running.total(self, lane: Size) -> i128 {
+inline fn Sum.total(self, lane: Size) -> i128 {
   i128(whole((@high[lane] - rounder_42) / F64(1 << 42))) * (1 << 42) + whole(@low[lane])
 }
