@@ -1,7 +1,6 @@
 // Sums the products that have a *flag* in them, which is a column of 0s and 1s such as a region's
 // indicator. Few flags are set in any row, so this only visits those that are.
 
-import hint
 import masks
 import ./plan { Plan }
 import ./tiles { Group, block_rows }
@@ -161,7 +160,6 @@ simd fn find_set(edit found: [u64], filter: u64, cells: [i32], stride: Size) -> 
 simd fn Word.list(self, edit marks: [Mark], edit pairs: [Int], weights: [i32]) -> Size {
   require weights.size <= block_rows
 
-  hint.no_inline()
   var count = 0
   for row, weight in weights {
     var rest = @masks[row]

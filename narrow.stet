@@ -4,7 +4,6 @@
 // Rows wait in a block, as 32-bit cells. A full block's products go to running sums of a word or
 // two, which are only carried into the totals once in thousands of rows.
 
-import hint
 import masks
 import ./limits { Limits, chunk, is_narrow }
 import ./products { Products }
@@ -67,7 +66,6 @@ inline fn Narrow.keep_row(edit self, weight: i32, edit products: Products) {
 // ones. Every product with an outlier in it is added now, which leaves 0 in the outlier's cell.
 // Returns false, and adds nothing, if an outlier is too large for that, or there are too many.
 simd fn Narrow.admit(edit self, values: [Int], weight: Int, edit products: Products) -> Bool {
-  hint.no_inline()
   if not -(1 << weight_bits) < weight < 1 << weight_bits { return false }
   @limits.allow_weight(weight)
   var outliers = List<(Size, Int)>()
@@ -98,7 +96,6 @@ simd fn Narrow.admit(edit self, values: [Int], weight: Int, edit products: Produ
 }
 
 fn Narrow.add_block(edit self, edit products: Products) {
-  hint.no_inline()
   if @limits.new_kinds() is some(kinds) { @running.adopt(kinds, edit products) }
   were_sparse = @running.add_block(@cells, @stride, @weights[..@size], edit products)
   if not were_sparse { @limits.end_flags() }
