@@ -4,6 +4,7 @@
 - **What does a weight mean to a variance?** The spec doesn't say, and offices differ. So there's no default: the caller names the divisor.
 - **May a weight be negative,** as a calibrated one can be? It's refused. With one, a sum of squares can be zero although the rows aren't, so a variable could be dropped without an exact dependence.
 - **Should withdrawing a row that was never added be refused?** Totals don't keep their rows, so they can't tell, and a batch of corrections has to be able to withdraw what another batch added. The withdrawal is accepted. A statistic is refused if it finds that its totals are impossible, which catches only some such mistakes.
+- **Does the spec's fraction-free elimination have to use ordinary big integers?** It's taken not to. A large matrix goes through the same steps and gives the same determinants, but holds each as its residues by many primes.
 
 ## What must always hold
 1. Every total is the exact sum over the rows, however large the values are and however many rows there are.

@@ -61,21 +61,37 @@ Each number is a `Fraction`. Its `round(places)` gives a `Figure`, which prints 
 A predictor is dropped if it's an exact combination of the intercept and the predictors before it, so list first the ones that you'd rather keep. Relations are reported unrounded. A refused call fails with a `Problem` (problem.stet).
 
 ## Speed
-Rows are multiplied 256 at a time, as 27-bit digits in vector registers, and each column takes only the digits that its values need. Memory doesn't grow with the rows. These times are from bench/main.stet on a Xeon with AVX-512. Adding uses one core, and a large elimination uses them all, which here was four.
+bench/survey.stet is a year of a business survey: 10 million rows of 60 variables in 2,000 batches, and then 50 revisions that each publish every mean, every covariance and a regression. These times are from a four-core 2 GHz Xeon with AVX-512, whose speed drifted by a fifth from run to run. With only AVX2, the first line takes 2.6 s.
+
+| The batches are | To add the rows | In all | Memory |
+|-|-:|-:|-:|
+| Merged as each is filled | 1.4 s | 1.7 s | 11 MB |
+| All kept until the end | 1.5 s | 1.9 s | 150 MB |
+| Filled on four cores, and all kept | 0.45 s | 0.75 s | 150 MB |
+
+Adding to one batch uses one core, and a large regression uses them all. Memory doesn't grow with the rows. A batch of that survey takes about 75 KB, or 750 KB once it has rows that aren't narrow.
+
+- **Narrow rows are the quickest** (narrow.stet). Those have six or more variables, a weight below 2^27, and values within 2^29. One value in eight can be larger, if it still fits in an Int when it's weighted. They're multiplied in floats, as digits that are too short ever to round, and a variable that's always 0 or 1 costs little where it's 0.
+- **Any other row** is multiplied as 27-bit digits in integers (block.stet).
+- **The elimination is Bareiss's.** From ten columns up, its determinants are held as residues by many primes (bareiss_residues.stet). If one of the primes happens to divide a pivot, which at 60 variables is about one regression in 8,000, it's redone in plain big integers (bareiss.stet). That takes 45 ms there, and 22 s at 250 variables.
+
+These times are from bench/main.stet.
 
 | Variables | Bits in a value, and a weight | To add a row | To solve |
 |-:|-:|-:|-:|
-| 4 | 24, 1 | 21 ns | 0.1 ms |
-| 16 | 32, 16 | 135 ns | 2 ms |
-| 16 | 64, 63 | 360 ns | 4 ms |
-| 100 | 32, 16 | 3 µs | 0.5 s |
-| 250 | 32, 16 | 30 µs | 25 s |
+| 4 | 24, 1 | 23 ns | 0.05 ms |
+| 16 | 28, 16 | 60 ns | 0.7 ms |
+| 16 | 32, 16 | 165 ns | 0.8 ms |
+| 16 | 64, 63 | 410 ns | 1.5 ms |
+| 100 | 28, 16 | 1.3 µs | 20 ms |
+| 100 | 32, 16 | 2.4 µs | 25 ms |
+| 250 | 32, 16 | 20 µs | 0.4 s |
 
 ## What's proved, and what's tested
 **Proved,** for calls that return:
 - `round` gives the fraction's exact value, rounded once by the rule that you chose. Printing the digits is only tested.
 - `add`, `withdraw`, `correct` and `merge` refuse exactly the calls with a wrong width, a negative weight, different variables or places, or too many changes. A refused call changes nothing.
-- Adding to one multiword total, merging two and making the delayed carries lose nothing. Working out the products that go into them is only tested.
+- Adding to the widest part of a total (wide.stet), merging two of those and making their carries lose nothing. Working out the products is only tested, and so are the floats and 128-bit words that hold a narrow row's share of a total.
 
 **Checked on every call,** with a panic if it fails, by checks that are proved:
 - The solution that the elimination finds satisfies the normal equations of its totals exactly.
@@ -83,6 +99,7 @@ Rows are multiplied 256 at a time, as 27-bit digits in vector registers, and eac
 - Reducing a fraction to lowest terms keeps its value.
 
 **Only tested,** on generated and extreme inputs, against plain big-integer arithmetic on the rows:
-- Every total is exact, withdrawing a row restores them all, and merged batches equal a single pass. test/census.sh also runs five million rows through the real vector instructions.
-- Means, variances and covariances are right, and a fit is the least-squares one in the variables' own units.
+- Every total is exact, withdrawing a row restores them all, and merged batches equal a single pass. test/census.sh also runs five million rows of each kind through the real vector instructions, and test/survey.sh checks a whole survey's figures.
+- Means, variances and covariances are right, and are refused just when an elimination would refuse their totals.
+- The elimination gives the same numbers on residues as in big integers, and a fit is the least-squares one in the variables' own units.
 - Every redundant variable is found, and each relation holds on every row.
