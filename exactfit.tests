@@ -190,3 +190,17 @@ test "narrow totals stay exact up to the most rows that they take" {
     }
   }
 }
+
+test "batches that are each as heavy as the floats allow are merged exactly" {
+  // The first variable is a flag. Once these weights are split, its sums with the others are odd
+  // multiples of their unit, and three batches' worth would need 54 bits.
+  values = [1] + List.filled_by(5, index => (1 << 29) - 1 - 2 * index)
+  rows = List.filled(127, Row { values, weight: (1 << 27) - 2049 })
+    + [Row { values, weight: (1 << 27) - 1 }]
+  batch = totals_of(6, rows)
+  var totals = copy batch
+  for times in 2..=5 {
+    totals.merge(batch)
+    expect_sums_of(rows.repeat(times), 6, totals.sums())
+  }
+}
