@@ -1,0 +1,33 @@
+// The words that the claims about totals are written in. None of this is built.
+
+// Two columns, which may be the same one. Column 0 is the constant 1, and the variables follow it.
+pub spec data Pair { later: Int, earlier: Int } where 0 <= earlier <= later
+
+pub spec fn Pair.of_columns(a: Int, b: Int) -> Pair {
+  require a >= 0, b >= 0
+
+  Pair { later: max(a, b), earlier: min(a, b) }
+}
+
+pub spec fn Pair.joins(self, a: Int, b: Int) -> Bool {
+  @later == max(a, b) and @earlier == min(a, b)
+}
+
+// Where a pair is in the lower triangle of a matrix, if that's listed a row at a time.
+pub spec fn Pair.index(self) -> Int { triangle(@later) + @earlier }
+
+// How many pairs this many columns have.
+pub spec fn triangle(columns: Int) -> Int {
+  opaque
+
+  claim result >= 0
+  claim if columns >= 0 { 2 * result == columns * (columns + 1) }
+
+  if columns <= 0 { 0 } else { triangle(columns - 1) + columns }
+}
+
+// No two rows of the triangle overlap, so each pair has an index of its own.
+pub proof fn triangle_grows(a: Int, b: Int) {
+  about triangle(a), triangle(b)
+  claim if 0 <= a < b { triangle(a) + a < triangle(b) }
+}
