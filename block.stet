@@ -56,11 +56,20 @@ fn Scratch.add_products(edit self, columns: [Column], weights: Plane, edit total
   @plain.clear()
   @weighted.clear()
   @spans.clear()
-  for index, column in columns { @spans.push(@plain.push(index, column[..block_rows])) }
+  for index, column in columns {
+    invariant @plain.ends_by(index) and @spans.size == index
+    invariant every span in @spans { @plain.has_factor(span) }
+
+    @spans.push(@plain.push(index, column[..block_rows]))
+  }
 
   // The weights come after every column, so no pair includes them.
   weight_span = @plain.push(columns.size, weights)
-  for index, span in @spans { @weighted.push_product(index, @plain, weight_span, span) }
+  for index, span in @spans {
+    invariant @weighted.ends_by(index)
+
+    @weighted.push_product(index, @plain, weight_span, span)
+  }
 
   @weighted.pad(tile_height)
   @plain.pad(tile_width)
