@@ -28,10 +28,10 @@ pub spec fn are_digits(plane: [Int]) -> Bool {
   every digit in plane { -base <= digit <= base }
 }
 
+pub spec data Position { column: Int, row: Int } where 0 <= row < block_rows
+
 // The number that a column's digits stand for in one row.
-pub spec fn Digits.value(self, column: Int, row: Int) -> Int {
-  @value_in(column, row, @labels.size)
-}
+pub spec fn Digits.value(self, at: Position) -> Int { @value_in(at.column, at.row, @labels.size) }
 
 // The part of that which is in the first `count` planes.
 pub spec fn Digits.value_in(self, column: Int, row: Int, count: Int) -> Int {
@@ -144,6 +144,9 @@ pub simd fn Digits.push_product(edit self, column: Size, factors: Digits, left: 
 // Makes sure that the last planes can be read in a whole group of this size.
 pub fn Digits.pad(edit self, group: Size) {
   claim @labels == old @labels and @has_digits_of(old self)
+  claim every at: Position { @value(at) == (old self).value(at) } by {
+    same_planes_same_value(self, old self, at.column, at.row, @labels.size)
+  }
 
   // Unlike grow_to, this doesn't make a plane of zeros when none is needed.
   while @planes.size < @labels.size + group {

@@ -31,3 +31,13 @@ pub proof fn triangle_grows(a: Int, b: Int) {
   about triangle(a), triangle(b)
   claim if 0 <= a < b { triangle(a) + a < triangle(b) }
 }
+
+// A row's value in one column.
+pub spec fn value_at(values: [Int], column: Int) -> Int {
+  if column == 0 { 1 } else { values.get(column - 1) else 0 }
+}
+
+// What a row adds to a pair's total.
+pub spec fn share(values: [Int], weight: Int, pair: Pair) -> Int {
+  weight * value_at(values, pair.later) * value_at(values, pair.earlier)
+}

@@ -115,3 +115,47 @@ proof fn top_digit_fits(rest: Int, top: Int, place: Int) {
 
   cases place
 }
+
+// A new span adds to its own column's numbers, and leaves the others alone.
+pub proof fn adds_column(digits: Digits, earlier: Digits, column: Int, span: Span) {
+  require digits.extends(earlier, column, span)
+  claim every at: Position {
+    digits.value(at)
+      == earlier.value(at) + if at.column == column { digits.spelled(span, at.row) } else { 0 }
+  } by {
+    same_planes_same_value(digits, earlier, at.column, at.row, span.first)
+    span_adds_value(digits, earlier, column, span, at.column, at.row, span.count)
+  }
+}
+
+proof fn span_adds_value(
+  digits: Digits,
+  earlier: Digits,
+  column: Int,
+  span: Span,
+  at: Int,
+  row: Int,
+  count: Int,
+) {
+  require digits.extends(earlier, column, span), 0 <= count <= span.count
+  claim digits.value_in(at, row, span.first + count)
+    == digits.value_in(at, row, span.first)
+      + if at == column { digits.spelled_to(span, count, row) } else { 0 }
+
+  if count > 0 {
+    span_adds_value(digits, earlier, column, span, at, row, count - 1)
+  }
+
+  cases count
+}
+
+proof fn same_planes_same_value(a: Digits, b: Digits, column: Int, row: Int, count: Int) {
+  require count <= min(a.labels.size, b.labels.size)
+  require every index in 0..count {
+    a.labels[index] == b.labels[index] and a.digit(index, row) == b.digit(index, row)
+  }
+
+  claim a.value_in(column, row, count) == b.value_in(column, row, count)
+
+  if count > 0 { same_planes_same_value(a, b, column, row, count - 1) }
+}
