@@ -3,7 +3,7 @@
 
 import masks
 import ./plan { Plan }
-import ./tiles { Group, block_rows }
+import ./tiles { Group, Load, block_rows }
 import ./vector { Vector, lanes, rounder, whole }
 
 // A mask has a bit for each of this many cells.
@@ -39,9 +39,13 @@ pub type Flags {
   pairs: List<Int>,
   // Space that's reused from one block to the next.
   marks: List<Mark> = [],
+  pub readonly load: ProofOnly<Load> = proof_only(Load {}),
 }
+  claim @load.is_safe()
 
 pub fn Flags.new(plan: Plan) -> Flags {
+  claim result.load == Load {}
+
   large_groups = plan.count(:large).ceil_div(lanes)
   sums_per_flag = 2 * large_groups + plan.count(:small).ceil_div(lanes)
   var cells = List<Size>(), words = List.filled((plan.kinds.size - 1).ceil_div(mask_cells), Word {})
@@ -72,6 +76,10 @@ pub fn Flags.new(plan: Plan) -> Flags {
 // Adds a block's products, and returns whether few enough flags were set for that to be quick.
 // A mask is read across the last row's end, so `cells` has to go on after it.
 pub fn Flags.add(edit self, cells: [i32], stride: Size, groups: [Group], weights: [i32]) -> Bool {
+  proved require @load.plus(Load.of_block(weights)).is_safe()
+  claim @load == (old @load).plus(Load.of_block(weights))
+
+  @load = proof_only(@load.plus(Load.of_block(weights)))
   if @cells.is_empty() { return true }
   var count = 0
   for index, edit word in @words {
@@ -120,15 +128,21 @@ pub fn Flags.each_sum(self, plan: Plan, use: fn(Size, Size, i128)) {
   }
 }
 
-// The other has the same plan, and the two together are within `max_blocks` and `max_weight`.
+// The other has the same plan.
 pub simd fn Flags.merge(edit self, other: Flags) {
   require other.sums.size == @sums.size, other.pairs.size == @pairs.size
+  proved require @load.plus(other.load).is_safe()
+  claim @load == (old @load).plus(other.load)
 
+  @load = proof_only(@load.plus(other.load))
   for index, sum in other.sums { add_multiple(edit @sums[index], sum, 1.0) }
   for index, weight in other.pairs { @pairs[index] += weight }
 }
 
 pub fn Flags.clear(edit self) {
+  claim @load == Load {}
+
+  @load = proof_only(Load {})
   @sums.fill([0.0; lanes])
   @pairs.fill(0)
 }

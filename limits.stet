@@ -3,7 +3,7 @@
 // soon stop changing.
 
 import ./plan { Kind }
-import ./tiles { small_bits, value_bits }
+import ./tiles { small_bits, value_bits, weight_bits }
 import ./vector { lanes }
 
 // The cells in a vector.
@@ -18,6 +18,9 @@ pub type Limits {
   pub readonly weight: Size = 1,
   has_grown: Bool = true,
 }
+  claim is_power_of_two(@weight) and @weight <= 1 << weight_bits
+
+spec fn is_power_of_two(number: Int) -> Bool { 0 < number < 1 << 62 and number & (number - 1) == 0 }
 
 pub fn Limits.new(width: Size) -> Limits {
   Limits { offsets: List.filled(width, 0), forbidden: List.filled(width, ~1) }
@@ -92,6 +95,8 @@ pub fn Limits.allow(edit self, index: Size, value: Int) {
 }
 
 pub fn Limits.allow_weight(edit self, weight: Int) {
+  proved require weight.abs() < 1 << weight_bits
+
   if weight.abs() < @weight { return }
   @weight = 1 << weight.abs().bit_width()
   @has_grown = true

@@ -22,6 +22,7 @@ pub type Narrow {
   limits: Limits,
   running: Running,
 }
+  claim every weight in @weights { Int(weight).abs() < 1 << weight_bits }
 
 pub fn Narrow.new(width: Size) -> Narrow {
   stride = (width + 1).round_up(chunk)
@@ -57,6 +58,8 @@ pub fn Narrow.finish(take self, edit products: Products) {
 }
 
 inline fn Narrow.keep_row(edit self, weight: i32, edit products: Products) {
+  proved require Int(weight).abs() < 1 << weight_bits
+
   @weights[@size] = weight
   @size += 1
   if @size == block_rows { @add_block(edit products) }
@@ -66,6 +69,8 @@ inline fn Narrow.keep_row(edit self, weight: i32, edit products: Products) {
 // ones. Every product with an outlier in it is added now, which leaves 0 in the outlier's cell.
 // Returns false, and adds nothing, if an outlier is too large for that, or there are too many.
 simd fn Narrow.admit(edit self, values: [Int], weight: Int, edit products: Products) -> Bool {
+  claim if result { weight.abs() < 1 << weight_bits }
+
   if not -(1 << weight_bits) < weight < 1 << weight_bits { return false }
   @limits.allow_weight(weight)
   var outliers = List<(Size, Int)>()

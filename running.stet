@@ -3,7 +3,7 @@
 import ./flags { Flags }
 import ./plan { Kind, Move, Plan }
 import ./products { Products }
-import ./tiles { Group, Tiles, block_rows, max_blocks, max_weight }
+import ./tiles { Group, Load, Tiles, block_rows, max_blocks, max_weight, weight_bits }
 import ./vector { Vector, lanes }
 
 // A block's cells have this many more on each side, since vectors are read across their ends. It
@@ -23,6 +23,11 @@ pub type Running {
   // The sum of the weights' sizes.
   weight: Size = 0,
 }
+  // The counts cover all that the floats have been given.
+  claim @tiles.load == @flags.load
+    and @tiles.load.blocks <= @blocks
+    and @tiles.load.weight <= @weight
+  claim @blocks <= max_blocks and @weight <= max_weight
 
 pub fn Running.new(take kinds: List<Kind>) -> Running {
   plan = Plan.new(kinds)
@@ -46,14 +51,10 @@ pub simd fn Running.add_block(
   edit products: Products,
 ) -> Bool {
   require weights.size <= block_rows
+  proved require every weight in weights { Int(weight).abs() < 1 << weight_bits }
 
-  var floats = [0.0; block_rows], weight = 0
-  for row, each in weights {
-    floats[row] = F64(each)
-    weight += Int(each).abs()
-  }
-
-  @make_room(1, weight, edit products)
+  proof sum_bounds(weights, each => Int(each).abs(), 0, 1 << weight_bits)
+  @make_room(1, weights.sum(weight => Int(weight).abs()), edit products)
   count = @plan.cells.size.ceil_div(lanes)
   if @groups.size != count { @groups = List.filled(count, [[0.0; lanes]; block_rows]) }
   for move in @plan.moves {
@@ -61,7 +62,7 @@ pub simd fn Running.add_block(
   }
 
   were_sparse = @flags.add(cells[margin..], stride, @groups, weights)
-  @tiles.add(@groups, floats[..weights.size])
+  @tiles.add(@groups, weights)
   if @blocks < blocks_to_keep_space { @groups = [] }
   were_sparse
 }
@@ -109,6 +110,9 @@ inline fn load(edit rows: [Vector], move: Move, cells: [i32], stride: Size) {
 
 // Counts some more blocks, after carrying the sums into the totals if they couldn't take them.
 fn Running.make_room(edit self, blocks: Size, weight: Size, edit products: Products) {
+  proved require Load { blocks, weight }.is_safe()
+  claim @tiles.load.blocks + blocks <= @blocks and @tiles.load.weight + weight <= @weight
+
   if @blocks + blocks > max_blocks or @weight + weight > max_weight {
     @add_to(edit products)
     @tiles.clear()

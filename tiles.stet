@@ -20,6 +20,19 @@ const product_bits = 47
 pub const max_blocks = 256
 pub const max_weight = 1 << 34
 
+// What some sums have been given since they were last cleared.
+pub spec data Load { blocks: Int = 0, weight: Int = 0 } where blocks >= 0 and weight >= 0
+
+pub spec fn Load.of_block(weights: [i32]) -> Load {
+  Load { blocks: 1, weight: weights.sum(weight => Int(weight).abs()) }
+}
+
+pub spec fn Load.plus(self, other: Load) -> Load {
+  Load { blocks: @blocks + other.blocks, weight: @weight + other.weight }
+}
+
+pub spec fn Load.is_safe(self) -> Bool { @blocks <= max_blocks and @weight <= max_weight }
+
 const rounder_19 = rounder * F64(1 << 19)
 const rounder_25 = rounder * F64(1 << 25)
 const rounder_38 = rounder * F64(1 << 38)
@@ -41,13 +54,20 @@ const rotations = 5
 
 // The running sums of the products of every two columns. The large columns have the first slots,
 // and the small ones start a new group.
-pub type Tiles { tiles: List<Tile>, sums: List<Sum> }
+pub type Tiles {
+  tiles: List<Tile>,
+  sums: List<Sum>,
+  pub readonly load: ProofOnly<Load> = proof_only(Load {}),
+}
+  claim @load.is_safe()
 
 // How many bits a small column's values can have, if the weights have this many. Two small values
 // and a weight then need only one digit, and a small one and a large one need two.
 pub fn small_bits(bits_in_weights: Size) -> Int { (product_bits - bits_in_weights) / 2 }
 
 pub fn Tiles.new(large: Size, small: Size) -> Tiles {
+  claim result.load == Load {}
+
   first_small = large.ceil_div(lanes)
   end = first_small * lanes + small
   var tiles = List<Tile>()
@@ -73,24 +93,29 @@ fn cover(edit tiles: List<Tile>, left: Size, first: Size, end: Size, digits: Siz
 }
 
 // Adds a block's weighted products. There's a weight for each row that's in use.
-pub simd fn Tiles.add(edit self, groups: [Group], weights: [F64]) {
+pub simd fn Tiles.add(edit self, groups: [Group], weights: [i32]) {
   require weights.size <= block_rows
+  proved require @load.plus(Load.of_block(weights)).is_safe()
+  claim @load == (old @load).plus(Load.of_block(weights))
 
-  var at = 0
+  @load = proof_only(@load.plus(Load.of_block(weights)))
+  var all_floats = [0.0; block_rows], at = 0
+  for row, weight in weights { all_floats[row] = F64(weight) }
+  floats = all_floats[..weights.size]
   for tile in @tiles {
     (left, right) = (groups[tile.left][..], groups[tile.right][..])
     next = groups[tile.right + (tile.size - 1) / lanes][..]
     edit sums = @sums[at..at + tile.size]
     match (tile.digits, tile.size) {
-      (3, 8) => multiply<3, 8>(left, right, next, weights, edit sums)
-      (3, 4) => multiply<3, 4>(left, right, next, weights, edit sums)
-      (2, 12) => multiply<2, 12>(left, right, next, weights, edit sums)
-      (2, 8) => multiply<2, 8>(left, right, next, weights, edit sums)
-      (2, 4) => multiply<2, 4>(left, right, next, weights, edit sums)
-      (1, 12) => multiply<1, 12>(left, right, next, weights, edit sums)
-      (1, 8) => multiply<1, 8>(left, right, next, weights, edit sums)
-      (1, 4) => multiply<1, 4>(left, right, next, weights, edit sums)
-      else => multiply<3, rotations>(left, right, next, weights, edit sums)
+      (3, 8) => multiply<3, 8>(left, right, next, floats, edit sums)
+      (3, 4) => multiply<3, 4>(left, right, next, floats, edit sums)
+      (2, 12) => multiply<2, 12>(left, right, next, floats, edit sums)
+      (2, 8) => multiply<2, 8>(left, right, next, floats, edit sums)
+      (2, 4) => multiply<2, 4>(left, right, next, floats, edit sums)
+      (1, 12) => multiply<1, 12>(left, right, next, floats, edit sums)
+      (1, 8) => multiply<1, 8>(left, right, next, floats, edit sums)
+      (1, 4) => multiply<1, 4>(left, right, next, floats, edit sums)
+      else => multiply<3, rotations>(left, right, next, floats, edit sums)
     }
 
     at += tile.size
@@ -117,10 +142,13 @@ pub fn Tiles.each_sum(self, use: fn(Size, Size, i128)) {
   }
 }
 
-// The other has the same slots, and the two together are within `max_blocks` and `max_weight`.
+// The other has the same slots.
 pub simd fn Tiles.merge(edit self, other: Tiles) {
   require other.sums.size == @sums.size
+  proved require @load.plus(other.load).is_safe()
+  claim @load == (old @load).plus(other.load)
 
+  @load = proof_only(@load.plus(other.load))
   for index, sum in other.sums {
     edit own = @sums[index]
     for lane in 0..lanes {
@@ -130,7 +158,12 @@ pub simd fn Tiles.merge(edit self, other: Tiles) {
   }
 }
 
-pub fn Tiles.clear(edit self) { @sums.fill(Sum {}) }
+pub fn Tiles.clear(edit self) {
+  claim @load == Load {}
+
+  @load = proof_only(Load {})
+  @sums.fill(Sum {})
+}
 
 inline fn multiply<digits, size>(
   left: [Vector],

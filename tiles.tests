@@ -12,7 +12,7 @@ fn expect_exact_sums(large: Size, small: Size, lines: [Line], times: Int) {
   }
 
   var tiles = Tiles.new(large, small), found = List<(Size, Size, i128)>()
-  for _ in 0..times { tiles.add(groups, lines.map(line => F64(line.weight))) }
+  for _ in 0..times { tiles.add(groups, lines.map(line => i32(line.weight))) }
   is_used = List.filled_by(slots + 12, slot => slot < large or slots - small <= slot < slots)
   tiles.each_sum((a, b, sum) => {
     if is_used[a] and is_used[b] { found.push((min(a, b), max(a, b), sum)) }
