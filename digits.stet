@@ -5,6 +5,7 @@
 
 part proofs/digits
 
+import ./model { product_is_within }
 import ./wide { base, digit_bits, place_value }
 
 // Rows are multiplied this many at a time. With more, an Int couldn't hold a sum of their products.

@@ -2,9 +2,16 @@
 // indicator. Few flags are set in any row, so this only visits those that are.
 
 import masks
+
+part proofs/flags
+
+import ./model { product_is_within }
 import ./plan { Plan }
-import ./tiles { Group, Load, block_rows }
-import ./vector { Vector, lanes, rounder, whole }
+import ./tiles {
+  Group, Load, block_rows, fits, is_in_range, is_light, is_small, max_blocks, small_bits,
+  value_bits,
+}
+import ./vector { Vector, can_round, is_held, is_nearest, lanes, rounder, whole }
 
 // A mask has a bit for each of this many cells.
 const mask_cells = 64

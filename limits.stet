@@ -4,7 +4,7 @@
 
 import ./plan { Kind }
 import ./tiles { small_bits, value_bits, weight_bits }
-import ./vector { lanes }
+import ./vector { is_power_of_two, lanes }
 
 // The cells in a vector.
 pub const chunk = 16
@@ -19,8 +19,6 @@ pub type Limits {
   has_grown: Bool = true,
 }
   claim is_power_of_two(@weight) and @weight <= 1 << weight_bits
-
-spec fn is_power_of_two(number: Int) -> Bool { 0 < number < 1 << 62 and number & (number - 1) == 0 }
 
 pub fn Limits.new(width: Size) -> Limits {
   Limits { offsets: List.filled(width, 0), forbidden: List.filled(width, ~1) }

@@ -41,3 +41,8 @@ pub spec fn value_at(values: [Int], column: Int) -> Int {
 pub spec fn share(values: [Int], weight: Int, pair: Pair) -> Int {
   weight * value_at(values, pair.later) * value_at(values, pair.earlier)
 }
+
+pub proof fn product_is_within(a: Int, b: Int, a_limit: Int, b_limit: Int) {
+  require -a_limit <= a <= a_limit, -b_limit <= b <= b_limit
+  claim -a_limit * b_limit <= a * b <= a_limit * b_limit
+}

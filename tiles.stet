@@ -1,9 +1,13 @@
 // Multiplies columns of narrow numbers with fused multiply-adds, and never rounds.
 //
 // Each weighted value is cut into digits that are short enough for a block's sum of products to
-// stay within 2^53 of its unit.
+// stay within 2^53 of its unit. proofs/tiles.stet shows that the constants here leave room for
+// that.
 
-import ./vector { Vector, lanes, rounder, whole }
+part proofs/tiles
+
+import ./model { product_is_within }
+import ./vector { Vector, can_round, is_held, is_nearest, lanes, rounder, whole }
 
 pub const block_rows = 64
 
@@ -33,17 +37,25 @@ pub spec fn Load.plus(self, other: Load) -> Load {
 
 pub spec fn Load.is_safe(self) -> Bool { @blocks <= max_blocks and @weight <= max_weight }
 
-const rounder_19 = rounder * F64(1 << 19)
-const rounder_25 = rounder * F64(1 << 25)
-const rounder_38 = rounder * F64(1 << 38)
-const rounder_42 = rounder * F64(1 << 42)
+// The units of the upper digits: the top and middle ones of three, and the top one of two.
+const top_unit = 1 << 38
+const middle_unit = 1 << 19
+const upper_unit = 1 << 25
+
+// The unit of a running sum's high part.
+const high_unit = 1 << 42
+
+const top_rounder = rounder * F64(top_unit)
+const middle_rounder = rounder * F64(middle_unit)
+const upper_rounder = rounder * F64(upper_unit)
+const high_rounder = rounder * F64(high_unit)
 
 // A block's values for eight columns. A column's position among the groups is its *slot*.
 pub type Group = [Vector; block_rows]
 
-// A running sum for each lane, which is high - rounder_42 + low. So `high` keeps the multiples of
+// A running sum for each lane, which is high - high_rounder + low. So `high` keeps the multiples of
 // 2^42, and each digit's sum leaves at most 2^41 for `low`.
-type Sum { high: Vector = [rounder_42; lanes], low: Vector = [0.0; lanes] }
+type Sum { high: Vector = [high_rounder; lanes], low: Vector = [0.0; lanes] }
 
 // A tile multiplies a group's weighted values, in `digits` digits, by `size` columns that start at
 // the group `right`. A rotating tile pairs a group with itself, turned by 0 to 4 lanes, which takes
@@ -64,6 +76,15 @@ pub type Tiles {
 // How many bits a small column's values can have, if the weights have this many. Two small values
 // and a weight then need only one digit, and a small one and a large one need two.
 pub fn small_bits(bits_in_weights: Size) -> Int { (product_bits - bits_in_weights) / 2 }
+
+pub spec fn is_in_range(value: Int) -> Bool { value.abs() <= 1 << value_bits }
+
+pub spec fn is_light(weight: Int) -> Bool { weight.abs() < 1 << weight_bits }
+
+// Whether a value is small enough to be in a small column, in a row of this weight.
+pub spec fn is_small(value: Int, weight: Int) -> Bool {
+  is_light(weight) and value.abs() <= 1 << small_bits(weight.abs().bit_width())
+}
 
 pub fn Tiles.new(large: Size, small: Size) -> Tiles {
   claim result.load == Load {}
@@ -152,7 +173,7 @@ pub simd fn Tiles.merge(edit self, other: Tiles) {
   for index, sum in other.sums {
     edit own = @sums[index]
     for lane in 0..lanes {
-      own.high[lane] += sum.high[lane] - rounder_42
+      own.high[lane] += sum.high[lane] - high_rounder
       own.low[lane] += sum.low[lane]
     }
   }
@@ -210,11 +231,11 @@ inline fn multiply<digits, size>(
 // - Two are at most 2^24, and 2^4 times the weight, which leaves room for a small one.
 inline fn weighted_digits<digits>(values: Vector, weight: F64) -> [Vector; 3] {
   var parts = [[0.0; lanes]; 3]
-  top_rounder = if digits == 3 { rounder_38 } else { rounder_25 }
+  first_rounder = if digits == 3 { top_rounder } else { upper_rounder }
   for lane in 0..lanes {
-    top = values[lane].mul_add(weight, top_rounder) - top_rounder
+    top = values[lane].mul_add(weight, first_rounder) - first_rounder
     rest = values[lane].mul_add(weight, -top)
-    middle = (rest + rounder_19) - rounder_19
+    middle = (rest + middle_rounder) - middle_rounder
     parts[0][lane] = if digits == 1 { values[lane] * weight } else { top }
     parts[1][lane] = if digits == 2 { rest } else { middle }
     parts[2][lane] = rest - middle
@@ -233,5 +254,5 @@ inline fn Sum.add(edit self, amounts: Vector) {
 }
 
 inline fn Sum.total(self, lane: Size) -> i128 {
-  i128(whole((@high[lane] - rounder_42) / F64(1 << 42))) * (1 << 42) + whole(@low[lane])
+  i128(whole((@high[lane] - high_rounder) / F64(high_unit))) * high_unit + whole(@low[lane])
 }

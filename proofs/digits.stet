@@ -103,11 +103,6 @@ proof fn product_fits(factors: Digits, left: Span, right: Span, count: Int, row:
   prove 1 << (left.bits + right.bits) <= place_value(count) by { cases count }
 }
 
-proof fn product_is_within(a: Int, b: Int, a_limit: Int, b_limit: Int) {
-  require -a_limit <= a <= a_limit, -b_limit <= b <= b_limit
-  claim -a_limit * b_limit <= a * b <= a_limit * b_limit
-}
-
 proof fn top_digit_fits(rest: Int, top: Int, place: Int) {
   require 0 <= place < 5, 0 <= rest < place_value(place)
   require (rest + top * place_value(place)).abs() <= place_value(place + 1)
