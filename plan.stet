@@ -1,9 +1,23 @@
 // Sorts the columns of narrow rows by how their products are best worked out.
 
+import ./model { value_at }
+import ./tiles { is_in_range, is_light, is_small }
 import ./vector { lanes }
 
 // A flag is always 0 or 1, and has no slot.
 pub type Kind = flag | small | large
+
+// Whether the floats can take this row, if its columns are of these kinds.
+pub spec fn suits(values: [Int], weight: Int, kinds: [Kind]) -> Bool {
+  kinds.size == values.size + 1 and is_light(weight) and every column, kind in kinds {
+    value = value_at(values, column)
+    match kind {
+      :flag => value == 0 or value == 1
+      :small => is_small(value, weight)
+      :large => is_in_range(value)
+    }
+  }
+}
 
 // Moves neighboring cells of a row to the slots from this one to its group's end. Those that don't
 // belong there are overwritten by the next move, or land in slots that hold no column.
