@@ -46,6 +46,7 @@ pub type Totals {
   // How many rows in succession have gone to `block`, up to `wide_stretch`.
   wide_streak: Size,
 }
+  claim @narrow.width() == @layout.variables.size
 
 // Starts with no rows. Weights are scaled integers too, with `weight_places` decimal places.
 pub fn Totals.new(variables: [Variable], weight_places: Size = 0) -> Totals fails Problem {
@@ -123,7 +124,7 @@ pub fn Totals.merge(edit self, batch: Totals) fails Problem {
 // afterward, which doesn't affect the result.
 pub fn Totals.sums(self) -> Sums {
   var products = copy @products
-  (copy @narrow).finish(edit products)
+  _ = (copy @narrow).finish(edit products)
   if @block is some(block) { block.add_to(edit products.wides()) }
   sums.of(@layout, @rows, products.carried())
 }
@@ -138,6 +139,8 @@ fn Totals.check_room(self, changes: Int) {
 }
 
 inline fn Totals.record(edit self, values: [Int], signed_weight: Int) {
+  proved require values.size == @layout.variables.size
+
   @rows += signed_weight.sign()
   @changes += 1
   is_worth_trying = values.size >= least_narrow_width and @wide_streak < telling_streak

@@ -42,6 +42,14 @@ pub spec fn share(values: [Int], weight: Int, pair: Pair) -> Int {
   weight * value_at(values, pair.later) * value_at(values, pair.earlier)
 }
 
+// A row that was added, or with a negative weight, one that was withdrawn.
+pub spec data Change { values: List<Int>, weight: Int }
+
+// The sum of weight * one value * the other, in numbers that have no limit.
+pub spec fn exact_total(changes: [Change], pair: Pair) -> Int {
+  changes.sum(change => share(change.values, change.weight, pair))
+}
+
 pub proof fn product_is_within(a: Int, b: Int, a_limit: Int, b_limit: Int) {
   require -a_limit <= a <= a_limit, -b_limit <= b <= b_limit
   claim -a_limit * b_limit <= a * b <= a_limit * b_limit

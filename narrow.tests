@@ -1,7 +1,7 @@
 import big { Integer }
 import random
 import ./plain { Row, sum_of_products }
-import ./tiles { max_blocks, value_bits }
+import ./tiles { max_blocks, value_bits, weight_bits }
 
 fn products_of(width: Size, batches: [[Row]]) -> List<Integer> {
   var products = Products.new(width + 1), all = Narrow.new(width)
@@ -11,7 +11,7 @@ fn products_of(width: Size, batches: [[Row]]) -> List<Integer> {
     all.merge(batch, edit products)
   }
 
-  all.finish(edit products)
+  _ = all.finish(edit products)
   products.carried()
 }
 
@@ -147,6 +147,6 @@ test "a row that's too wide is turned down, and adds nothing" {
   expect not block.push(ones[..14] + [1 << 40, 1 << 62], 2, edit products)
   expect not block.push(ones[..15] + [Int.min_value()], -1, edit products)
 
-  block.finish(edit products)
+  _ = block.finish(edit products)
   expect products.carried().all(total => total.is_zero())
 }

@@ -32,6 +32,8 @@ pub type Plan {
 }
 
 pub fn Plan.new(take kinds: List<Kind>) -> Plan {
+  claim result.kinds == kinds
+
   var cells = List<Size?>()
   for wanted in [Kind.large, Kind.small] {
     cells.grow_to(cells.size.round_up(lanes), none)

@@ -1,7 +1,8 @@
 // The sums of the narrow rows' products since they were last carried into the totals.
 
 import ./flags { Flags }
-import ./plan { Kind, Move, Plan }
+import ./model { Change, Pair, exact_total, value_at }
+import ./plan { Kind, Move, Plan, suits }
 import ./products { Products }
 import ./tiles { Group, Load, Tiles, block_rows, max_blocks, max_weight, weight_bits }
 import ./vector { Vector, lanes }
@@ -22,23 +23,62 @@ pub type Running {
   blocks: Size = 0,
   // The sum of the weights' sizes.
   weight: Size = 0,
+  // The rows that the floats have been given since they were last carried.
+  rows: ProofOnly<List<Change>> = proof_only([]),
+  // Whether every carry so far was exact. Only `add_to` finds that it wasn't.
+  pub readonly was_exact: ProofOnly<Bool> = proof_only(true),
 }
+  claim @blocks > 0 or @rows.is_empty()
   // The counts cover all that the floats have been given.
   claim @tiles.load == @flags.load
     and @tiles.load.blocks <= @blocks
     and @tiles.load.weight <= @weight
   claim @blocks <= max_blocks and @weight <= max_weight
 
+// What the floats owe to a pair's total.
+pub spec fn Running.total(self, pair: Pair) -> Int { exact_total(@rows, pair) }
+
+pub spec fn Running.kinds(self) -> [Kind] { @plan.kinds }
+
+pub spec fn Running.is_unused(self) -> Bool { @blocks == 0 and @was_exact }
+
+// The cells and weights are those of these rows.
+pub spec fn holds_rows(cells: [i32], stride: Int, weights: [i32], rows: [Change]) -> Bool {
+  rows.size <= weights.size and every index, row in rows {
+    weights[index] == row.weight and holds_row(cells, stride, index, row.values)
+  }
+}
+
+pub spec fn holds_row(cells: [i32], stride: Int, row: Int, values: [Int]) -> Bool {
+  every column in 0..stride {
+    cell_at(cells, stride, row, column) == value_at(values, column)
+  }
+}
+
+pub spec fn cell_at(cells: [i32], stride: Int, row: Int, column: Int) -> Int {
+  Int(cells.get(margin + row * stride + column) else 0)
+}
+
 pub fn Running.new(take kinds: List<Kind>) -> Running {
+  claim result.kinds() == kinds and result.is_unused()
+
   plan = Plan.new(kinds)
   Running { tiles: Tiles.new(plan.count(:large), plan.count(:small)), flags: Flags.new(plan), plan }
 }
 
 // Starts again with a new plan, if the columns' kinds have changed.
 pub fn Running.adopt(edit self, kinds: [Kind], edit products: Products) {
+  claim @kinds() == kinds
+  claim if @was_exact {
+    old @was_exact and every pair: Pair {
+      products.total(pair) + @total(pair) == (old products).total(pair) + (old self).total(pair)
+    }
+  }
+
   if kinds == @plan.kinds { return }
-  @add_to(edit products)
+  was_exact = @add_to(edit products)
   self = Running.new(kinds)
+  @was_exact = was_exact
 }
 
 // Adds a block of rows whose values suit their columns' kinds. Returns false if so many flags were
@@ -48,10 +88,23 @@ pub simd fn Running.add_block(
   cells: [i32],
   stride: Size,
   weights: [i32],
+  rows: ProofOnly<List<Change>>,
   edit products: Products,
 ) -> Bool {
   require weights.size <= block_rows
-  proved require every weight in weights { Int(weight).abs() < 1 << weight_bits }
+  proved require rows.size == weights.size and holds_rows(cells, stride, weights, rows)
+  proved require every row in rows { suits(row.values, row.weight, @kinds()) }
+  claim @kinds() == (old self).kinds()
+  claim if @was_exact {
+    old @was_exact and every pair: Pair {
+      products.total(pair) + @total(pair)
+        == (old products).total(pair) + (old self).total(pair) + exact_total(rows, pair)
+    }
+  }
+
+  prove every index, weight in weights {
+    Int(weight).abs() == rows[index].weight.abs() < 1 << weight_bits
+  }
 
   proof sum_bounds(weights, each => Int(each).abs(), 0, 1 << weight_bits)
   @make_room(1, weights.sum(weight => Int(weight).abs()), edit products)
@@ -63,22 +116,54 @@ pub simd fn Running.add_block(
 
   were_sparse = @flags.add(cells[margin..], stride, @groups, weights)
   @tiles.add(@groups, weights)
+  @rows = proof_only(@rows + rows)
   if @blocks < blocks_to_keep_space { @groups = [] }
   were_sparse
 }
 
 pub fn Running.merge(edit self, other: Running, edit products: Products) {
+  claim @kinds() == (old self).kinds()
+  claim if (old self).is_unused() and other.is_unused() { @is_unused() }
+  claim if @was_exact {
+    old @was_exact and other.was_exact and every pair: Pair {
+      products.total(pair) + @total(pair)
+        == (old products).total(pair) + (old self).total(pair) + other.total(pair)
+    }
+  }
+
   if other.plan.kinds == @plan.kinds {
     @make_room(other.blocks, other.weight, edit products)
     @tiles.merge(other.tiles)
     @flags.merge(other.flags)
+    @rows = proof_only(@rows + other.rows)
+    @was_exact = proof_only(@was_exact and other.was_exact)
   } else {
-    other.add_to(edit products)
+    was_exact = other.add_to(edit products)
+    @was_exact = proof_only(@was_exact and was_exact)
   }
 }
 
-pub fn Running.add_to(self, edit products: Products) {
-  if @blocks == 0 { return }
+// Carries the sums into the totals, and returns whether this carry and every earlier one was exact.
+//
+// This is where the proofs stop. They show that the floats only get rows and loads that they have
+// room for, but that they then give the exact sums is only tested. So each claim about a narrow
+// row's share depends on this result, which is never worked out.
+pub fn Running.add_to(self, edit products: Products) -> ProofOnly<Bool> {
+  claim result
+    == (@was_exact and every pair: Pair {
+      products.total(pair) == (old products).total(pair) + @total(pair)
+    })
+
+  claim if @is_unused() { result }
+
+  spec before = products
+  if @blocks > 0 { @add_floats_to(edit products) }
+  proof_only(
+    @was_exact and every pair: Pair { products.total(pair) == before.total(pair) + @total(pair) }
+  )
+}
+
+fn Running.add_floats_to(self, edit products: Products) {
   @tiles.each_sum((a, b, sum) => {
     if @plan.cells.get(a) is some(some(first)) and @plan.cells.get(b) is some(some(second)) {
       products.add(first, second, sum)
@@ -112,9 +197,17 @@ inline fn load(edit rows: [Vector], move: Move, cells: [i32], stride: Size) {
 fn Running.make_room(edit self, blocks: Size, weight: Size, edit products: Products) {
   proved require Load { blocks, weight }.is_safe()
   claim @tiles.load.blocks + blocks <= @blocks and @tiles.load.weight + weight <= @weight
+  claim @kinds() == (old self).kinds()
+  claim if (old self).is_unused() and blocks == 0 { @is_unused() }
+  claim if @was_exact {
+    old @was_exact and every pair: Pair {
+      products.total(pair) + @total(pair) == (old products).total(pair) + (old self).total(pair)
+    }
+  }
 
   if @blocks + blocks > max_blocks or @weight + weight > max_weight {
-    @add_to(edit products)
+    @was_exact = @add_to(edit products)
+    @rows = proof_only([])
     @tiles.clear()
     @flags.clear()
     (@blocks, @weight) = (0, 0)
