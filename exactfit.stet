@@ -10,6 +10,7 @@ import ./block { Block }
 import ./fit
 import ./fraction
 import ./layout { Layout, check_distinct }
+import ./model { exact_total, row_count, share }
 import ./narrow { Narrow }
 import ./problem
 import ./products { Products }
@@ -24,6 +25,10 @@ pub type Relation = fit.Relation
 pub type Sums = sums.Sums
 pub type Term = fit.Term
 pub type Variable = layout.Variable
+
+// These are only for claims.
+pub type Change = model.Change
+pub type Pair = model.Pair
 
 // Fewer variables than this would leave most of a vector empty on the narrow path.
 const least_narrow_width = 6
@@ -45,11 +50,33 @@ pub type Totals {
   block: Box<Block>?,
   // How many rows in succession have gone to `block`, up to `wide_stretch`.
   wide_streak: Size,
+  // Every addition and withdrawal, including those of merged batches. Only proofs have this.
+  pub readonly history: ProofOnly<List<Change>>,
 }
-  claim @narrow.width() == @layout.variables.size
+  claim every method { @layout == old @layout }
+  claim @rows == row_count(@history) and @changes == @history.size
+  claim @narrow.width() == @layout.variables.size and @products.columns == @narrow.width() + 1
+  claim every change in @history { change.values.size == @layout.variables.size }
+  claim @narrow.width() >= least_narrow_width or @narrow.is_unused()
+  claim if @narrow.was_exact() {
+    every pair: Pair {
+      @products.total(pair) + @narrow.total(pair) + block_total(@block, pair)
+        == exact_total(@history, pair)
+    }
+  }
+
+pub spec fn Totals.variables(self) -> [Variable] { @layout.variables }
+
+pub spec fn Totals.weight_places(self) -> Int { @layout.weight_places }
 
 // Starts with no rows. Weights are scaled integers too, with `weight_places` decimal places.
 pub fn Totals.new(variables: [Variable], weight_places: Size = 0) -> Totals fails Problem {
+  claim if succeeds {
+    result.history.is_empty()
+      and result.variables() == variables
+      and result.weight_places() == weight_places
+  }
+
   check_distinct(variables.map(variable => variable.name))
   Totals {
     layout: Layout { variables, weight_places },
@@ -59,6 +86,7 @@ pub fn Totals.new(variables: [Variable], weight_places: Size = 0) -> Totals fail
     narrow: Narrow.new(variables.size),
     block: none,
     wide_streak: 0,
+    history: proof_only([]),
   }
 }
 
@@ -67,6 +95,7 @@ pub fn Totals.new(variables: [Variable], weight_places: Size = 0) -> Totals fail
 pub fn Totals.add(edit self, values: [Int], weight: Int) fails Problem {
   claim succeeds == (old self).accepts(values, weight, 1)
   claim if fails { identical(self, old self) }
+  claim if succeeds { @history == old @history + [Change { values, weight }] }
 
   @check_row(values, weight)
   @check_room(1)
@@ -78,6 +107,9 @@ pub fn Totals.add(edit self, values: [Int], weight: Int) fails Problem {
 pub fn Totals.withdraw(edit self, values: [Int], weight: Int) fails Problem {
   claim succeeds == (old self).accepts(values, weight, 1)
   claim if fails { identical(self, old self) }
+  claim if succeeds {
+    @history == old @history + [Change { values, weight: -weight }]
+  }
 
   @check_row(values, weight)
   @check_room(1)
@@ -96,6 +128,13 @@ pub fn Totals.correct(
     == ((old self).accepts(old_values, old_weight, 2)
       and (old self).accepts(new_values, new_weight, 2))
   claim if fails { identical(self, old self) }
+  claim if succeeds {
+    @history
+      == old @history + [
+        Change { values: old_values, weight: -old_weight },
+        Change { values: new_values, weight: new_weight },
+      ]
+  }
 
   @check_row(old_values, old_weight)
   @check_row(new_values, new_weight)
@@ -109,12 +148,14 @@ pub fn Totals.correct(
 pub fn Totals.merge(edit self, batch: Totals) fails Problem {
   claim succeeds == (batch.layout == old @layout and old @changes + batch.changes < 1 << 63)
   claim if fails { identical(self, old self) }
+  claim if succeeds { @history == old @history + batch.history }
 
   if batch.layout != @layout { fail Problem.different_layout }
   @check_room(batch.changes)
 
   @rows += batch.rows
   @changes += batch.changes
+  @history = proof_only(@history + batch.history)
   @products.merge(batch.products)
   @narrow.merge(batch.narrow, edit @products)
   if batch.block is some(block) { block.add_to(edit @products.wides()) }
@@ -123,10 +164,20 @@ pub fn Totals.merge(edit self, batch: Totals) fails Problem {
 // Makes the delayed carries, and returns the totals as they stand. Rows can still be changed
 // afterward, which doesn't affect the result.
 pub fn Totals.sums(self) -> Sums {
+  claim result.variables() == @variables() and result.weight_places() == @weight_places()
+  claim result.rows == row_count(@history)
+
+  // Every total is the exact sum over the rows. With few variables, no floats are used.
+  claim if result.were_floats_exact {
+    every pair: Pair { result.units(pair) == exact_total(@history, pair) }
+  }
+
+  claim if @layout.variables.size < least_narrow_width { result.were_floats_exact }
+
   var products = copy @products
-  _ = (copy @narrow).finish(edit products)
+  were_floats_exact = (copy @narrow).finish(edit products)
   if @block is some(block) { block.add_to(edit products.wides()) }
-  sums.of(@layout, @rows, products.carried())
+  sums.of(@layout, @rows, products.carried(), were_floats_exact)
 }
 
 fn Totals.check_row(self, values: [Int], weight: Int) {
@@ -140,22 +191,35 @@ fn Totals.check_room(self, changes: Int) {
 
 inline fn Totals.record(edit self, values: [Int], signed_weight: Int) {
   proved require values.size == @layout.variables.size
+  claim @history == old @history + [Change { values, weight: signed_weight }]
 
   @rows += signed_weight.sign()
   @changes += 1
+  @history = proof_only(@history + [Change { values, weight: signed_weight }])
   is_worth_trying = values.size >= least_narrow_width and @wide_streak < telling_streak
   if is_worth_trying and @narrow.push(values, signed_weight, edit @products) {
     @wide_streak = 0
   } else {
-    @record_wide(values, signed_weight)
+    push_wide(edit @block, values, signed_weight, edit @products)
+    @wide_streak = (@wide_streak + 1) % wide_stretch
   }
 }
 
-fn Totals.record_wide(edit self, values: [Int], signed_weight: Int) {
-  if @block is none { @block = Box.of(Block.new(values.size)) }
-  edit block = @block else panic("it was just made")
-  block.push(values, signed_weight, edit @products.wides())
-  @wide_streak = (@wide_streak + 1) % wide_stretch
+fn push_wide(edit held: Box<Block>?, values: [Int], signed_weight: Int, edit products: Products) {
+  claim every pair: Pair {
+    products.total(pair) + block_total(held, pair)
+      == (old products).total(pair)
+        + block_total(old held, pair)
+        + share(values, signed_weight, pair)
+  }
+
+  if held is none { held = Box.of(Block.new(values.size)) }
+  edit block = held else panic("it was just made")
+  block.push(values, signed_weight, edit products.wides())
+}
+
+spec fn block_total(held: Box<Block>?, pair: Pair) -> Int {
+  if held is some(block) { block.total(pair) } else { 0 }
 }
 
 // Whether a row is valid, and there's room for this many more additions and withdrawals.

@@ -50,6 +50,11 @@ pub spec fn exact_total(changes: [Change], pair: Pair) -> Int {
   changes.sum(change => share(change.values, change.weight, pair))
 }
 
+// The rows that were added, less those withdrawn. A row of weight 0 isn't counted.
+pub spec fn row_count(changes: [Change]) -> Int {
+  changes.sum(change => if change.weight > 0 { 1 } else if change.weight < 0 { -1 } else { 0 })
+}
+
 pub proof fn product_is_within(a: Int, b: Int, a_limit: Int, b_limit: Int) {
   require -a_limit <= a <= a_limit, -b_limit <= b <= b_limit
   claim -a_limit * b_limit <= a * b <= a_limit * b_limit

@@ -7,9 +7,10 @@ part spread, regression
 import ./elimination { Elimination, eliminate }
 import ./fraction { Fraction, over_product, power_of_ten, scaled }
 import ./fit { Fit, Relation, Term }
-import ./layout { Layout, check_distinct }
+import ./layout { Layout, Variable, check_distinct }
+import ./model { Pair, triangle }
 import ./problem { Problem }
-import ./products { pair_index }
+import ./products { pair_count, pair_index }
 import ./projection { Projection }
 import ./spare_cores
 
@@ -22,15 +23,46 @@ pub type Sums {
   // These follow from the rest, and save time when every covariance is asked for.
   columns: Map<Text, Size>,
   spreads: List<Integer>,
+  // Whether the floats that multiply narrow rows gave exact sums. Tests say that they always do,
+  // but that isn't proved (see `Running.add_to`).
+  pub readonly were_floats_exact: ProofOnly<Bool>,
+}
+  claim @products.size == triangle(@layout.variables.size + 1)
+
+pub Sums is Equal {
+  fn equals(self, other: Sums) -> Bool {
+    @layout == other.layout and @rows == other.rows and @products == other.products
+  }
 }
 
-pub Sums is Equal
+pub spec fn Sums.variables(self) -> [Variable] { @layout.variables }
 
-pub fn of(take layout: Layout, rows: Int, take products: List<Integer>) -> Sums {
+pub spec fn Sums.weight_places(self) -> Int { @layout.weight_places }
+
+// A pair's total, in the scaled integers that the rows were given in.
+pub spec fn Sums.units(self, pair: Pair) -> Int {
+  if pair.index() < @products.size { @products[pair.index()].value() } else { 0 }
+}
+
+pub fn of(
+  take layout: Layout,
+  rows: Int,
+  take products: List<Integer>,
+  were_floats_exact: ProofOnly<Bool>,
+) -> Sums {
+  require products.size == pair_count(layout.variables.size + 1)
+  claim result.layout == layout
+    and result.rows == rows
+    and result.were_floats_exact == were_floats_exact
+  claim every pair: Pair {
+    result.units(pair)
+      == if pair.later <= layout.variables.size { products[pair.index()].value() } else { 0 }
+  }
+
   var columns = Map<Text, Size>()
   for index, variable in layout.variables { columns[variable.name] = index + 1 }
   spreads = List.filled_by(columns.size + 1, column => centered(products, column, column))
-  Sums { layout, rows, products, columns, spreads }
+  Sums { layout, rows, products, columns, spreads, were_floats_exact }
 }
 
 // The sum of the weights.

@@ -2,7 +2,7 @@ import ./layout { Variable }
 
 fn sums_with(rows: Int, totals: [Int]) -> Sums {
   layout = Layout { variables: ["a", "b"].map(name => Variable { name }), weight_places: 0 }
-  of(layout, rows, totals.map(total => Integer.from_int(total)))
+  of(layout, rows, totals.map(total => Integer.from_int(total)), proof_only(true))
 }
 
 fn refusal(check: fn() fails Problem) -> Problem? {
