@@ -16,6 +16,18 @@ pub spec fn Pair.joins(self, a: Int, b: Int) -> Bool {
 // Where a pair is in the lower triangle of a matrix, if that's listed a row at a time.
 pub spec fn Pair.index(self) -> Int { triangle(@later) + @earlier }
 
+pub spec fn Pair.at(index: Int) -> Pair {
+  claim index < 0 or result.index() == index
+
+  if index <= 0 { return Pair { later: 0, earlier: 0 } }
+  last = Pair.at(index - 1)
+  if last.earlier < last.later {
+    Pair { ..last, earlier: last.earlier + 1 }
+  } else {
+    Pair { later: last.later + 1, earlier: 0 }
+  }
+}
+
 // How many pairs this many columns have.
 pub spec fn triangle(columns: Int) -> Int {
   opaque

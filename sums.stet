@@ -44,6 +44,22 @@ pub spec fn Sums.units(self, pair: Pair) -> Int {
   if pair.index() < @products.size { @products[pair.index()].value() } else { 0 }
 }
 
+// `==` is true just when the variables, the count and every total are the same.
+pub proof fn equal_by_totals(a: Sums, b: Sums) {
+  spec is_same = a.layout == b.layout
+    and a.rows == b.rows
+    and every pair: Pair { a.units(pair) == b.units(pair) }
+
+  claim (a == b) == is_same
+
+  if is_same {
+    prove every index in 0..a.products.size { a.products[index] == b.products[index] } by {
+      prove a.units(Pair.at(index)) == b.units(Pair.at(index))
+      a.products[index].equals_by_value(b.products[index])
+    }
+  }
+}
+
 pub fn of(
   take layout: Layout,
   rows: Int,
