@@ -54,6 +54,7 @@ pub type Totals {
   pub readonly history: ProofOnly<List<Change>>,
 }
   claim every method { @layout == old @layout }
+  claim @layout.has_distinct_names()
   claim @rows == row_count(@history) and @changes == @history.size
   claim @narrow.width() == @layout.variables.size and @products.columns == @narrow.width() + 1
   claim every change in @history { change.values.size == @layout.variables.size }
@@ -71,6 +72,7 @@ pub spec fn Totals.weight_places(self) -> Int { @layout.weight_places }
 
 // Starts with no rows. Weights are scaled integers too, with `weight_places` decimal places.
 pub fn Totals.new(variables: [Variable], weight_places: Size = 0) -> Totals fails Problem {
+  claim succeeds == variables.all_distinct(variable => variable.name)
   claim if succeeds {
     result.history.is_empty()
       and result.variables() == variables

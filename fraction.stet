@@ -8,6 +8,17 @@ pub type Fraction { pub readonly numerator: Integer, pub readonly denominator: I
 
 pub Fraction is Equal
 
+// Whether it's exactly top / bottom.
+pub spec fn Fraction.is_ratio(self, top: Int, bottom: Int) -> Bool {
+  bottom > 0 and @numerator.value() * bottom == top * @denominator.value()
+}
+
+pub spec fn ten_to(exponent: Int) -> Int {
+  claim result > 0
+
+  big.power(10, exponent)
+}
+
 // A fraction prints exactly, as "-2/3" or "5".
 pub Fraction is Shown {
   fn text(self) -> Text {
@@ -29,6 +40,8 @@ pub Figure is Shown {
 }
 
 pub fn Fraction.zero() -> Fraction {
+  claim result.is_ratio(0, 1)
+
   Fraction { numerator: Integer.from_int(0), denominator: Integer.from_int(1) }
 }
 
@@ -66,7 +79,7 @@ pub fn over_product(take numerator: Integer, factors: [Int]) -> Fraction {
   Fraction { numerator: top, denominator: bottom }
 }
 
-spec fn product(factors: [Int], count: Int) -> Int {
+pub spec fn product(factors: [Int], count: Int) -> Int {
   if 0 < count <= factors.size { product(factors, count - 1) * factors[count - 1] } else { 1 }
 }
 

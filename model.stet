@@ -4,9 +4,7 @@
 pub spec data Pair { later: Int, earlier: Int } where 0 <= earlier <= later
 
 pub spec fn Pair.of_columns(a: Int, b: Int) -> Pair {
-  require a >= 0, b >= 0
-
-  Pair { later: max(a, b), earlier: min(a, b) }
+  Pair { later: max(max(a, b), 0), earlier: max(min(a, b), 0) }
 }
 
 pub spec fn Pair.joins(self, a: Int, b: Int) -> Bool {

@@ -1,8 +1,8 @@
-// The rules that compare the results of several calls. Nothing imports this, and `stet prove`
-// proves it.
+// The rules that compare several calls, or follow a result back to the rows. Nothing imports this,
+// and `stet prove` proves it.
 
-import ./exactfit { Change, Pair, Problem, Sums, Totals }
-import ./model { exact_total, row_count }
+import ./exactfit { Change, Divisor, Fraction, Pair, Problem, Sums, Totals }
+import ./model { exact_total, row_count, value_at }
 import ./sums { equal_by_totals }
 
 // The two are equal, and so give the same digits for every figure, unless the floats were inexact.
@@ -56,6 +56,61 @@ pub fn batching_is_ignored(merged: Totals, single: Totals) -> (Sums, Sums) {
   proof order_is_ignored(merged.history, single.history)
   proof equal_by_totals(both.0, both.1)
   both
+}
+
+// This is what `Totals.sums` claims, if the floats were exact.
+spec fn has_totals_of(sums: Sums, rows: [Change]) -> Bool {
+  every pair: Pair { sums.units(pair) == exact_total(rows, pair) }
+}
+
+// The weighted sum of products about two centers, where every value is first multiplied by `scale`.
+spec fn sum_about(rows: [Change], a: Int, b: Int, scale: Int, a_center: Int, b_center: Int) -> Int {
+  rows.sum(
+    row => row.weight * (scale * value_at(row.values, a) - a_center)
+      * (scale * value_at(row.values, b) - b_center)
+  )
+}
+
+// A covariance is what two passes over the rows give: one for the means, and one for the products
+// about them. The values are multiplied by the total weight here, so that the means are whole.
+pub proof fn a_covariance_is_about_the_means(
+  sums: Sums,
+  rows: [Change],
+  found: Fraction,
+  a: Size,
+  b: Size,
+  divisor: Divisor,
+) {
+  spec weight = sums.units_of(0, 0)
+  spec about_means = sum_about(rows, a, b, weight, sums.units_of(0, a), sums.units_of(0, b))
+  spec by = sums.divisor_units(divisor)
+
+  require has_totals_of(sums, rows), weight > 0, sums.is_covariance(found, a, b, divisor)
+
+  claim found.is_ratio(about_means * by.1, weight * weight * by.0 * sums.scale(a) * sums.scale(b))
+
+  sum_about_expands(rows, a, b, weight, sums.units_of(0, a), sums.units_of(0, b))
+  prove about_means
+    == weight * (weight * sums.units_of(a, b) - sums.units_of(0, a) * sums.units_of(0, b))
+}
+
+proof fn sum_about_expands(
+  rows: [Change],
+  a: Size,
+  b: Size,
+  scale: Int,
+  a_center: Int,
+  b_center: Int,
+) {
+  claim sum_about(rows, a, b, scale, a_center, b_center)
+    == scale * scale * exact_total(rows, Pair.of_columns(a, b))
+      - scale * b_center * exact_total(rows, Pair.of_columns(0, a))
+      - scale * a_center * exact_total(rows, Pair.of_columns(0, b))
+      + a_center * b_center * exact_total(rows, Pair.of_columns(0, 0))
+
+  if rows.size > 0 {
+    sum_about_expands(rows[..rows.size - 1], a, b, scale, a_center, b_center)
+  }
 }
 
 proof fn order_is_ignored(a: [Change], b: [Change]) {

@@ -9,16 +9,36 @@ part of sums
 pub type Divisor = population | frequency | sample
 
 pub fn Sums.mean(self, variable: Str) -> Fraction fails Problem {
+  spec x = @column_of(variable)
+
+  claim succeeds == (x > 0 and @are_possible(x, x))
+  claim if succeeds {
+    result.is_ratio(@units_of(0, x), @units_of(0, 0) * @scale(x))
+  }
+
   column = @column(variable)
   @check_pair(column, column, @spreads[column])
   scaled(@product(0, column), @product(0, 0), -@layout.places(column))
 }
 
 pub fn Sums.variance(self, variable: Str, divisor: Divisor) -> Fraction fails Problem {
+  spec x = @column_of(variable)
+
+  claim succeeds == @has_covariance(x, x, divisor)
+  claim if succeeds { @is_covariance(result, x, x, divisor) }
+
+  // No mistaken withdrawal gets a negative variance published.
+  claim if succeeds { result.numerator.value() >= 0 }
+
   @covariance(variable, variable, divisor)
 }
 
 pub fn Sums.covariance(self, first: Str, second: Str, divisor: Divisor) -> Fraction fails Problem {
+  claim succeeds == @has_covariance(@column_of(first), @column_of(second), divisor)
+  claim if succeeds {
+    @is_covariance(result, @column_of(first), @column_of(second), divisor)
+  }
+
   (a, b) = (@column(first), @column(second))
   joint = centered(@products, a, b)
   @check_pair(a, b, joint)
@@ -33,33 +53,145 @@ pub fn Sums.covariance(self, first: Str, second: Str, divisor: Divisor) -> Fract
 
   if by.sign() <= 0 or rows == 0 { fail Problem.too_few_rows }
   places = @layout.places(a) + @layout.places(b)
+  prove ten_to(places) == @scale(a) * @scale(b) by {
+    big.exponents_add(10, @layout.places_of(a), @layout.places_of(b))
+  }
+
+  prove by.value() * rows == @divisor_units(divisor).0
+    and numerator.value() == centered_units(@products, a, b) * @divisor_units(divisor).1
+  over_factors(numerator, weight, by, rows, places)
+}
+
+// Returns numerator / (weight * by * rows * 10^places).
+fn over_factors(
+  take numerator: Integer,
+  weight: Integer,
+  by: Integer,
+  rows: Int,
+  places: Size,
+) -> Fraction {
+  proved require weight.value() > 0 and by.value() > 0 and rows > 0
+  claim result.is_ratio(numerator.value(), weight.value() * by.value() * rows * ten_to(places))
+
   if weight.to_int() is some(first_factor)
       and by.to_int() is some(second_factor)
       and 10.checked_pow(places)?.checked_mul(rows) is some(third_factor) {
-    return over_product(numerator, [first_factor, second_factor, third_factor])
+    factors = [first_factor, second_factor, third_factor]
+    proof powers_agree(places)
+    prove product(factors, 3) == first_factor * second_factor * third_factor by {
+      unfold product(factors, 3) 4
+    }
+
+    return over_product(numerator, factors)
   }
 
   scaled(numerator, weight.mul(by).mul_int(rows), -places)
 }
 
+// Whether a fraction is the weighted sum of products about the means, over the divisor. proved.stet
+// shows that `centered_units` gives that sum, times W.
+pub spec fn Sums.is_covariance(self, found: Fraction, a: Int, b: Int, divisor: Divisor) -> Bool {
+  (top, bottom) = @divisor_units(divisor)
+  found.is_ratio(
+    centered_units(@products, a, b) * bottom,
+    @units_of(0, 0) * top * @scale(a) * @scale(b),
+  )
+}
+
+// The divisor's numerator and denominator, in units of weight.
+pub spec fn Sums.divisor_units(self, divisor: Divisor) -> (Int, Int) {
+  weight = @units_of(0, 0)
+  match divisor {
+    :population => (weight, 1)
+    :frequency => (weight - ten_to(@layout.weight_places), 1)
+    :sample => (weight * (@rows - 1), @rows)
+  }
+}
+
+spec fn Sums.has_covariance(self, a: Int, b: Int, divisor: Divisor) -> Bool {
+  a > 0 and b > 0 and @are_possible(a, b) and @divisor_units(divisor).0 > 0
+}
+
+// Real rows have no negative spread, and no correlation beyond 1 either way. It takes two of them
+// to have any spread, and three to be off a line.
+spec fn Sums.are_possible(self, a: Int, b: Int) -> Bool {
+  (first, second) = (centered_units(@products, a, a), centered_units(@products, b, b))
+  slack = first * second - centered_units(@products, a, b) * centered_units(@products, a, b)
+  @has_rows()
+    and first >= 0
+    and second >= 0
+    and slack >= 0
+    and (@rows >= 2 or (first == 0 and second == 0))
+    and (@rows >= 3 or slack == 0)
+}
+
+spec fn centered_units(products: [Integer], a: Int, b: Int) -> Int {
+  units_in(products, Pair.of_columns(0, 0)) * units_in(products, Pair.of_columns(a, b))
+    - units_in(products, Pair.of_columns(0, a)) * units_in(products, Pair.of_columns(0, b))
+}
+
 // This is W times the sum of products about the means, which is the first step of the elimination.
 // Being exact, it loses nothing however nearly its two terms cancel.
 fn centered(products: [Integer], a: Size, b: Size) -> Integer {
+  claim result.value() == centered_units(products, a, b)
+
   whole = products[0].mul(products[pair_index(a, b)])
   whole.sub(products[pair_index(0, a)].mul(products[pair_index(0, b)]))
 }
 
 // Fails just when `eliminated([0, a, b])` would. `joint` is the two columns' centered sum.
 fn Sums.check_pair(self, a: Size, b: Size, joint: Integer) fails Problem {
+  proved require joint.value() == centered_units(@products, a, b)
+  claim succeeds == @are_possible(a, b)
+
   @check_weight()
   (first, second) = (@spreads[a], @spreads[b])
-  if first.negative or second.negative { fail Problem.impossible_totals }
+  if first.sign() < 0 or second.sign() < 0 { fail Problem.impossible_totals }
 
   // This is the sign of first * second - joint^2, which their lengths usually settle.
   length = first.magnitude.bit_length() + second.magnitude.bit_length()
   is_plain =
     not first.is_zero() and not second.is_zero() and length - 2 >= 2 * joint.magnitude.bit_length()
+  proof if is_plain {
+    lengths_settle(
+      first.value(),
+      second.value(),
+      joint.value(),
+      first.magnitude.bit_length(),
+      second.magnitude.bit_length(),
+      joint.magnitude.bit_length(),
+    )
+  }
+
   sign = if is_plain { 1 } else { first.mul(second).compare(joint.mul(joint)) }
   rank = if sign > 0 { 3 } else if first.is_zero() and second.is_zero() { 1 } else { 2 }
   if sign < 0 or rank > @rows { fail Problem.impossible_totals }
+}
+
+proof fn lengths_settle(
+  first: Int,
+  second: Int,
+  joint: Int,
+  first_bits: Int,
+  second_bits: Int,
+  joint_bits: Int,
+) {
+  require first_bits > 0,
+    second_bits > 0,
+    joint_bits >= 0,
+    first_bits + second_bits - 2 >= 2 * joint_bits
+  require big.power(2, first_bits - 1) <= first, big.power(2, second_bits - 1) <= second
+  require joint.abs() < big.power(2, joint_bits)
+  claim first * second > joint * joint
+
+  big.exponents_add(2, first_bits - 1, second_bits - 1)
+  big.exponents_add(2, joint_bits, joint_bits)
+  big.power_of_two_is_monotonic(2 * joint_bits, first_bits + second_bits - 2)
+}
+
+proof fn powers_agree(exponent: Int) {
+  require exponent >= 0
+  claim Int(10).power(exponent) == ten_to(exponent)
+
+  if exponent > 0 { powers_agree(exponent - 1) }
 }
