@@ -2,6 +2,8 @@
 
 import big { Integer }
 
+part proofs/fraction
+
 // An exact result, in lowest terms, so that == compares values.
 pub type Fraction { pub readonly numerator: Integer, pub readonly denominator: Integer }
   claim @denominator.value() > 0
@@ -32,11 +34,28 @@ pub data Figure { units: Integer, places: Size }
 // A figure prints with all of its places, and zero has no sign.
 pub Figure is Shown {
   fn text(self) -> Text {
-    sign = if @units.negative { "-" } else { "" }
+    claim spells(result, @units.value(), @places)
+
+    sign = if @units.sign() < 0 { "-" } else { "" }
     digits = @units.magnitude.decimal().pad_start(@places + 1, '0')
+    proof padding_keeps_value(@units.magnitude.value(), @places + 1)
     point = digits.size - @places
+    proof point_reads_back(digits, @units.value(), @places)
     if @places == 0 { "{sign}{digits}" } else { "{sign}{digits[..point]}.{digits[point..]}" }
   }
+}
+
+// Whether a text reads as units / 10^places: a minus sign if that's negative, at least one digit,
+// and then a point and a digit for each place, if there are any.
+spec fn spells(text: [u8], units: Int, places: Int) -> Bool {
+  start = Int(units < 0)
+  point = if places == 0 { text.size } else { text.size - places - 1 }
+  if not (places >= 0 and start < point) { return false }
+  digits = text[start..point] + text[text.size - places..]
+  (units >= 0 or text[0] == '-')
+    and (places == 0 or text[point] == '.')
+    and (every digit in digits { '0' <= digit <= '9' })
+    and value_of_digits(digits, 10) == units.abs()
 }
 
 pub fn Fraction.zero() -> Fraction {
