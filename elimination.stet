@@ -30,17 +30,24 @@ pub fn eliminate(take matrix: Matrix) -> Elimination fails Problem {
 // The elimination isn't proved, so its answer is put back into the original equations. That takes
 // far less time than finding it did.
 pub fn Elimination.project(self, target: Size) -> Projection {
-  claim result.solves(@matrix, target)
+  claim result.solves(@matrix, target) and result.uses_only(@kept)
 
   projection = @fits[target] else panic("the column has a fit")
   if not projection.is_solution(@matrix, target) { panic("the fit solves the normal equations") }
+  for column, factor in projection.factors {
+    if not factor.is_zero() and not @kept.has(column) {
+      panic("only a column that was kept has a factor")
+    }
+  }
+
   projection
 }
 
 // Returns the fit of a column if the columns before it explain it exactly, and otherwise none.
 pub fn Elimination.dependence(self, target: Size) -> Projection? {
+  claim (result is none) == @kept.has(target)
   claim if result is some(found) {
-    found.solves(@matrix, target) and found.residual.value() == 0
+    found.solves(@matrix, target) and found.uses_only(@kept) and found.residual.value() == 0
   }
 
   if @kept.has(target) { return none }

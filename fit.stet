@@ -46,6 +46,11 @@ pub data Fit {
 
 // Returns none for a variable that was dropped, or that wasn't a predictor.
 pub fn Fit.coefficient(self, variable: Str) -> Fraction? {
+  claim (result is none) == @terms.all(term => term.variable != variable)
+  claim if result is some(found) {
+    @terms.any(term => term.variable == variable and term.coefficient == found)
+  }
+
   term = try @terms.first_where(each => each.variable == variable)
   term.coefficient
 }

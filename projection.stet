@@ -42,6 +42,10 @@ pub spec fn Projection.solves(self, matrix: Matrix, target: Int) -> Bool {
     and @gap(matrix[target]) == @residual.value()
 }
 
+pub spec fn Projection.uses_only(self, kept: [Size]) -> Bool {
+  every column, factor in @factors { factor.value() == 0 or kept.has(column) }
+}
+
 // Given a column's totals, this is its product with what the fit leaves over, times the
 // denominator.
 spec fn Projection.gap(self, row: [Integer]) -> Int {

@@ -2,7 +2,7 @@
 
 import big { Integer }
 
-part spread, regression
+part spread, regression, regression_model
 
 import ./elimination { Elimination, eliminate }
 import ./fraction { Fraction, over_product, power_of_ten, product, scaled, ten_to }
@@ -11,7 +11,7 @@ import ./layout { Layout, Variable, check_distinct }
 import ./model { Pair, triangle }
 import ./problem { Problem }
 import ./products { pair_count, pair_index }
-import ./projection { Projection }
+import ./projection { Matrix, Projection }
 import ./spare_cores
 
 // Two Sums are equal exactly when their layouts, their counts of rows and all their totals are.
@@ -160,6 +160,8 @@ fn Sums.product(self, a: Size, b: Size) -> read Integer { @products[pair_index(a
 
 // Eliminates the matrix of these columns' totals.
 fn Sums.eliminated(self, columns: [Size]) -> Elimination fails Problem {
+  claim if succeeds { @has_matrix(columns, result.matrix) }
+
   @check_weight()
   found = eliminate(columns.map(a => columns.map(b => copy @product(a, b))))
   if found.kept.size > @rows { fail Problem.impossible_totals }
