@@ -1,6 +1,10 @@
 // A least-squares fit in whole numbers, and the check that it's right.
 
 import big { Integer }
+
+part least_squares, proofs/least_squares
+
+import ./model { Change, Pair, exact_total }
 import ./spare_cores
 
 pub type Matrix = List<List<Integer>>

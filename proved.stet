@@ -3,6 +3,7 @@
 
 import ./exactfit { Change, Divisor, Fraction, Pair, Problem, Sums, Totals }
 import ./model { exact_total, row_count, value_at }
+import ./projection { Matrix, is_matrix_of }
 import ./sums { equal_by_totals }
 
 // The two are equal, and so give the same digits for every figure, unless the floats were inexact.
@@ -92,6 +93,13 @@ pub proof fn a_covariance_is_about_the_means(
   sum_about_expands(rows, a, b, weight, sums.units_of(0, a), sums.units_of(0, b))
   prove about_means
     == weight * (weight * sums.units_of(a, b) - sums.units_of(0, a) * sums.units_of(0, b))
+}
+
+// The matrix that `regress` and `relations` solve is that of the rows, so least_squares.stet
+// applies.
+pub proof fn a_model_is_of_the_rows(sums: Sums, rows: [Change], columns: [Size], matrix: Matrix) {
+  require has_totals_of(sums, rows), sums.has_matrix(columns, matrix)
+  claim is_matrix_of(matrix, rows, columns)
 }
 
 proof fn sum_about_expands(
