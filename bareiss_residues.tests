@@ -60,14 +60,39 @@ test "so they do for a matrix that's shared among cores" {
   expect_plain_outcome(any_matrix(each(u64(1), 2), spare_cores.least_columns + 3, each(9, 30), 0))
 }
 
-test "they never accept a matrix that big integers refuse" (seed: u64, size: Columns) {
-  matrix = any_matrix(seed, size, 12, 1)
+fn expect_plain_verdict(matrix: Matrix) {
   quick = eliminate(matrix) catch _ {
     expect bareiss.eliminate(matrix) fails :impossible_totals
     return
   }
 
   if quick is some(outcome) { expect outcome == bareiss.eliminate(matrix) }
+}
+
+type Withdrawn = Int where 1 <= it <= 4
+
+test "they never accept a matrix that big integers refuse" (
+  seed: u64,
+  size: Columns,
+  withdrawn: Withdrawn,
+) {
+  expect_plain_verdict(any_matrix(seed, size, 12, withdrawn))
+}
+
+test "nor a small one whose pivots are zero or negative" {
+  for n in 0..3.pow(6) {
+    [a, b, c, d, e, f] = List.filled_by(6, at => Integer.from_int(n / 3.pow(at) % 3 - 1)) else never
+    expect_plain_verdict([[a, b, c], [b, d, e], [c, e, f]])
+  }
+}
+
+test "nor one whose entry is zero for every prime that its diagonal calls for" {
+  var multiple = Integer.from_int(1)
+  for prime in moduli_for(0)[0].primes {
+    multiple = multiple.mul(Integer.from_float(prime) else panic("it's finite"))
+  }
+
+  expect eliminate([[Integer.from_int(1), multiple], [multiple, Integer.from_int(1)]]) is none
 }
 
 test "a pivot that some of the primes divide isn't taken for zero" {

@@ -204,3 +204,11 @@ test "batches that are each as heavy as the floats allow are merged exactly" {
     expect_sums_of(rows.repeat(times), 6, totals.sums())
   }
 }
+
+test "batches whose columns are of the same kinds in another order are merged exactly" (seed: u64) {
+  rows = survey_rows(seed, 100)
+  mirrored = rows.map(row => Row { ..row, values: row.values.reversed() })
+  var totals = totals_of(names.size, rows)
+  totals.merge(totals_of(names.size, mirrored))
+  expect_sums_of(rows + mirrored, names.size, totals.sums())
+}

@@ -102,8 +102,8 @@ test "the running sums are carried before they could lose a bit" {
   // The light weights run out of blocks, and the heavy ones out of weight. Each is the worst for
   // some way of cutting a weight in two.
   top = 1 << weight_bits
-  weight = each(1, 1023, 2047, top - 2048, top - 512, top - 1)
-  count = if weight < 2048 { 2 * block_rows * (max_blocks + 1) } else { 1000 }
+  weight = each(1, -1) * each(1, 1023, 2047, top - 2048, top - 512, top - 1)
+  count = if weight.abs() < 2048 { 2 * block_rows * (max_blocks + 1) } else { 1000 }
   row = Row { values: [-(1 << value_bits), (1 << value_bits) - 1, 2, 1], weight }
   expected = plain_products(4, [row]).map(total => total.mul_int(count))
   rows = List.filled(count, row)

@@ -61,6 +61,13 @@ test "a block of one row repeated is exact, although its digits never cancel" (
   expect_exact_sums(9, 3, heavy_lines(seed, 9, 3, bits, 1).repeat(block_rows - 1), 1)
 }
 
+test "so is one whose digits are anywhere in their ranges" (seed: u64, bits: WeightBits) {
+  // With a light weight, a value that's close to its limit has next to nothing in its low digits.
+  var rng = random.new(seed), line = copy heavy_lines(seed, 9, 3, bits, 1)[0]
+  for edit value in line.values[..9] { value = rng.between(-(1 << value_bits), 1 << value_bits) }
+  expect_exact_sums(9, 3, List.filled(block_rows - 1, line), 1)
+}
+
 test "the sums stay exact for as many blocks as they take" {
   bits = each(18, 22, weight_bits)
   times = min(max_blocks, max_weight / (block_rows << bits))
