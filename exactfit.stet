@@ -96,6 +96,10 @@ pub fn Totals.new(variables: [Variable], weight_places: Size = 0) -> Totals fail
 // stands for 1 depends on the weights' places.
 pub fn Totals.add(edit self, values: [Int], weight: Int) fails Problem {
   claim succeeds == (old self).accepts(values, weight, 1)
+  claim if fails problem {
+    problem == ((old self).row_problem(values, weight) else :too_many_changes)
+  }
+
   claim if fails { identical(self, old self) }
   claim if succeeds { @history == old @history + [Change { values, weight }] }
 
@@ -108,6 +112,10 @@ pub fn Totals.add(edit self, values: [Int], weight: Int) fails Problem {
 // another batch, which is merged with this one later.
 pub fn Totals.withdraw(edit self, values: [Int], weight: Int) fails Problem {
   claim succeeds == (old self).accepts(values, weight, 1)
+  claim if fails problem {
+    problem == ((old self).row_problem(values, weight) else :too_many_changes)
+  }
+
   claim if fails { identical(self, old self) }
   claim if succeeds {
     @history == old @history + [Change { values, weight: -weight }]
@@ -129,6 +137,13 @@ pub fn Totals.correct(
   claim succeeds
     == ((old self).accepts(old_values, old_weight, 2)
       and (old self).accepts(new_values, new_weight, 2))
+  claim if fails problem {
+    problem
+      == ((old self).row_problem(old_values, old_weight)
+        else (old self).row_problem(new_values, new_weight)
+        else :too_many_changes)
+  }
+
   claim if fails { identical(self, old self) }
   claim if succeeds {
     @history
@@ -149,6 +164,10 @@ pub fn Totals.correct(
 // order, and the same places, or the totals would mix different quantities.
 pub fn Totals.merge(edit self, batch: Totals) fails Problem {
   claim succeeds == (batch.layout == old @layout and old @changes + batch.changes < 1 << 63)
+  claim if fails problem {
+    problem == if batch.layout == old @layout { :too_many_changes } else { :different_layout }
+  }
+
   claim if fails { identical(self, old self) }
   claim if succeeds { @history == old @history + batch.history }
 
@@ -227,4 +246,16 @@ spec fn block_total(held: Box<Block>?, pair: Pair) -> Int {
 // Whether a row is valid, and there's room for this many more additions and withdrawals.
 spec fn Totals.accepts(self, values: [Int], weight: Int, changes: Int) -> Bool {
   values.size == @layout.variables.size and weight >= 0 and @changes + changes < 1 << 63
+}
+
+// The first thing that's wrong with a row.
+spec fn Totals.row_problem(self, values: [Int], weight: Int) -> Problem? {
+  width = @layout.variables.size
+  if values.size != width {
+    :wrong_width(width)
+  } else if weight < 0 {
+    :negative_weight
+  } else {
+    none
+  }
 }
