@@ -28,7 +28,10 @@ pub type Running {
   // Whether every carry so far was exact. Only `add_to` finds that it wasn't.
   pub readonly was_exact: ProofOnly<Bool> = proof_only(true),
 }
-  claim @blocks > 0 or @rows.is_empty()
+  // The rows are ones that the floats have room for, by proofs/tiles.stet and proofs/flags.stet.
+  claim every row in @rows { suits(row.values, row.weight, @plan.kinds) }
+  claim @rows.size <= @tiles.load.blocks * block_rows
+    and @rows.sum(row => row.weight.abs()) == @tiles.load.weight
   // The counts cover all that the floats have been given.
   claim @tiles.load == @flags.load
     and @tiles.load.blocks <= @blocks
@@ -104,6 +107,10 @@ pub simd fn Running.add_block(
 
   prove every index, weight in weights {
     Int(weight).abs() == rows[index].weight.abs() < 1 << weight_bits
+  }
+
+  prove every count in 0..=rows.size {
+    rows[..count].sum(row => row.weight.abs()) == weights[..count].sum(weight => Int(weight).abs())
   }
 
   proof sum_bounds(weights, each => Int(each).abs(), 0, 1 << weight_bits)
