@@ -7,7 +7,7 @@ import ./digits {
   Digits, Label, Plane, Position, Span, adds_column, are_digits, block_rows, digit_product,
   span_for,
 }
-import ./model { Pair, share, triangle, value_at }
+import ./model { Pair, share, value_at }
 import ./products { pair_count, wide_total }
 import ./wide { Wide, base, place_value }
 
@@ -78,7 +78,6 @@ pub fn Block.add_to(self, edit totals: [Wide]) {
     wide_total(totals, pair) == wide_total(old totals, pair) + @total(pair)
   }
 
-  proof unused_rows_add_nothing(@columns, @weights, @size, block_rows)
   var scratch = Scratch.new()
   if @size > 0 { scratch.add_products(@columns, @weights, edit totals) }
 }
@@ -97,9 +96,6 @@ fn Scratch.add_products(edit self, columns: [Column], weights: Plane, edit total
   for index, column in columns {
     invariant @plain.ends_by(index) and @spans.size == index
     invariant has_columns(@plain, @spans, columns)
-    invariant every at: Position {
-      @plain.value(at) == if at.column < index { cell(columns, at.column, at.row) } else { 0 }
-    }
 
     spec before = @plain
     span = @plain.push(index, column[..block_rows])
@@ -113,7 +109,6 @@ fn Scratch.add_products(edit self, columns: [Column], weights: Plane, edit total
   proof adds_column(@plain, unweighted, columns.size, weight_span)
   prove has_columns(@plain, @spans, columns)
   for index, span in @spans {
-    invariant @weighted.ends_by(index)
     invariant every at: Position {
       @weighted.value(at)
         == if at.column < index { weights[at.row] * cell(columns, at.column, at.row) } else { 0 }
@@ -169,6 +164,7 @@ inline fn multiply_band(weighted: Digits, top: Size, plain: Digits, edit totals:
   lefts = weighted.labels[top..].first_items(tile_height)
   last_column = lefts[lefts.size - 1].column
   for start in 0..plain.labels.size by tile_width {
+    // The tiles to the left of this one have been added.
     invariant every pair: Pair {
       wide_total(totals, pair)
         == wide_total(old totals, pair)
@@ -192,16 +188,7 @@ inline fn multiply_band(weighted: Digits, top: Size, plain: Digits, edit totals:
       invariant every pair: Pair {
         wide_total(totals, pair)
           == wide_total(before, pair)
-            + (if i > 0 {
-              run_total(weighted, top, plain, start, start + rights.size, pair)
-            } else {
-              0
-            })
-            + (if i > 1 {
-              run_total(weighted, top + 1, plain, start, start + rights.size, pair)
-            } else {
-              0
-            })
+            + tile_total(weighted, top, i, plain, start, start + rights.size, pair)
       }
 
       spec earlier = totals
@@ -214,8 +201,6 @@ inline fn multiply_band(weighted: Digits, top: Size, plain: Digits, edit totals:
         sums_give_run(weighted, top + i, plain, start, rights, sums[i], pair, rights.size)
       }
     }
-
-    proof later_columns_add_nothing(weighted, top + 1, plain, start, start + rights.size)
   }
 }
 
@@ -249,17 +234,7 @@ simd fn multiply_tile(lefts: [Plane], rights: [Plane]) -> [[Int; tile_width]; ti
 
   var partial = [[[0; lanes]; tile_width]; tile_height]
   for step in 0..block_rows / lanes {
-    invariant every i in 0..tile_height {
-      every j in 0..tile_width { is_partial(partial[i][j], lefts[i], rights[j], step) }
-    }
-
     for i in 0..tile_height {
-      invariant every a in 0..tile_height {
-        every b in 0..tile_width {
-          is_partial(partial[a][b], lefts[a], rights[b], if a < i { step + 1 } else { step })
-        }
-      }
-
       for j in 0..tile_width {
         invariant every a in 0..tile_height {
           every b in 0..tile_width {
@@ -279,10 +254,6 @@ simd fn multiply_tile(lefts: [Plane], rights: [Plane]) -> [[Int; tile_width]; ti
 
   var sums = [[0; tile_width]; tile_height]
   for i in 0..tile_height {
-    invariant every a in 0..i {
-      every b in 0..tile_width { sums[a][b] == dot(lefts[a], rights[b], block_rows) }
-    }
-
     for j in 0..tile_width {
       invariant every a in 0..tile_height {
         every b in 0..tile_width {
@@ -297,12 +268,11 @@ simd fn multiply_tile(lefts: [Plane], rights: [Plane]) -> [[Int; tile_width]; ti
   sums
 }
 
+// Adds the next eight rows' products, one to each lane.
 inline fn add_lanes(edit partial: [Int; lanes], left: Plane, right: Plane, step: Size) {
   proved require are_digits(left) and are_digits(right) and step < block_rows / lanes
   proved require is_partial(partial, left, right, step)
-  claim is_partial(partial, left, right, step + 1) by {
-    unfold dot(left, right, lanes * step + lanes) 8
-  }
+  claim is_partial(partial, left, right, step + 1)
 
   for lane in 0..lanes {
     invariant every at in 0..lanes {
@@ -310,8 +280,6 @@ inline fn add_lanes(edit partial: [Int; lanes], left: Plane, right: Plane, step:
         == (old partial)[at]
           + if at < lane { left[lanes * step + at] * right[lanes * step + at] } else { 0 }
     }
-
-    invariant every at in 0..lane { partial[at].abs() <= (step + 1) * base * base }
 
     row = lanes * step + lane
     partial[lane] = partial[lane] +% digit_product(left[row], right[row])

@@ -73,7 +73,6 @@ pub simd fn Digits.push(edit self, column: Size, values: [Int]) -> Span {
 
   span = @allocate(column, bits_needed(values))
   for place in 0..span.count {
-    invariant @extends(old self, column, span)
     invariant every done in 0..place {
       every row in 0..block_rows {
         @digit(span.first + done, row) == digit_of(values[row], done, span)
@@ -83,7 +82,7 @@ pub simd fn Digits.push(edit self, column: Size, values: [Int]) -> Span {
     cut_digits(edit @planes[span.first + place], values, place, span)
   }
 
-  prove every row in 0..block_rows { @spelled(span, row) == values[row] } by { cases span.count }
+  prove every row in 0..block_rows { @spelled(span, row) == values[row] }
   span
 }
 
@@ -113,8 +112,9 @@ pub simd fn Digits.push_product(edit self, column: Size, factors: Digits, left: 
     }
 
     spec before = self
-    spec carries = sums
     factors.add_products(left, right, place, edit sums)
+
+    // The top digit isn't masked, so it's only in range because the whole product is.
     prove if place == span.count - 1 { are_digits(sums) } by {
       prove every row in 0..block_rows { -base <= sums[row] <= base } by {
         product_is_complete(factors, left, right, span.count, row)
@@ -123,21 +123,16 @@ pub simd fn Digits.push_product(edit self, column: Size, factors: Digits, left: 
       }
     }
 
-    spec totals = sums
     move_digits(edit sums, edit @planes[span.first + place], place, span)
     prove every row in 0..block_rows {
       @spelled_to(span, place + 1, row)
         == before.spelled_to(span, place, row)
           + @digit(span.first + place, row) * place_value(place)
-    } by {
-      cases place
     }
 
     prove every row in 0..block_rows {
       factors.product_to(left, right, span.count, row)
         == factors.spelled(left, row) * factors.spelled(right, row)
-    } by {
-      product_is_complete(factors, left, right, span.count, row)
     }
   }
 }
@@ -145,16 +140,10 @@ pub simd fn Digits.push_product(edit self, column: Size, factors: Digits, left: 
 // Makes sure that the last planes can be read in a whole group of this size.
 pub fn Digits.pad(edit self, group: Size) {
   claim @labels == old @labels and @has_digits_of(old self)
-  claim every at: Position { @value(at) == (old self).value(at) } by {
-    same_planes_same_value(self, old self, at.column, at.row, @labels.size)
-  }
+  claim every at: Position { @value(at) == (old self).value(at) }
 
   // Unlike grow_to, this doesn't make a plane of zeros when none is needed.
-  while @planes.size < @labels.size + group {
-    invariant @labels == old @labels and @has_digits_of(old self)
-
-    @planes.push([0; block_rows])
-  }
+  while @planes.size < @labels.size + group { @planes.push([0; block_rows]) }
 }
 
 // Digits fit in 32 bits, and saying so lets one instruction multiply a whole vector of them.
@@ -174,6 +163,7 @@ fn Digits.allocate(edit self, column: Size, bits: Size) -> Span {
   span
 }
 
+// Returns a number of bits that holds every value, apart from its sign.
 inline fn bits_needed(values: [Int]) -> Size {
   require values.size == block_rows
   claim result < 64 and every value in values { -(1 << result) <= value < 1 << result }
@@ -189,6 +179,7 @@ inline fn bits_needed(values: [Int]) -> Size {
   magnitudes.bit_width()
 }
 
+// Fills a plane with one digit of each value.
 inline fn cut_digits(edit plane: Plane, values: [Int], place: Size, span: Span) {
   require values.size == block_rows
   proved require place < span.count <= 3
@@ -215,16 +206,7 @@ inline fn Digits.add_products(self, left: Span, right: Span, place: Size, edit s
 
     a = @planes[left.first + left_place][..]
     b = @planes[right.first + place - left_place][..]
-    spec before = sums
-    for row in 0..block_rows {
-      invariant every at in 0..block_rows {
-        sums[at] == before[at] + if at < row { a[at] * b[at] } else { 0 }
-      }
-
-      invariant every at in 0..row { (sums[at] - before[at]).abs() <= base * base }
-
-      sums[row] = sums[row] +% digit_product(a[row], b[row])
-    }
+    for row in 0..block_rows { sums[row] = sums[row] +% digit_product(a[row], b[row]) }
   }
 }
 

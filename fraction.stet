@@ -98,7 +98,7 @@ pub fn over_product(take numerator: Integer, factors: [Int]) -> Fraction {
   Fraction { numerator: top, denominator: bottom }
 }
 
-pub spec fn product(factors: [Int], count: Int) -> Int {
+spec fn product(factors: [Int], count: Int) -> Int {
   if 0 < count <= factors.size { product(factors, count - 1) * factors[count - 1] } else { 1 }
 }
 

@@ -34,7 +34,6 @@ pub fn check_distinct(names: [Text]) {
 
   var seen = Set<Text>()
   for index, name in names {
-    invariant names[..index].all_distinct(each => each)
     invariant every each: Text { seen.has(each) == names[..index].has(each) }
 
     if seen.has(name) { fail Problem.repeated_variable(name) }

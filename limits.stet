@@ -73,7 +73,6 @@ pub proof fn allowed_row_suits(limits: Limits, kinds: [Kind], values: [Int], wei
   claim suits(values, weight, kinds)
 
   prove weight.abs().bit_width() <= limits.weight.trailing_zeros() <= weight_bits
-  prove 1 << limits.small_bits() <= 1 << small_bits(weight.abs().bit_width())
 }
 
 pub fn Limits.new(width: Size) -> Limits {
@@ -99,7 +98,6 @@ pub inline fn Limits.strays(self, values: [Int], start: Size) -> u64 {
       has_bit(mask, at) == (at < bit and not @allows(start + at, values[start + at]))
     }
 
-    proof set_bit_if(mask, bit, not @allows(start + bit, value))
     mask |= if excess(value, offsets[bit], forbidden[bit]) != 0 { u64(1) << bit } else { 0 }
   }
 
@@ -143,11 +141,6 @@ simd fn copy_chunks(values: [Int], offsets: [Int], forbidden: [Int], edit cells:
   var found = [0; lanes], at = 0
   last = values.size - chunk
   loop {
-    invariant 0 <= at <= last and every index in 0..at { cells[index] == i32.wrap(values[index]) }
-    invariant if every lane in 0..lanes { found[lane] == 0 } {
-      every index in 0..at { excess(values[index], offsets[index], forbidden[index]) == 0 }
-    }
-
     var halves = [i32(0); chunk]
     for lane in 0..chunk { halves[lane] = i32.wrap(values[at + lane]) }
     for half in 0..2 {
@@ -209,21 +202,12 @@ pub fn Limits.allow_all(edit self, other: Limits) {
   claim @covers(other)
 
   @allow_weight(other.weight - 1)
-  for index, offset in other.offsets {
-    invariant @grew_from(old self) and @weight >= other.weight
-    invariant every at in 0..index { @offsets[at] >= other.offsets[at] }
-
-    @widen(index, offset)
-  }
+  for index, offset in other.offsets { @widen(index, offset) }
 }
 
 // Makes every flag a small column.
 pub fn Limits.end_flags(edit self) {
-  for index in 0..@offsets.size {
-    invariant @grew_from(old self)
-
-    @widen(index, 2)
-  }
+  for index in 0..@offsets.size { @widen(index, 2) }
 }
 
 // Returns the constant's kind and then each variable's, unless nothing has grown since last time.

@@ -56,9 +56,7 @@ pub fn Narrow.new(width: Size) -> Narrow {
       }
     }
 
-    spec before = cells
     cells[margin + row * stride] = 1
-    proof other_rows_stay(before, cells, stride, row)
   }
 
   Narrow { stride, cells, limits: Limits.new(width), running: Running.new([:small]) }
@@ -81,7 +79,6 @@ pub inline fn Narrow.push(edit self, values: [Int], weight: Int, edit products: 
   start = margin + @size * @stride + 1
   is_in_range = @limits.copy_row(values, edit @cells[start..start + values.size])
     and -@limits.weight < weight < @limits.weight
-  proof other_rows_stay(old @cells, @cells, @stride, @size)
   proof row_is_copied(old @cells, @cells, @stride, @size, values)
   proof if is_in_range {
     allowed_row_is_whole(@limits, @cells, @stride, @size, values, weight)
@@ -107,7 +104,6 @@ pub fn Narrow.merge(edit self, other: Narrow, edit products: Products) {
   @limits.allow_all(other.limits)
   for row in 0..other.size {
     invariant @width() == (old self).width() and @limits.covers(other.limits)
-    invariant if row == 0 and (old self).is_unused() and other.is_unused() { @is_unused() }
     invariant if @was_exact() {
       (old self).was_exact() and other.was_exact() and every pair: Pair {
         products.total(pair) + @total(pair)
@@ -186,12 +182,6 @@ simd fn Narrow.admit(edit self, values: [Int], weight: Int, edit products: Produ
   }
 
   outliers = find_outliers(edit @limits, values, weight) else return false
-  spec before = @cells
-  spec start = margin + @size * @stride
-  prove every column in 0..@stride {
-    @cells[start + column] == cell_at(@cells, @stride, @size, column)
-  }
-
   take_outliers(
     edit @cells[margin..].chunk(@size, @stride),
     outliers,
@@ -199,7 +189,6 @@ simd fn Narrow.admit(edit self, values: [Int], weight: Int, edit products: Produ
     proof_only(weight),
     edit products,
   )
-  proof other_rows_stay(before, @cells, @stride, @size)
   true
 }
 

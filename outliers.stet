@@ -36,9 +36,6 @@ pub inline fn find_outliers(edit limits: Limits, values: [Int], weight: Int) -> 
   limits.allow_weight(weight)
   var outliers = List<Outlier>()
   for start in 0..values.size by 64 {
-    invariant limits.grew_from(old limits) and weight.abs() < limits.weight
-    invariant are_outliers(outliers, values, weight, start) and allows_narrow(limits, values, start)
-
     var strays = limits.strays(values, start)
     spec var from = 0
     while strays != 0 {
@@ -72,10 +69,6 @@ pub inline fn find_outliers(edit limits: Limits, values: [Int], weight: Int) -> 
       }
 
       spec from = index - start + 1
-    }
-
-    prove every at in start + from..min(start + 64, values.size) {
-      not has_bit(strays, at - start) and limits.allows(at, values[at])
     }
   }
 
@@ -138,7 +131,5 @@ pub inline fn take_outliers(
   prove every pair: Pair {
     outliers_share(outliers, outliers.size, values, weight, pair)
       == share(values, weight, pair) - share(kept, weight, pair)
-  } by {
-    all_are_added(outliers, values, weight, pair)
   }
 }

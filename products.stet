@@ -75,11 +75,6 @@ pub simd fn Products.add_multiples(edit self, column: Size, amount: Int, values:
 
   @make_room(column, @columns)
   for start in 0..values.size by 16 {
-    invariant @columns == old @columns
-    invariant every pair: Pair {
-      @total(pair) == (old self).total(pair) + multiple(pair, column, amount, values, start)
-    }
-
     some_values = values[start..start + 16]
     var rest = u64(masks.bitmask_x16(lane => some_values[lane] != 0))
     spec var from = 0
@@ -124,14 +119,8 @@ pub fn Products.merge(edit self, other: Products) {
   claim every pair: Pair { @total(pair) == (old self).total(pair) + other.total(pair) }
 
   for row, amounts in other.low {
-    invariant @columns == old @columns
-    invariant every pair: Pair {
-      @total(pair) == (old self).total(pair) + other.low_before(pair, row, 0)
-    }
-
     @make_room(row, amounts.size)
     for column, amount in amounts {
-      invariant @columns == old @columns
       invariant every pair: Pair {
         @total(pair) == (old self).total(pair) + other.low_before(pair, row, column)
       }
@@ -141,7 +130,6 @@ pub fn Products.merge(edit self, other: Products) {
   }
 
   for index, total in other.high {
-    invariant @columns == old @columns
     invariant every pair: Pair {
       @total(pair)
         == (old self).total(pair)

@@ -2,7 +2,7 @@
 // and `stet prove` proves it.
 
 import ./exactfit { Change, Divisor, Fraction, Pair, Problem, Sums, Totals }
-import ./model { exact_total, row_count, value_at }
+import ./model { exact_total, value_at }
 import ./projection { Matrix, is_matrix_of }
 import ./sums { equal_by_totals }
 
@@ -42,7 +42,6 @@ pub fn a_withdrawn_row_leaves_no_trace(
   }
 
   both = (revised.sums(), plain.sums())
-  proof order_is_ignored(revised.history, with_row)
   proof equal_by_totals(both.0, both.1)
   both
 }
@@ -54,7 +53,6 @@ pub fn batching_is_ignored(merged: Totals, single: Totals) -> (Sums, Sums) {
   }
 
   both = (merged.sums(), single.sums())
-  proof order_is_ignored(merged.history, single.history)
   proof equal_by_totals(both.0, both.1)
   both
 }
@@ -118,12 +116,5 @@ proof fn sum_about_expands(
 
   if rows.size > 0 {
     sum_about_expands(rows[..rows.size - 1], a, b, scale, a_center, b_center)
-  }
-}
-
-proof fn order_is_ignored(a: [Change], b: [Change]) {
-  claim if is_permutation(a, b) {
-    row_count(a) == row_count(b)
-      and every pair: Pair { exact_total(a, pair) == exact_total(b, pair) }
   }
 }

@@ -50,7 +50,6 @@ pub fn Sums.relations(self) -> List<Relation> fails Problem {
   }
 
   columns = List<Size>.filled_by(@layout.variables.size + 1, column => column)
-  prove columns == all
   @relations_among(columns, columns.size, @eliminated(columns))
 }
 
@@ -74,6 +73,7 @@ fn Sums.relations_among(self, columns: [Size], end: Size, found: Elimination) ->
 
   var relations = List<Relation>()
   for position in 0..end {
+    // Every earlier column that wasn't kept has its relation.
     invariant @are_relations(relations, columns, position, found.kept)
 
     projection = found.dependence(position) else continue

@@ -78,10 +78,6 @@ fn over_factors(
       and 10.checked_pow(places)?.checked_mul(rows) is some(third_factor) {
     factors = [first_factor, second_factor, third_factor]
     proof powers_agree(places)
-    prove product(factors, 3) == first_factor * second_factor * third_factor by {
-      unfold product(factors, 3) 4
-    }
-
     return over_product(numerator, factors)
   }
 
@@ -89,7 +85,7 @@ fn over_factors(
 }
 
 // Whether a fraction is the weighted sum of products about the means, over the divisor. proved.stet
-// shows that `centered_units` gives that sum, times W.
+// shows that `centered_units` is W times that sum.
 pub spec fn Sums.is_covariance(self, found: Fraction, a: Int, b: Int, divisor: Divisor) -> Bool {
   (top, bottom) = @divisor_units(divisor)
   found.is_ratio(

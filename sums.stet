@@ -5,7 +5,7 @@ import big { Integer }
 part spread, regression, regression_model
 
 import ./elimination { Elimination, eliminate }
-import ./fraction { Fraction, over_product, power_of_ten, product, scaled, ten_to }
+import ./fraction { Fraction, over_product, power_of_ten, scaled, ten_to }
 import ./fit { Fit, Relation, Term }
 import ./layout { Layout, Variable, check_distinct }
 import ./model { Pair, triangle }

@@ -20,20 +20,7 @@ proof fn row_is_added(
   claim every pair: Pair {
     rows_total(columns, weights, pair, row + 1)
       == rows_total(old_columns, old_weights, pair, row) + share(values, weights[row], pair)
-  } by {
-    prove every count in 0..=row {
-      rows_total(columns, weights, pair, count) == rows_total(old_columns, old_weights, pair, count)
-    }
   }
-}
-
-proof fn unused_rows_add_nothing(columns: [Column], weights: Plane, size: Int, count: Int) {
-  require 0 <= size <= count <= block_rows, every row in size..block_rows { weights[row] == 0 }
-  claim every pair: Pair {
-    rows_total(columns, weights, pair, count) == rows_total(columns, weights, pair, size)
-  }
-
-  if count > size { unused_rows_add_nothing(columns, weights, size, count - 1) }
 }
 
 // Each span has its own column's digits.
@@ -104,6 +91,7 @@ spec fn plane_total(
       * plane_dot(weighted, i, plain, j, rows)
 }
 
+// The same for the plain planes from `start` up to `end`.
 spec fn run_total(
   weighted: Digits,
   i: Int,
@@ -116,6 +104,22 @@ spec fn run_total(
     - plane_total(weighted, i, plain, start, pair, block_rows)
 }
 
+// What the first `height` rows of a tile add to a pair's total.
+spec fn tile_total(
+  weighted: Digits,
+  top: Int,
+  height: Int,
+  plain: Digits,
+  start: Int,
+  end: Int,
+  pair: Pair,
+) -> Int {
+  first = run_total(weighted, top, plain, start, end, pair)
+  second = run_total(weighted, top + 1, plain, start, end, pair)
+  if height > 1 { first + second } else if height > 0 { first } else { 0 }
+}
+
+// What a row of tiles, up to the plain plane `count`, adds to a pair's total.
 spec fn band_total(weighted: Digits, top: Int, plain: Digits, count: Int, pair: Pair) -> Int {
   plane_total(weighted, top, plain, count, pair, block_rows)
     + if top + 1 < weighted.labels.size {
@@ -212,11 +216,6 @@ proof fn digits_give_total(
   if rows > 0 {
     digits_give_total(weighted, plain, columns, weights, pair, rows - 1)
     row_adds_product(weighted, plain, pair, weighted.labels.size, rows - 1)
-    prove weighted.value(Position { column: pair.later, row: rows - 1 })
-      == weights[rows - 1] * cell(columns, pair.later, rows - 1)
-    prove pair.later >= columns.size
-      or plain.value(Position { column: pair.earlier, row: rows - 1 })
-        == cell(columns, pair.earlier, rows - 1)
   } else {
     no_rows_add_nothing(weighted, plain, pair, weighted.labels.size)
   }

@@ -85,7 +85,6 @@ proof fn product_is_complete(factors: Digits, left: Span, right: Span, count: In
     == factors.spelled(left, row) * factors.spelled(right, row)
 
   unfold factors.product_to(left, right, count, row) 6
-  cases count, left.count, right.count
 }
 
 proof fn product_fits(factors: Digits, left: Span, right: Span, count: Int, row: Int) {
@@ -107,8 +106,6 @@ proof fn top_digit_fits(rest: Int, top: Int, place: Int) {
   require 0 <= place < 5, 0 <= rest < place_value(place)
   require (rest + top * place_value(place)).abs() <= place_value(place + 1)
   claim -base <= top <= base
-
-  cases place
 }
 
 // A new span adds to its own column's numbers, and leaves the others alone.
@@ -118,7 +115,6 @@ pub proof fn adds_column(digits: Digits, earlier: Digits, column: Int, span: Spa
     digits.value(at)
       == earlier.value(at) + if at.column == column { digits.spelled(span, at.row) } else { 0 }
   } by {
-    same_planes_same_value(digits, earlier, at.column, at.row, span.first)
     span_adds_value(digits, earlier, column, span, at.column, at.row, span.count)
   }
 }
@@ -140,17 +136,4 @@ proof fn span_adds_value(
   if count > 0 {
     span_adds_value(digits, earlier, column, span, at, row, count - 1)
   }
-
-  cases count
-}
-
-proof fn same_planes_same_value(a: Digits, b: Digits, column: Int, row: Int, count: Int) {
-  require count <= min(a.labels.size, b.labels.size)
-  require every index in 0..count {
-    a.labels[index] == b.labels[index] and a.digit(index, row) == b.digit(index, row)
-  }
-
-  claim a.value_in(column, row, count) == b.value_in(column, row, count)
-
-  if count > 0 { same_planes_same_value(a, b, column, row, count - 1) }
 }

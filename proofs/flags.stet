@@ -28,10 +28,7 @@ pub proof fn a_small_column_has_room(rows: [Marked], load: Load) {
   prove every row in rows { (row.value * row.weight).abs() <= limit } by {
     bits = row.weight.abs().bit_width()
     product_is_within(row.value, row.weight, 1 << small_bits(bits), 1 << bits)
-    cases bits
   }
-
-  sum_bounds(rows, row => row.value * row.weight, -limit, limit)
 }
 
 proof fn parts_are_bounded(rows: [Marked]) {
@@ -46,7 +43,6 @@ proof fn parts_are_bounded(rows: [Marked]) {
 
   if rows.last() is some(last) {
     parts_are_bounded(rows[..rows.size - 1])
-    product_is_within(last.value, last.high, 1 << value_bits, last.weight.abs() + weight_step / 2)
     product_is_within(last.value, last.weight - last.high, 1 << value_bits, weight_step / 2)
   }
 }

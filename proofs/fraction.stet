@@ -10,7 +10,6 @@ proof fn padding_keeps_value(number: Int, width: Int) {
   claim digits.size >= width and every digit in digits { '0' <= digit <= '9' }
   claim value_of_digits(digits, 10) == number
 
-  decimal_back(number)
   zeros_add_nothing(width - decimal(number).char_count(), decimal(number))
 }
 

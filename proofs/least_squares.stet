@@ -201,10 +201,7 @@ proof fn squares_cannot_cancel(fit: Projection, rows: [Change], columns: [Int]) 
     every row in rows { row.weight == 0 or fit.error(columns, row) == 0 }
   }
 
-  if rows.last() is some(row) {
-    squares_cannot_cancel(fit, rows[..rows.size - 1], columns)
-    square_is_not_negative(row.weight, fit.error(columns, row))
-  }
+  if rows.last() is some(row) { squares_cannot_cancel(fit, rows[..rows.size - 1], columns) }
 }
 
 proof fn square_is_not_negative(weight: Int, number: Int) {

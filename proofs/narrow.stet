@@ -31,7 +31,6 @@ proof fn row_is_copied(before: [i32], after: [i32], stride: Int, row: Int, value
 
   claim is_copied(after, stride, row, values) and is_framed(after, stride, values.size)
 
-  other_rows_stay(before, after, stride, row)
   prove every column in 0..stride {
     cell_at(after, stride, row, column) == i32.wrap(value_at(values, column))
   } by {

@@ -84,16 +84,4 @@ proof fn outlier_is_added(
     == outliers_share(outliers, position, values, weight, pair)
       + multiple(pair, outlier.column, outlier.weighted, cells, cells.size)
       + with_outliers(outlier, outliers, position + 1, values, pair)
-
-  unfold outliers_share(outliers, position + 1, values, weight, pair)
-  unfold outliers_share(outliers, position, values, weight, pair)
-  cases pair.later == outlier.column, pair.earlier == outlier.column
-}
-
-proof fn all_are_added(outliers: [Outlier], values: [Int], weight: Int, pair: Pair) {
-  require are_outliers(outliers, values, weight, values.size)
-  claim outliers_share(outliers, outliers.size, values, weight, pair)
-    == share(values, weight, pair) - share(without_outliers(values), weight, pair)
-
-  unfold outliers_share(outliers, outliers.size, values, weight, pair)
 }

@@ -26,10 +26,7 @@ pub proof fn three_digits_suit_two_large_values(
   claim is_block_held(middle * right, middle_unit)
   claim is_block_held((rest - middle) * right, 1)
 
-  product_is_within(left, weight, 1 << value_bits, 1 << weight_bits)
   product_is_within(top, right, 1 << (value_bits + weight_bits), 1 << value_bits)
-  product_is_within(middle, right, top_unit / 2, 1 << value_bits)
-  product_is_within(rest - middle, right, middle_unit / 2, 1 << value_bits)
 }
 
 pub proof fn two_digits_suit_a_large_and_a_small_value(
@@ -47,7 +44,6 @@ pub proof fn two_digits_suit_a_large_and_a_small_value(
   product_is_within(left, weight, 1 << value_bits, 1 << bits)
   product_is_within(top, right, (1 << value_bits) * (1 << bits) + upper_unit, 1 << small_bits(bits))
   product_is_within(left * weight - top, right, upper_unit / 2, 1 << small_bits(bits))
-  cases bits
 }
 
 pub proof fn one_digit_suits_two_small_values(left: Int, right: Int, weight: Int) {
@@ -55,14 +51,12 @@ pub proof fn one_digit_suits_two_small_values(left: Int, right: Int, weight: Int
   claim is_held(left * weight, 1) and is_block_held(left * weight * right, 1)
 
   bits = weight.abs().bit_width()
-  product_is_within(left, weight, 1 << small_bits(bits), 1 << bits)
   product_is_within(
     left * weight,
     right,
     (1 << small_bits(bits)) * (1 << bits),
     1 << small_bits(bits),
   )
-  cases bits
 }
 
 // One row's part in a running sum: some of its weighted value's digits, times another value.
