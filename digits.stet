@@ -65,7 +65,7 @@ pub fn Digits.clear(edit self) {
 }
 
 // Adds the digits of a column's values.
-pub simd fn Digits.push(edit self, column: Size, values: [Int]) -> Span {
+internal simd fn Digits.push(edit self, column: Size, values: [Int]) -> Span {
   require values.size == block_rows
   proved require @ends_by(column)
   claim @extends(old self, column, result) and @has_factor(result)
@@ -87,7 +87,13 @@ pub simd fn Digits.push(edit self, column: Size, values: [Int]) -> Span {
 }
 
 // Adds the digits of the products of two of `factors`' columns, by long multiplication.
-pub simd fn Digits.push_product(edit self, column: Size, factors: Digits, left: Span, right: Span) {
+internal simd fn Digits.push_product(
+  edit self,
+  column: Size,
+  factors: Digits,
+  left: Span,
+  right: Span,
+) {
   spec added = span_for(old @labels.size, left.bits + right.bits)
 
   proved require @ends_by(column) and factors.has_factor(left) and factors.has_factor(right)

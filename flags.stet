@@ -82,7 +82,13 @@ pub fn Flags.new(plan: Plan) -> Flags {
 
 // Adds a block's products, and returns whether few enough flags were set for that to be quick.
 // A mask is read across the last row's end, so `cells` has to go on after it.
-pub fn Flags.add(edit self, cells: [i32], stride: Size, groups: [Group], weights: [i32]) -> Bool {
+internal fn Flags.add(
+  edit self,
+  cells: [i32],
+  stride: Size,
+  groups: [Group],
+  weights: [i32],
+) -> Bool {
   proved require @load.plus(Load.of_block(weights)).is_safe()
   claim @load == (old @load).plus(Load.of_block(weights))
 
@@ -136,7 +142,7 @@ pub fn Flags.each_sum(self, plan: Plan, use: fn(Size, Size, i128)) {
 }
 
 // The other has the same plan.
-pub simd fn Flags.merge(edit self, other: Flags) {
+internal simd fn Flags.merge(edit self, other: Flags) {
   require other.sums.size == @sums.size, other.pairs.size == @pairs.size
   proved require @load.plus(other.load).is_safe()
   claim @load == (old @load).plus(other.load)

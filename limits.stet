@@ -72,7 +72,19 @@ pub proof fn allowed_row_suits(limits: Limits, kinds: [Kind], values: [Int], wei
   require limits.have_kinds(kinds), limits.allows_row(values, weight)
   claim suits(values, weight, kinds)
 
-  prove weight.abs().bit_width() <= limits.weight.trailing_zeros() <= weight_bits
+  // These two keep the proof quick, and so make it pass wherever the package is proved again.
+  power_is_shift(limits.weight)
+  width_is_within(weight.abs(), limits.weight.trailing_zeros())
+}
+
+proof fn power_is_shift(power: Size) {
+  require is_power_of_two(power), power <= 1 << weight_bits
+  claim power.trailing_zeros() <= weight_bits and power == 1 << power.trailing_zeros()
+}
+
+proof fn width_is_within(number: Size, bits: Size) {
+  require bits <= weight_bits, number < 1 << bits
+  claim number.bit_width() <= bits
 }
 
 pub fn Limits.new(width: Size) -> Limits {
@@ -188,7 +200,7 @@ pub fn Limits.allow(edit self, index: Size, value: Int) {
   @widen(index, 1 << if bits <= @small_bits() { bits } else { value_bits })
 }
 
-pub fn Limits.allow_weight(edit self, weight: Int) {
+internal fn Limits.allow_weight(edit self, weight: Int) {
   proved require weight.abs() < 1 << weight_bits
   claim weight.abs() < @weight
 

@@ -63,7 +63,12 @@ pub fn Narrow.new(width: Size) -> Narrow {
 }
 
 // Returns false, and adds nothing, if the row isn't narrow. A negative weight takes it away.
-pub inline fn Narrow.push(edit self, values: [Int], weight: Int, edit products: Products) -> Bool {
+internal inline fn Narrow.push(
+  edit self,
+  values: [Int],
+  weight: Int,
+  edit products: Products,
+) -> Bool {
   require @size < block_rows
   proved require values.size == @width()
   claim @width() == (old self).width()

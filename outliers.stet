@@ -24,7 +24,11 @@ pub spec fn without_outliers(values: [Int]) -> [Int] {
 
 // Returns a row's outliers, and grows the limits to allow the rest of it. Returns none if the row
 // isn't narrow.
-pub inline fn find_outliers(edit limits: Limits, values: [Int], weight: Int) -> List<Outlier>? {
+internal inline fn find_outliers(
+  edit limits: Limits,
+  values: [Int],
+  weight: Int,
+) -> List<Outlier>? {
   proved require values.size == limits.width()
   claim limits.grew_from(old limits)
   claim if result is some(found) {
@@ -76,7 +80,7 @@ pub inline fn find_outliers(edit limits: Limits, values: [Int], weight: Int) -> 
 }
 
 // Moves a row's outliers from its cells to the totals.
-pub inline fn take_outliers(
+internal inline fn take_outliers(
   edit cells: [i32],
   outliers: [Outlier],
   values: [Int],

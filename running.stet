@@ -86,7 +86,7 @@ pub fn Running.adopt(edit self, kinds: [Kind], edit products: Products) {
 
 // Adds a block of rows whose values suit their columns' kinds. Returns false if so many flags were
 // set that multiplying them would have been quicker.
-pub simd fn Running.add_block(
+internal simd fn Running.add_block(
   edit self,
   cells: [i32],
   stride: Size,

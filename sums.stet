@@ -82,7 +82,7 @@ pub proof fn equal_by_totals(a: Sums, b: Sums) {
   }
 }
 
-pub fn of(
+internal fn of(
   take layout: Layout,
   rows: Int,
   take products: List<Integer>,

@@ -114,7 +114,7 @@ fn cover(edit tiles: List<Tile>, left: Size, first: Size, end: Size, digits: Siz
 }
 
 // Adds a block's weighted products. There's a weight for each row that's in use.
-pub simd fn Tiles.add(edit self, groups: [Group], weights: [i32]) {
+internal simd fn Tiles.add(edit self, groups: [Group], weights: [i32]) {
   require weights.size <= block_rows
   proved require @load.plus(Load.of_block(weights)).is_safe()
   claim @load == (old @load).plus(Load.of_block(weights))
@@ -164,7 +164,7 @@ pub fn Tiles.each_sum(self, use: fn(Size, Size, i128)) {
 }
 
 // The other has the same slots.
-pub simd fn Tiles.merge(edit self, other: Tiles) {
+internal simd fn Tiles.merge(edit self, other: Tiles) {
   require other.sums.size == @sums.size
   proved require @load.plus(other.load).is_safe()
   claim @load == (old @load).plus(other.load)
