@@ -16,7 +16,7 @@
 
 ## Other rules
 - Names of variables are compared exactly, so "Pay" isn't "pay".
-- A refused row or merge reports the first thing wrong with it: its width, then its weight, then the limit on changes.
+- A refused row or merge reports the first thing wrong with it: its width, then its weight, then the limit on changes. A correction looks at its old row before its new one.
 - `sums()`, and the raw totals that it gives, are never refused, even for a batch that has only withdrawals.
 - A statistic looks for impossible totals only in the count, the total weight and the variables that it uses.
 - With too few rows to tell the predictors apart, the later ones are exact combinations on those rows, so they're dropped and reported like any other.

@@ -71,7 +71,7 @@ bench/survey.stet is a year of a business survey: 10 million rows of 60 variable
 
 Adding to one batch uses one core, and a large regression uses them all. Memory doesn't grow with the rows. A batch of that survey takes about 75 KB, or 750 KB once it has rows that aren't narrow.
 
-- **Narrow rows are the quickest** (narrow.stet). Those have six or more variables, a weight below 2^27, and values within 2^29. One value in eight can be larger, if it still fits in an Int when it's weighted. They're multiplied in floats, as digits that are too short ever to round, and a variable that's always 0 or 1 costs little where it's 0.
+- **Narrow rows are the quickest** (narrow.stet, outliers.stet). Those have six or more variables, a weight below 2^27, and values within 2^29. One value in eight can be larger, if it still fits in an Int when it's weighted. They're multiplied in floats, as digits that are too short ever to round, and a variable that's always 0 or 1 costs little where it's 0.
 - **Any other row** is multiplied as 27-bit digits in integers (block.stet).
 - **The elimination is Bareiss's.** From ten columns up, its determinants are held as residues by many primes (bareiss_residues.stet). If one of the primes happens to divide a pivot, which at 60 variables is about one regression in 8,000, it's redone in plain big integers (bareiss.stet). That takes 45 ms there, and 22 s at 250 variables.
 
@@ -88,18 +88,41 @@ These times are from bench/main.stet.
 | 250 | 32, 16 | 20 µs | 0.4 s |
 
 ## What's proved, and what's tested
-**Proved,** for calls that return:
-- `round` gives the fraction's exact value, rounded once by the rule that you chose. Printing the digits is only tested.
-- `add`, `withdraw`, `correct` and `merge` refuse exactly the calls with a wrong width, a negative weight, different variables or places, or too many changes. A refused call changes nothing.
-- Adding to the widest part of a total (wide.stet), merging two of those and making their carries lose nothing. Working out the products is only tested, and so are the floats and 128-bit words that hold a narrow row's share of a total.
+Every proof is about calls that return, so none of them rules out a panic. They rely on the claims of the `big` library. model.stet says what an exact total is, regression_model.stet what a fit is, and proved.stet and least_squares.stet have the rules that follow.
 
-**Checked on every call,** with a panic if it fails, by checks that are proved:
-- The solution that the elimination finds satisfies the normal equations of its totals exactly.
-- A variable is dropped only if its relation leaves a sum of squares of exactly zero. Choosing the totals for a model, and giving the solution its names and units, are only tested.
-- Reducing a fraction to lowest terms keeps its value.
+### The totals
+**Proved, unless the floats give a wrong sum** (see below):
+- Every total that `sums()` returns is the exact sum over all that was added, withdrawn, corrected and merged.
+- Adding a row and withdrawing it leaves equal sums, even with other changes in between, or in different batches.
+- The same changes give equal sums, however they're ordered and batched.
 
-**Only tested,** on generated and extreme inputs, against plain big-integer arithmetic on the rows:
-- Every total is exact, withdrawing a row restores them all, and merged batches equal a single pass. test/census.sh also runs five million rows of each kind through the real vector instructions, and test/survey.sh checks a whole survey's figures.
-- Means, variances and covariances are right, and are refused just when an elimination would refuse their totals.
-- The elimination gives the same numbers on residues as in big integers, and a fit is the least-squares one in the variables' own units.
-- Every redundant variable is found, and each relation holds on every row.
+With fewer than six variables no floats are used, and those three are proved outright.
+
+**Proved outright:**
+- The count of rows is right, and two `Sums` are equal just when their variables, places, counts and totals are.
+- `add`, `withdraw`, `correct` and `merge` refuse exactly the calls with a wrong width, a negative weight, different variables or places, or too many changes, and report the first of those. A refused call changes nothing.
+
+**Where that proof stops.** It covers all the integer arithmetic: the digits of wide rows and their wrapping sums, the outliers, the 128-bit words and their carries. It follows a narrow row as far as the floats, and starts again with the sums that they return (`Running.add_to`). The prover can't show that a product of floats is exact, so what's between is a condition of the claims, `were_floats_exact`. Nothing checks it at run time.
+- It's proved that the floats only get values that suit their columns, and never more rows or weight than their limits, even in a merge.
+- It's proved that within those limits, the whole numbers that they should hold all fit in a float (proofs/tiles.stet, proofs/flags.stet). Those lemmas share the kernel's constants, but not its code.
+- **That the floats do give the exact sums is only tested.** That covers their arithmetic, and which column goes to which slot, tile or flag (plan.stet, running.stet, tiles.stet, flags.stet). The tests compare them with big integers on generated rows and at each limit. test/census.sh also runs five million rows of each kind through the real vector instructions, and test/survey.sh checks a whole survey's figures.
+
+### The figures
+**Proved,** from the totals that a `Sums` has:
+- A weight, sum, sum of products, mean, variance or covariance is the exact fraction for the variables that you named, in their own units and with the divisor that you chose. A covariance equals what two passes over the rows would give, and a variance is never negative.
+- A mean, variance or covariance is refused just when a name is unknown, the totals fail a stated test for real rows (`are_possible`), or the divisor isn't positive.
+- A fit reports the solution that was found, with each coefficient under its own variable's name and in the right units, and so does each relation. Every predictor is either a term or dropped with its relation.
+- `round` gives the fraction's exact value, rounded once by the rule that you chose, and the figure prints as that value, with all its places and no minus sign on zero.
+
+**Checked on every call,** with a panic if it fails, by checks that are proved. The elimination itself isn't.
+- Its solution satisfies the normal equations of the model's totals exactly, and uses no variable that was dropped. It's proved that no other coefficients then leave a smaller sum of squares on the rows.
+- A variable is dropped only if its relation leaves a sum of squares of exactly zero. It's proved that the relation then holds on every row that has any weight.
+- Reducing a fraction keeps its value.
+
+What's said there about rows needs the totals to be those of real rows, which a mistaken withdrawal can break.
+
+**Only tested,** on generated and extreme inputs:
+- Every redundant variable is found. Fits and relations are checked against their rows, with five variables and with a survey's 26 to 32, which reach the narrow rows, the residues and the other cores.
+- The elimination gives the same numbers on residues as in big integers, and refuses the same totals.
+- Real rows are never refused as impossible, and a refused statistic reports the right problem.
+- A fraction is in lowest terms, and a fraction, a relation and a report print as they should.
