@@ -188,12 +188,12 @@ pub fn Totals.sums(self) -> Sums {
   claim result.variables() == @variables() and result.weight_places() == @weight_places()
   claim result.rows == row_count(@history)
 
-  // Every total is the exact sum over the rows. With few variables, no floats are used.
+  // Every total is the exact sum over the rows. With under six variables, no floats are used.
   claim if result.were_floats_exact {
     every pair: Pair { result.units(pair) == exact_total(@history, pair) }
   }
 
-  claim if @layout.variables.size < least_narrow_width { result.were_floats_exact }
+  claim if @variables().size < 6 { result.were_floats_exact }
 
   var products = copy @products
   were_floats_exact = (copy @narrow).finish(edit products)
