@@ -101,3 +101,13 @@ test "a pivot that some of the primes divide isn't taken for zero" {
   for prime in primes[..each(1, lanes)] { pivot = pivot.mul(prime) }
   expect eliminate([[pivot]]) is none
 }
+
+test "residues solve a survey whose total weight is one of their primes" {
+  // The weights come to 67,108.859, and the columns are a constant, x and x squared.
+  rows = [(20_000_000, 1), (40_000_000, 2), (7_108_859, 5)]
+  matrix = List.filled_by(3, i => List.filled_by(3, j => {
+    Integer.from_int(rows.sum(((weight, x)) => weight * x.pow(i + j)))
+  }))
+
+  expect eliminate(matrix) == bareiss.eliminate(matrix)
+}
