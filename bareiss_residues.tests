@@ -1,5 +1,6 @@
 import random
 import ./bareiss
+import ./vector { whole }
 
 type Columns = Int where 0 <= it <= 12
 
@@ -32,25 +33,7 @@ fn any_matrix(seed: u64, size: Size, rows: Size, withdrawn: Size) -> Matrix {
   }))
 }
 
-// A prime divides about one pivot in 2^26, so a generated matrix is all but sure to be decided.
-fn expect_plain_outcome(matrix: Matrix) {
-  if eliminate(matrix) is some(outcome) {
-    expect outcome == bareiss.eliminate(matrix)
-  } else {
-    pivots = List.filled_by(matrix.size, last => {
-      part = matrix[..last + 1].map(row => copy row[..last + 1])
-      bareiss.eliminate(part).fits[last]?.residual else Integer.from_int(0)
-    })
-
-    primes = moduli_for(determinant_bits(matrix) else 0).flat_map(each => each.primes.list())
-    expect pivots.any(pivot => not pivot.is_zero() and primes.any(prime => divides(prime, pivot)))
-  }
-}
-
-fn divides(prime: F64, number: Integer) -> Bool {
-  divisor = Integer.from_float(prime) else panic("it's finite")
-  number.div_rem_truncated(divisor)?.remainder == Integer.from_int(0)
-}
+fn expect_plain_outcome(matrix: Matrix) { expect eliminate(matrix) == bareiss.eliminate(matrix) }
 
 test "residues give the same numbers as big integers" (seed: u64, size: Columns, rows: Columns) {
   expect_plain_outcome(any_matrix(seed, size, rows, 0))
@@ -66,12 +49,12 @@ fn expect_plain_verdict(matrix: Matrix) {
     return
   }
 
-  if quick is some(outcome) { expect outcome == bareiss.eliminate(matrix) }
+  expect quick == bareiss.eliminate(matrix)
 }
 
 type Withdrawn = Int where 1 <= it <= 4
 
-test "they never accept a matrix that big integers refuse" (
+test "they refuse just the matrices that big integers do" (
   seed: u64,
   size: Columns,
   withdrawn: Withdrawn,
@@ -79,27 +62,69 @@ test "they never accept a matrix that big integers refuse" (
   expect_plain_verdict(any_matrix(seed, size, 12, withdrawn))
 }
 
-test "nor a small one whose pivots are zero or negative" {
+fn product_of(primes: [F64]) -> Integer {
+  var product = Integer.from_int(1)
+  for prime in primes { product = product.mul_int(whole(prime)) }
+  product
+}
+
+test "they agree on small matrices whose pivots are zero or negative" {
+  // The second scale makes the last column look like zeros to the first eight primes.
+  scale = each(Integer.from_int(1), product_of(moduli_for(0)[0].primes))
   for n in 0..3.pow(6) {
     [a, b, c, d, e, f] = List.filled_by(6, at => Integer.from_int(n / 3.pow(at) % 3 - 1)) else never
-    expect_plain_verdict([[a, b, c], [b, d, e], [c, e, f]])
+    expect_plain_verdict([
+      [a, b, c.mul(scale)],
+      [b, d, e.mul(scale)],
+      [c.mul(scale), e.mul(scale), f.mul(scale).mul(scale)],
+    ])
   }
 }
 
-test "nor one whose entry is zero for every prime that its diagonal calls for" {
-  var multiple = Integer.from_int(1)
-  for prime in moduli_for(0)[0].primes {
-    multiple = multiple.mul(Integer.from_float(prime) else panic("it's finite"))
-  }
-
-  expect eliminate([[Integer.from_int(1), multiple], [multiple, Integer.from_int(1)]]) is none
+test "an entry that's far larger than its diagonal is refused" {
+  (one, multiple) = (Integer.from_int(1), product_of(moduli_for(0)[0].primes))
+  expect eliminate([[one, multiple], [multiple, one]]) fails :impossible_totals
 }
 
 test "a pivot that some of the primes divide isn't taken for zero" {
-  primes = moduli_for(0)[0].primes.map(prime => Integer.from_float(prime) else panic("it's finite"))
-  var pivot = Integer.from_int(1)
-  for prime in primes[..each(1, lanes)] { pivot = pivot.mul(prime) }
-  expect eliminate([[pivot]]) is none
+  expect_plain_outcome([[product_of(moduli_for(0)[0].primes[..each(1, lanes)])]])
+}
+
+// Returns 1, or one of the first few primes, or the product of one or more whole sets of them.
+fn any_unlucky_factor(edit rng: random.Rng) -> Integer {
+  primes = moduli_for(500).flat_map(each => each.primes.list())
+  first = rng.below(primes.size)
+  match rng.below(6) {
+    0 => product_of(primes[first..first + 1])
+    1 => product_of(primes.chunk(first / lanes, lanes))
+    2 => product_of(primes[..(first + 1).round_up(lanes)])
+    else => Integer.from_int(1)
+  }
+}
+
+// Scaling a column hides its whole row from some primes. Raising the first pivot hides just that.
+fn with_unlucky_pivots(seed: u64, take matrix: Matrix) -> Matrix {
+  var rng = random.new(seed)
+  scales = matrix.map(_ => any_unlucky_factor(edit rng))
+  for i, edit row in matrix {
+    for j, edit entry in row { entry = entry.mul(scales[i]).mul(scales[j]) }
+  }
+
+  if matrix.is_empty() { return matrix }
+  factor = any_unlucky_factor(edit rng)
+  matrix[0][0] = (matrix[0][0].div_rounded(factor, :ceiling) else panic("it isn't 0")).mul(factor)
+  matrix
+}
+
+type FewColumns = Int where 0 <= it <= 7
+
+test "residues decide every matrix, whichever primes divide its pivots" (
+  seed: u64,
+  size: FewColumns,
+  rows: FewColumns,
+  is_mistaken: Bool,
+) {
+  expect_plain_verdict(with_unlucky_pivots(seed, any_matrix(seed, size, rows, Int(is_mistaken))))
 }
 
 test "residues solve a survey whose total weight is one of their primes" {

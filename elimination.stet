@@ -20,6 +20,9 @@ pub type Elimination {
 pub fn eliminate(take matrix: Matrix) -> Elimination fails Problem {
   claim if succeeds { result.matrix == old matrix }
 
+  // Whatever its numbers are, a large matrix never takes the slow way.
+  claim if old matrix.size >= least_for_residues { bareiss.eliminate never called }
+
   quick = if matrix.size >= least_for_residues { bareiss_residues.eliminate(matrix) } else { none }
   outcome = quick else bareiss.eliminate(matrix)
   Elimination { matrix, kept: outcome.kept, fits: outcome.fits }
