@@ -73,7 +73,7 @@ Adding to one batch uses one core, and a large regression uses them all. Memory 
 
 - **Narrow rows are the quickest** (narrow.stet, outliers.stet). Those have six or more variables, a weight below 2^27, and values within 2^29. One value in eight can be larger, if it still fits in an Int when it's weighted. They're multiplied in floats, as digits that are too short ever to round, and a variable that's always 0 or 1 costs little where it's 0.
 - **Any other row** is multiplied as 27-bit digits in integers (block.stet).
-- **The elimination is Bareiss's.** From ten columns up, its determinants are held as residues by many primes (bareiss_residues.stet). If one of the primes happens to divide a pivot, which at 60 variables is about one regression in 8,000, it's redone in plain big integers (bareiss.stet). That takes 45 ms there, and 22 s at 250 variables.
+- **The elimination is Bareiss's.** From ten columns up, its determinants are held as residues by many primes (bareiss_residues.stet). If one of the primes happens to divide a pivot, others take its place.
 
 These times are from bench/main.stet.
 

@@ -11,21 +11,26 @@ import ./residues { Moduli, moduli_for, negated, numbers_from }
 import ./spare_cores
 import ./vector { Vector, lanes }
 
-// What one set of moduli found: the pivots, and then each target's residual and factors.
-data Pass { kept: List<Size>, results: List<Vector> }
+// What one set of moduli found.
+data Pass {
+  moduli: Moduli,
+  // For each column, whether its pivot wasn't zero.
+  has_pivot: List<Bool>,
+  // Whether a pivot was zero although the rest of its row wasn't, which no rows could give.
+  is_impossible: Bool,
+  // The pivots, and then each target's residual and factors.
+  results: List<Vector>,
+}
 
-// Returns what bareiss.eliminate does, or none if the residues can't decide. They can't if one of
-// the primes happens to divide a pivot, or for some matrices that no rows could give.
-pub fn eliminate(matrix: Matrix) -> Outcome? fails Problem {
-  moduli = moduli_for(try determinant_bits(matrix))
-  passes = spare_cores.filled_by(matrix.size, moduli.size, index => run(matrix, moduli[index]))
+// Returns what bareiss.eliminate does, and fails when it does.
+pub fn eliminate(matrix: Matrix) -> Outcome fails Problem {
+  passes = agreeing_passes(matrix)
+  if passes.any(pass => pass.is_impossible) { fail Problem.impossible_totals }
 
-  // A row was only passed over if it was zero for every prime, and so is zero.
-  kept = try passes[0]?.kept
-  var residues = List<List<Vector>>()
-  for found in take passes {
-    pass = try found
-    if pass.kept != kept { return none }
+  kept = kept_columns(passes[0].has_pivot)
+  var moduli = List<Moduli>(), residues = List<List<Vector>>()
+  for pass in take passes {
+    moduli.push(pass.moduli)
     residues.push(pass.results)
   }
 
@@ -46,22 +51,48 @@ pub fn eliminate(matrix: Matrix) -> Outcome? fails Problem {
   Outcome { kept, fits }
 }
 
+// Returns enough passes to hold any determinant, which all found the same pivots to be zero. Those
+// pivots are then zero, since no other determinant is a multiple of so many primes.
+//
+// A prime that happens to divide a pivot can hide it, but can't make one up. So where two passes
+// first differ, the one without a pivot is wrong, and other primes take its place.
+fn agreeing_passes(matrix: Matrix) -> List<Pass> fails Problem {
+  var untried = moduli_for(determinant_bits(matrix)), passes = List<Pass>()
+  needed = untried.size
+  loop {
+    found = spare_cores.filled_by(matrix.size, untried.size, index => run(matrix, untried[index]))
+    for each in take found {
+      if each is some(pass) { passes.push(pass) }
+    }
+
+    best = passes.map(pass => copy pass.has_pivot).max()
+    passes.retain(pass => pass.has_pivot == best)
+    if passes.size == needed { return passes }
+    untried = untried[untried.size - 1].following(needed - passes.size)
+  }
+}
+
+fn kept_columns(has_pivot: [Bool]) -> List<Size> {
+  List<Size>.filled_by(has_pivot.size, column => column).filter(column => has_pivot[column])
+}
+
 // Returns a number of bits that holds any determinant of part of the matrix.
 //
 // In sums of real rows, no entry is over the roots of its two diagonal entries times each other,
-// and this returns none if one is. Dividing each row and column by its root leaves entries within
+// and this fails if one plainly is. Dividing each row and column by its root leaves entries within
 // 1, and by Hadamard's inequality, n rows of those have a determinant within n^(n/2).
-fn determinant_bits(matrix: Matrix) -> Size? {
+fn determinant_bits(matrix: Matrix) -> Size fails Problem {
   roots = List.filled_by(matrix.size, i => matrix[i][i].magnitude.bit_length().ceil_div(2))
   for i, row in matrix {
     for j in i..row.size {
-      if row[j].magnitude.bit_length() > roots[i] + roots[j] { return none }
+      if row[j].magnitude.bit_length() > roots[i] + roots[j] { fail Problem.impossible_totals }
     }
   }
 
   2 * roots.sum() + (matrix.size * matrix.size.bit_width()).ceil_div(2)
 }
 
+// Returns none if only some of the primes divide a pivot.
 simd fn run(matrix: Matrix, moduli: Moduli) -> Pass? {
   size = matrix.size
   var triangle = List<Vector>(), starts = List<Size>()
@@ -73,17 +104,19 @@ simd fn run(matrix: Matrix, moduli: Moduli) -> Pass? {
 
   // inverses[k] divides by the pivot of kept[k].
   var kept = List<Size>(), inverses = List<Vector>(), results = List<Vector>()
-  var last_inverse = [1.0; lanes]
+  var last_inverse = [1.0; lanes], has_pivot = List.filled(size, false), is_impossible = false
   for column, start in starts {
     end = start + size - column
     pivot = triangle[start]
-    if pivot.has(0.0) {
-      if triangle[start..end].all(entry => entry == [0.0; lanes]) { continue }
-      return none
+    if pivot == [0.0; lanes] {
+      if triangle[start..end].any(entry => entry != [0.0; lanes]) { is_impossible = true }
+      continue
     }
 
+    if pivot.has(0.0) { return none }
     reduce(triangle[start..end], edit triangle[end..], last_inverse, moduli)
     last_inverse = moduli.inverse(pivot)
+    has_pivot[column] = true
     kept.push(column)
     inverses.push(last_inverse)
     results.push(pivot)
@@ -109,7 +142,7 @@ simd fn run(matrix: Matrix, moduli: Moduli) -> Pass? {
     }
   }
 
-  Pass { kept, results }
+  Pass { moduli, has_pivot, is_impossible, results }
 }
 
 // Bareiss's step: entry = (entry * pivot - left * above) / last pivot.

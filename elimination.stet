@@ -23,8 +23,12 @@ pub fn eliminate(take matrix: Matrix) -> Elimination fails Problem {
   // Whatever its numbers are, a large matrix never takes the slow way.
   claim if old matrix.size >= least_for_residues { bareiss.eliminate never called }
 
-  quick = if matrix.size >= least_for_residues { bareiss_residues.eliminate(matrix) } else { none }
-  outcome = quick else bareiss.eliminate(matrix)
+  outcome = if matrix.size >= least_for_residues {
+    bareiss_residues.eliminate(matrix)
+  } else {
+    bareiss.eliminate(matrix)
+  }
+
   Elimination { matrix, kept: outcome.kept, fits: outcome.fits }
 }
 

@@ -65,10 +65,9 @@ test "the check turns down a wrong fit" {
   expect not Projection { ..right, denominator: Integer.from_int(0) }.is_solution(matrix, 2)
 }
 
-test "a matrix that residues can't decide is still solved" {
-  // 2^26 - 5 is the first of their primes, and the columns are in different rows.
+test "a large matrix is solved although a prime divides every pivot" {
+  // 2^26 - 5 is the first of the residues' primes, and the columns are in different rows.
   size = least_for_residues
   matrix = matrix_of(List.filled_by(size, i => List.filled_by(size, j => Int(i == j) * 67_108_859)))
-  expect bareiss_residues.eliminate(matrix) is none
   expect eliminate(matrix).kept.size == size
 }

@@ -24,6 +24,15 @@ pub fn moduli_for(bits: Size) -> List<Moduli> {
   count = (bits + 2).ceil_div(prime_bits).round_up(lanes)
   var primes = copy first_primes.first_items(count)
   primes.append(primes_below(primes[primes.size - 1], count - primes.size))
+  sets_of(primes)
+}
+
+// Returns this many more sets of primes, which are all smaller than these.
+pub fn Moduli.following(self, count: Size) -> List<Moduli> {
+  sets_of(primes_below(whole(@primes[lanes - 1]), count * lanes))
+}
+
+fn sets_of(primes: [Int]) -> List<Moduli> {
   primes.chunks(lanes).map(eight => {
     var moduli = Moduli { primes: [0.0; lanes], reciprocals: [0.0; lanes] }
     for lane, prime in eight {
