@@ -136,3 +136,8 @@ test "residues solve a survey whose total weight is one of their primes" {
 
   expect eliminate(matrix) == bareiss.eliminate(matrix)
 }
+
+test "three rows need few primes, however many variables they have" {
+  // Each total has under 200 bits, so a determinant of four rows has under 800, or four sets.
+  expect agreeing_passes(any_matrix(1, 60, 3, 0)).size <= 4
+}
