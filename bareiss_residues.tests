@@ -141,3 +141,18 @@ test "three rows need few primes, however many variables they have" {
   // Each total has under 200 bits, so a determinant of four rows has under 800, or four sets.
   expect agreeing_passes(any_matrix(1, 60, 3, 0)).size <= 4
 }
+
+type ManyColumns = Int where 1 <= it <= 40
+
+test "the primes that are used grow only with the columns that are kept" (
+  seed: u64,
+  size: ManyColumns,
+  rows: Columns,
+) {
+  matrix = any_matrix(seed, size, rows, 0)
+  longest = matrix.flatten().map(entry => entry.magnitude.bit_length()).max() else 0
+
+  // No determinant has more rows than this. Each adds a total's bits, and a few for the sum.
+  most_rows = eliminate(matrix).kept.size + 1
+  expect agreeing_passes(matrix).size <= moduli_for(most_rows * (longest + 4)).size
+}
