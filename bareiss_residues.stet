@@ -7,7 +7,7 @@ import big { Integer }
 import ./bareiss { Outcome, targets }
 import ./problem { Problem }
 import ./projection { Matrix, Projection }
-import ./residues { Moduli, moduli_for, negated, numbers_from }
+import ./residues { Moduli, Primes, negated, numbers_from, sets_for }
 import ./spare_cores
 import ./vector { Vector, lanes }
 
@@ -51,45 +51,64 @@ pub fn eliminate(matrix: Matrix) -> Outcome fails Problem {
   Outcome { kept, fits }
 }
 
-// Returns enough passes to hold any determinant, which all found the same pivots to be zero. Those
-// pivots are then zero, since no other determinant is a multiple of so many primes.
+// Returns passes that all found the same pivots to be zero, and enough of them to hold every
+// determinant that they met. Those pivots are then zero, since nothing else so short is a multiple
+// of so many primes.
 //
 // A prime that happens to divide a pivot can hide it, but can't make one up. So where two passes
 // first differ, the one without a pivot is wrong, and other primes take its place.
 fn agreeing_passes(matrix: Matrix) -> List<Pass> fails Problem {
-  var untried = moduli_for(determinant_bits(matrix)), passes = List<Pass>()
-  needed = untried.size
-  loop {
-    found = spare_cores.filled_by(matrix.size, untried.size, index => run(matrix, untried[index]))
+  roots = root_bits(matrix)
+
+  // The first pass shows which columns are kept, and so how many more passes it takes.
+  var passes = List<Pass>(), primes = Primes.new(), needed = 1
+  while passes.size < needed {
+    decreases primes.limit
+
+    moduli = primes.next_sets(needed - passes.size)
+    found = spare_cores.filled_by(matrix.size, moduli.size, index => run(matrix, moduli[index]))
     for each in take found {
       if each is some(pass) { passes.push(pass) }
     }
 
-    best = passes.map(pass => copy pass.has_pivot).max()
+    best = passes.map(pass => copy pass.has_pivot).max() else continue
     passes.retain(pass => pass.has_pivot == best)
-    if passes.size == needed { return passes }
-    untried = untried[untried.size - 1].following(needed - passes.size)
+    needed = sets_for(determinant_bits(roots, best))
   }
+
+  passes
 }
 
 fn kept_columns(has_pivot: [Bool]) -> List<Size> {
   List<Size>.filled_by(has_pivot.size, column => column).filter(column => has_pivot[column])
 }
 
-// Returns a number of bits that holds any determinant of part of the matrix.
-//
-// In sums of real rows, no entry is over the roots of its two diagonal entries times each other,
-// and this fails if one plainly is. Dividing each row and column by its root leaves entries within
-// 1, and by Hadamard's inequality, n rows of those have a determinant within n^(n/2).
-fn determinant_bits(matrix: Matrix) -> Size fails Problem {
-  roots = List.filled_by(matrix.size, i => matrix[i][i].magnitude.bit_length().ceil_div(2))
+// Returns how many bits hold the root of each diagonal entry. In sums of real rows, no entry is
+// over its row's root times its column's, and this fails if one plainly is.
+fn root_bits(matrix: Matrix) -> List<Size> fails Problem {
+  roots = List<Size>.filled_by(matrix.size, i => matrix[i][i].magnitude.bit_length().ceil_div(2))
   for i, row in matrix {
     for j in i..row.size {
       if row[j].magnitude.bit_length() > roots[i] + roots[j] { fail Problem.impossible_totals }
     }
   }
 
-  2 * roots.sum() + (matrix.size * matrix.size.bit_width()).ceil_div(2)
+  roots
+}
+
+// Returns a number of bits that holds any determinant in the elimination. Its rows have pivots, all
+// but at most one, and so do its columns.
+//
+// Dividing each row and column by its root leaves entries within 1, and by Hadamard's inequality, n
+// rows of those have a determinant within n^(n/2).
+fn determinant_bits(roots: [Size], has_pivot: [Bool]) -> Size {
+  var used = List<Size>(), others = List<Size>()
+  for column, root in roots {
+    if has_pivot[column] { used.push(root) } else { others.push(root) }
+  }
+
+  if others.max() is some(longest) { used.push(longest) }
+  2 * used.sum() + (used.size * used.size.bit_width()).ceil_div(2)
 }
 
 // Returns none if only some of the primes divide a pivot.

@@ -62,6 +62,12 @@ test "they refuse just the matrices that big integers do" (
   expect_plain_verdict(any_matrix(seed, size, 12, withdrawn))
 }
 
+// The primes that an elimination tries first.
+fn leading_primes(sets: Size) -> List<F64> {
+  var primes = Primes.new()
+  primes.next_sets(sets).flat_map(moduli => moduli.primes.list())
+}
+
 fn product_of(primes: [F64]) -> Integer {
   var product = Integer.from_int(1)
   for prime in primes { product = product.mul_int(whole(prime)) }
@@ -70,7 +76,7 @@ fn product_of(primes: [F64]) -> Integer {
 
 test "they agree on small matrices whose pivots are zero or negative" {
   // The second scale makes the last column look like zeros to the first eight primes.
-  scale = each(Integer.from_int(1), product_of(moduli_for(0)[0].primes))
+  scale = each(Integer.from_int(1), product_of(leading_primes(1)))
   for n in 0..3.pow(6) {
     [a, b, c, d, e, f] = List.filled_by(6, at => Integer.from_int(n / 3.pow(at) % 3 - 1)) else never
     expect_plain_verdict([
@@ -82,17 +88,17 @@ test "they agree on small matrices whose pivots are zero or negative" {
 }
 
 test "an entry that's far larger than its diagonal is refused" {
-  (one, multiple) = (Integer.from_int(1), product_of(moduli_for(0)[0].primes))
+  (one, multiple) = (Integer.from_int(1), product_of(leading_primes(1)))
   expect eliminate([[one, multiple], [multiple, one]]) fails :impossible_totals
 }
 
 test "a pivot that some of the primes divide isn't taken for zero" {
-  expect_plain_outcome([[product_of(moduli_for(0)[0].primes[..each(1, lanes)])]])
+  expect_plain_outcome([[product_of(leading_primes(1)[..each(1, lanes)])]])
 }
 
 // Returns 1, or one of the first few primes, or the product of one or more whole sets of them.
 fn any_unlucky_factor(edit rng: random.Rng) -> Integer {
-  primes = moduli_for(500).flat_map(each => each.primes.list())
+  primes = leading_primes(3)
   first = rng.below(primes.size)
   match rng.below(6) {
     0 => product_of(primes[first..first + 1])
@@ -154,5 +160,11 @@ test "the primes that are used grow only with the columns that are kept" (
 
   // No determinant has more rows than this. Each adds a total's bits, and a few for the sum.
   most_rows = eliminate(matrix).kept.size + 1
-  expect agreeing_passes(matrix).size <= moduli_for(most_rows * (longest + 4)).size
+  expect agreeing_passes(matrix).size <= sets_for(most_rows * (longest + 4))
+}
+
+test "a dropped column can be far longer than all that were kept" {
+  long = Integer.from_int(1).shl(900)
+  row = [Integer.from_int(1), long, Integer.from_int(3)]
+  expect_plain_outcome(row.map(a => row.map(b => a.mul(b))))
 }

@@ -19,20 +19,23 @@ const numbers_per_job = 16
 // Eight primes, one for each lane.
 pub data Moduli { primes: Vector, reciprocals: Vector }
 
-// Returns enough primes to tell apart the numbers from -2^bits to 2^bits, with room to spare.
-pub fn moduli_for(bits: Size) -> List<Moduli> {
-  count = (bits + 2).ceil_div(prime_bits).round_up(lanes)
-  var primes = copy first_primes.first_items(count)
-  primes.append(primes_below(primes[primes.size - 1], count - primes.size))
-  sets_of(primes)
-}
+// How many sets of primes tell apart the numbers from -2^bits to 2^bits, with room to spare.
+pub fn sets_for(bits: Size) -> Size { (bits + 2).ceil_div(prime_bits * lanes) }
 
-// Returns this many more sets of primes, which are all smaller than these.
-pub fn Moduli.following(self, count: Size) -> List<Moduli> {
-  sets_of(primes_below(whole(@primes[lanes - 1]), count * lanes))
-}
+// The primes that haven't been used yet, which are those below a limit.
+pub type Primes { pub readonly limit: Size }
 
-fn sets_of(primes: [Int]) -> List<Moduli> {
+pub fn Primes.new() -> Primes { Primes { limit: 2 << prime_bits } }
+
+// Uses up the largest primes that are left.
+pub fn Primes.next_sets(edit self, sets: Size) -> List<Moduli> {
+  require sets > 0
+  claim @limit < old @limit
+
+  count = sets * lanes
+  var primes = copy first_primes.filter(prime => prime < @limit).first_items(count)
+  primes.append(primes_below(primes.last() else @limit, count - primes.size))
+  @limit = primes[count - 1]
   primes.chunks(lanes).map(eight => {
     var moduli = Moduli { primes: [0.0; lanes], reciprocals: [0.0; lanes] }
     for lane, prime in eight {
@@ -45,6 +48,8 @@ fn sets_of(primes: [Int]) -> List<Moduli> {
 }
 
 fn primes_below(limit: Int, count: Size) -> List<Int> {
+  claim every prime in result { prime < limit }
+
   var primes = List<Int>(), candidate = (limit - 2) | 1
   while primes.size < count {
     if candidate < 1 << prime_bits { panic("there are enough primes") }

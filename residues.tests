@@ -1,5 +1,10 @@
 import random
 
+fn moduli_for(bits: Size) -> List<Moduli> {
+  var primes = Primes.new()
+  primes.next_sets(sets_for(bits))
+}
+
 fn round_trip(numbers: [Integer], bits: Size) -> List<Integer> {
   moduli = moduli_for(bits)
   residues = moduli.map(each => numbers.map(number => each.residues_of(number)))
@@ -48,4 +53,11 @@ test "a number times its inverse is 1" (number: Int) {
 
 test "the primes are the largest below 2^26" {
   expect first_primes[..4].map(prime => (1 << 26) - prime) == [5, 27, 45, 87]
+}
+
+test "no prime is used twice, within those that are built in or beyond them" {
+  var primes = Primes.new()
+  sets = primes.next_sets(each(1, 31, 32, 33)) + primes.next_sets(1) + primes.next_sets(2)
+  used = sets.flat_map(moduli => moduli.primes.map(prime => whole(prime)))
+  expect used == primes_below(2 << prime_bits, used.size)
 }
