@@ -4,6 +4,7 @@
 - **What does a weight mean to a variance?** The spec doesn't say, and offices differ. So there's no default: the caller names the divisor.
 - **May a weight be negative,** as a calibrated one can be? It's refused. With one, a sum of squares can be zero although the rows aren't, so a variable could be dropped without an exact dependence.
 - **Should withdrawing a row that was never added be refused?** Totals don't keep their rows, so they can't tell, and a batch of corrections has to be able to withdraw what another batch added. The withdrawal is accepted. A statistic is refused if it finds that its totals are impossible, which catches only some such mistakes.
+- **Should one impossible total stop every statistic?** It stops only those that use it. So after a mistaken withdrawal, a variable's mean can be refused while other variables' figures are still published. Even its own fit through the origin may be, since that doesn't use its sum. The alternative is to check all the totals first, which costs as much as `relations()`.
 - **Does the spec's fraction-free elimination have to use ordinary big integers?** It's taken not to. A large matrix goes through the same steps and gives the same determinants, but holds each as its residues by many primes.
 
 ## What must always hold
@@ -15,10 +16,10 @@
 6. A call that's refused changes nothing.
 
 ## Other rules
-- Names of variables are compared exactly, so "Pay" isn't "pay".
+- Names of variables are compared exactly, so "Pay" isn't "pay". A name can be any text, and is printed with no quotes, so in "y = 2020" the right side may be a variable.
 - A refused row or merge reports the first thing wrong with it: its width, then its weight, then the limit on changes. A correction looks at its old row before its new one.
 - `sums()`, and the raw totals that it gives, are never refused, even for a batch that has only withdrawals.
-- A statistic looks for impossible totals only in the count, the total weight and the variables that it uses.
+- A statistic looks for impossible totals only in the count, the total weight and the totals that it uses. But with a count of 0, it reports `:no_rows` only if every total is 0, and otherwise `:impossible_totals`.
 - With too few rows to tell the predictors apart, the later ones are exact combinations on those rows, so they're dropped and reported like any other.
 - A response that the predictors explain exactly isn't dropped. Its residual sum of squares is 0.
 - A figure that rounds to zero prints with no minus sign.

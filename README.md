@@ -73,7 +73,7 @@ Adding to one batch uses one core, and a large regression uses them all. Memory 
 
 - **Narrow rows are the quickest** (narrow.stet, outliers.stet). Those have six or more variables, a weight below 2^27, and values within 2^29. One value in eight can be larger, if it still fits in an Int when it's weighted. They're multiplied in floats, as digits that are too short ever to round, and a variable that's always 0 or 1 costs little where it's 0.
 - **Any other row** is multiplied as 27-bit digits in integers (block.stet).
-- **The elimination is Bareiss's.** From ten columns up, its determinants are held as residues by many primes (bareiss_residues.stet). If one of the primes happens to divide a pivot, others take its place.
+- **The elimination is Bareiss's.** From ten columns up, its determinants are held as residues by many primes (bareiss_residues.stet). It uses only as many as the variables that it keeps call for, and if one happens to divide a pivot, others take its place.
 
 These times are from bench/main.stet.
 
@@ -90,6 +90,8 @@ These times are from bench/main.stet.
 ## What's proved, and what's tested
 Every proof is about calls that return, so none of them rules out a panic. They rely on the claims of the `big` library. model.stet says what an exact total is, regression_model.stet what a fit is, and proved.stet and least_squares.stet have the rules that follow.
 
+A claim of your own can't be proved if it calls `sums()` itself. Call that in the function's body, and claim something of the result, as proved.stet does.
+
 ### The totals
 **Proved, unless the floats give a wrong sum** (see below):
 - Every total that `sums()` returns is the exact sum over all that was added, withdrawn, corrected and merged.
@@ -102,10 +104,10 @@ With fewer than six variables no floats are used, and those three are proved out
 - The count of rows is right, and two `Sums` are equal just when their variables, places, counts and totals are.
 - `add`, `withdraw`, `correct` and `merge` refuse exactly the calls with a wrong width, a negative weight, different variables or places, or too many changes, and report the first of those. A refused call changes nothing.
 
-**Where that proof stops.** It covers all the integer arithmetic: the digits of wide rows and their wrapping sums, the outliers, the 128-bit words and their carries. It follows a narrow row as far as the floats, and starts again with the sums that they return (`Running.add_to`). The prover can't show that a product of floats is exact, so what's between is a condition of the claims, `were_floats_exact`. Nothing checks it at run time.
+**Where that proof stops.** It covers the digits of wide rows and their wrapping sums, the outliers, the 128-bit words and their carries. It follows a narrow row as far as the floats, and starts again with the sums that they return (`Running.add_to`). The prover can't show that a product of floats is exact, so what's between is a condition of the claims, `were_floats_exact`. Nothing checks it at run time.
 - It's proved that the floats only get values that suit their columns, and never more rows or weight than their limits, even in a merge.
 - It's proved that within those limits, the whole numbers that they should hold all fit in a float (proofs/tiles.stet, proofs/flags.stet). Those lemmas share the kernel's constants, but not its code.
-- **That the floats do give the exact sums is only tested.** That covers their arithmetic, and which column goes to which slot, tile or flag (plan.stet, running.stet, tiles.stet, flags.stet). The tests compare them with big integers on generated rows and at each limit. test/census.sh also runs five million rows of each kind through the real vector instructions, and test/survey.sh checks a whole survey's figures.
+- **That the floats do give the exact sums is only tested.** That covers their arithmetic, merging them, turning them back into integers, the weight of rows where two flags are set, and which column goes to which slot, tile or flag (plan.stet, running.stet, tiles.stet, flags.stet). The tests compare them with big integers on generated rows and at each limit. test/census.sh also runs five million rows of each kind through the real vector instructions, and test/survey.sh checks a whole survey's figures.
 
 ### The figures
 **Proved,** from the totals that a `Sums` has:
@@ -119,10 +121,10 @@ With fewer than six variables no floats are used, and those three are proved out
 - A variable is dropped only if its relation leaves a sum of squares of exactly zero. It's proved that the relation then holds on every row that has any weight.
 - Reducing a fraction keeps its value.
 
-What's said there about rows needs the totals to be those of real rows, which a mistaken withdrawal can break.
+Whatever this section says about rows needs the totals to be those of real rows. A mistaken withdrawal can break that, and so would a wrong sum from the floats.
 
 **Only tested,** on generated and extreme inputs:
 - Every redundant variable is found. Fits and relations are checked against their rows, with five variables and with a survey's 26 to 32, which reach the narrow rows, the residues and the other cores.
-- The elimination gives the same numbers on residues as in big integers, and refuses the same totals.
+- The elimination gives the same numbers on residues as in big integers, and refuses the same totals, even where its primes divide a pivot.
 - Real rows are never refused as impossible, and a refused statistic reports the right problem.
 - A fraction is in lowest terms, and a fraction, a relation and a report print as they should.
