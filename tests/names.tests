@@ -1,0 +1,82 @@
+import ../exactfit { Sums, Totals, Variable }
+
+// The sums of rows that all weigh 1.
+fn sums_named(names: [Text], rows: [List<Int>]) -> Sums {
+  var totals = Totals.new(names.map(name => Variable { name }))
+  for values in rows { totals.add(values, 1) }
+  totals.sums()
+}
+
+fn printed_relations(names: [Text], rows: [List<Int>]) -> List<Text> {
+  sums_named(names, rows).relations().map(relation => "{relation}")
+}
+
+fn refusal_of_mean(sums: Sums, name: Str) -> Text? {
+  _ = sums.mean(name) catch problem { return "{problem}" }
+  none
+}
+
+fn refusal_of_names(names: [Text]) -> Text? {
+  _ = Totals.new(names.map(name => Variable { name })) catch problem { return "{problem}" }
+  none
+}
+
+test "years are quoted in a report, and nowhere in the fit itself" {
+  years: List<Text> = ["2020", "2021", "2022"]
+  sums = sums_named(years + ["y"], [[1, 0, 0, 10], [0, 1, 0, 12], [0, 0, 1, 15], [0, 0, 1, 17]])
+  fit = sums.regress("y", years)
+  expect fit.report(2) == """
+    (intercept): 16.00
+    "2020": -6.00
+    "2021": -4.00
+    dropped: "2022" = 1 - "2020" - "2021"
+    """
+
+  expect fit.coefficient("2020") is some(slope) and "{slope}" == "-6"
+  expect fit.coefficient(`"2020"`) is none
+  expect fit.terms[0].variable == "2020"
+  expect fit.dropped[0].variable == "2022"
+  expect fit.dropped[0].terms.map(term => term.variable) == ["2020", "2021"]
+}
+
+test "a variable named 2020 isn't the number 2020" {
+  expect printed_relations(["2020", "y"], [[1, 1], [2, 2]]) == [`y = "2020"`]
+  expect printed_relations(["2020", "y"], [[1, 2020], [2, 2020]]) == ["y = 2020"]
+}
+
+test "a variable named a + b isn't a sum" {
+  rows: List<List<Int>> = [[0, 0, 0, 0], [1, 0, 0, 0], [0, 1, 0, 0], [0, 0, 1, 2]]
+  expect printed_relations(["a", "b", "a + b", "t"], rows) == [`t = 2 * "a + b"`]
+}
+
+test "a variable named (intercept) isn't the intercept" {
+  fit = sums_named(["(intercept)", "y"], [[0, 1], [1, 3]]).regress("y", ["(intercept)"])
+  expect fit.report(0) == """
+    (intercept): 1
+    "(intercept)": 2
+    """
+}
+
+test "a name is quoted and escaped unless it's plain" {
+  names: List<Text> = ["net_pay2", "_x", "10-49", "löner", "", `12" pipe`, `a\b`, "a\nb"]
+  expect printed_relations(names, [[1, 2, 3, 4, 5, 6, 7, 8]]) == [
+    "net_pay2 = 1",
+    "_x = 2",
+    `"10-49" = 3`,
+    `"löner" = 4`,
+    `"" = 5`,
+    `"12\" pipe" = 6`,
+    `"a\\b" = 7`,
+    `"a\nb" = 8`,
+  ]
+}
+
+test "a refusal's text quotes a name, and the problem holds it as it was given" {
+  sums = sums_named(["pay"], [[1]])
+  expect refusal_of_mean(sums, "pay ") == `there's no variable named "pay "`
+  expect refusal_of_mean(sums, "Pay") == "there's no variable named Pay"
+  expect refusal_of_names(["2020", "2020"]) == `the variable "2020" is named twice`
+
+  expect sums.mean("pay ") fails :unknown_variable("pay ")
+  expect sums_named(["2020", "2020"], []) fails :repeated_variable("2020")
+}
