@@ -1,6 +1,7 @@
 // What a regression returns, and how it's printed.
 
 import ./fraction { Fraction }
+import ./names { has_names, is_one_line }
 
 pub data Term { variable: Text, coefficient: Fraction }
 
@@ -11,6 +12,10 @@ pub data Relation { variable: Text, constant: Fraction, terms: List<Term> }
 // otherwise.
 pub Relation is Shown {
   fn text(self) -> Text {
+    // No name can split the line, or pass for a number, an operator or another name.
+    claim is_one_line(result)
+    claim has_names(result, [@variable.bytes] + @terms.map(term => term.variable.bytes))
+
     var sum = if @constant.numerator.is_zero() and not @terms.is_empty() {
       ""
     } else {

@@ -1,5 +1,6 @@
 import big { Integer }
 import ./fraction { scaled }
+import ./odd_names { OddName, lift_names }
 
 // Small parts make zeros, ones and whole numbers common.
 type Top = Int where -12 <= it <= 12
@@ -50,6 +51,60 @@ test "a printed relation reads back as itself" (constant: Parts, coefficients: L
   }
 
   expect read_relation("{relation}") == relation
+}
+
+fn odd_terms(terms: [(OddName, Parts)]) -> List<Term> {
+  terms.map(((name, parts)) => Term {
+    variable: name.spelled(),
+    coefficient: fraction_of(parts.0, parts.1),
+  })
+}
+
+fn read_odd_relation(line: Str) -> Relation? {
+  (shape, found) = try lift_names(line)
+  var relation = try read_relation(shape)
+  if found.size != 1 + relation.terms.size { return none }
+  relation.variable = found[0]
+  for index in 0..relation.terms.size { relation.terms[index].variable = found[1 + index] }
+  relation
+}
+
+test "a printed relation reads back as itself, whatever its variables are named" (
+  name: OddName,
+  constant: Parts,
+  terms: List<(OddName, Parts)>,
+) {
+  relation = Relation {
+    variable: name.spelled(),
+    constant: fraction_of(constant.0, constant.1),
+    terms: odd_terms(terms.filter(((_, parts)) => parts.0 != 0)),
+  }
+
+  expect read_odd_relation("{relation}") == relation
+}
+
+test "each line of a report reads back, whatever its variables are named" (
+  terms: List<(OddName, Parts)>,
+  dropped: OddName,
+) {
+  relation = Relation { variable: dropped.spelled(), constant: fraction_of(1, 3), terms: [] }
+  fit = Fit {
+    intercept: Fraction.zero(),
+    terms: odd_terms(terms),
+    dropped: [relation],
+    residual_sum_of_squares: Fraction.zero(),
+  }
+
+  report = fit.report(1)
+  lines = report.split('\n').list()
+  expect lines.size == terms.size + 2
+  expect lines[0] == "(intercept): 0.0"
+  for index, (name, parts) in terms {
+    expect lift_names(lines[1 + index]) == ("x: {tenths(parts, :half_even)}", [name.spelled()])
+  }
+
+  expect lines[1 + terms.size].strip_prefix("dropped: ") is some(line)
+    and read_odd_relation(line) == relation
 }
 
 test "a report has each coefficient, rounded by the chosen rule" (

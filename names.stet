@@ -1,0 +1,46 @@
+// How names are read from a printed line.
+
+pub spec fn is_one_line(text: [u8]) -> Bool { not text.has('\n') and not text.has('\r') }
+
+// Whether someone who reads the text from left to right finds just these names, in this order.
+pub spec fn has_names(text: [u8], names: [List<u8>]) -> Bool {
+  end = reading_of(text)
+  (end.place is :outside | :in_word) and end.names == names
+}
+
+spec fn starts_word(byte: u8) -> Bool { byte is 'A'..='Z' | 'a'..='z' | '_' }
+
+spec fn continues_word(byte: u8) -> Bool { starts_word(byte) or byte is '0'..='9' }
+
+spec type Place = outside | in_word | in_quotes | after_backslash
+
+// Unless the place is `outside`, the last name is still being read.
+spec data Reading { place: Place, names: List<List<u8>> }
+
+spec fn reading_of(text: [u8]) -> Reading {
+  claim result.place is :outside or result.names.size > 0
+
+  byte = text.last() else return Reading { place: :outside, names: [] }
+  before = reading_of(text[..text.size - 1])
+  match before.place {
+    :in_quotes if byte == '"' => Reading { ..before, place: :outside }
+    :in_quotes if byte == '\\' => Reading { ..before, place: :after_backslash }
+    :in_quotes => before.extended(:in_quotes, byte)
+    :after_backslash if byte == 'n' => before.extended(:in_quotes, '\n')
+    :after_backslash if byte == 'r' => before.extended(:in_quotes, '\r')
+    :after_backslash => before.extended(:in_quotes, byte)
+    :in_word if continues_word(byte) => before.extended(:in_word, byte)
+    else => if byte == '"' {
+      Reading { place: :in_quotes, names: before.names + [[]] }
+    } else if starts_word(byte) {
+      Reading { place: :in_word, names: before.names + [[byte]] }
+    } else {
+      Reading { ..before, place: :outside }
+    }
+  }
+}
+
+spec fn Reading.extended(self, place: Place, byte: u8) -> Reading {
+  name = @names.last() else return self
+  Reading { place, names: @names[..@names.size - 1] + [name + [byte]] }
+}
