@@ -1,6 +1,7 @@
 # Notes
 
 ## Open questions about the spec
+- **Should a printed name escape other line separators too?** Only a line feed and a carriage return are taken to end a line. A form feed, a vertical tab, U+0085 and U+2028 are left as they are between the quotes, like any other character, although some viewers start a new line there.
 - **What does a weight mean to a variance?** The spec doesn't say, and offices differ. So there's no default: the caller names the divisor.
 - **May a weight be negative,** as a calibrated one can be? It's refused. With one, a sum of squares can be zero although the rows aren't, so a variable could be dropped without an exact dependence.
 - **Should withdrawing a row that was never added be refused?** Totals don't keep their rows, so they can't tell, and a batch of corrections has to be able to withdraw what another batch added. The withdrawal is accepted. A statistic is refused if it finds that its totals are impossible, which catches only some such mistakes.
@@ -14,9 +15,11 @@
 4. A published figure is the exact answer, rounded once.
 5. A variable is dropped only when it's an exact combination of the others, and that relation is reported.
 6. A call that's refused changes nothing.
+7. Whatever the variables are named, a printed relation takes one line and can be read in only one way, so two different relations never print alike.
 
 ## Other rules
-- Names of variables are compared exactly, so "Pay" isn't "pay". A name can be any text, and is printed with no quotes, so in "y = 2020" the right side may be a variable.
+- Names of variables are compared exactly, so "Pay" isn't "pay".
+- `dropped` is a plain name, so its coefficient's line is "dropped: 2.00". A dropped variable's line differs by having " = ".
 - A refused row or merge reports the first thing wrong with it: its width, then its weight, then the limit on changes. A correction looks at its old row before its new one.
 - `sums()`, and the raw totals that it gives, are never refused, even for a batch that has only withdrawals.
 - A statistic looks for impossible totals only in the count, the total weight and the totals that it uses. But with a count of 0, it reports `:no_rows` only if every total is 0, and otherwise `:impossible_totals`.

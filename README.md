@@ -60,6 +60,14 @@ Each number is a `Fraction`. Its `round(places)` gives a `Figure`, which prints 
 
 A predictor is dropped if it's an exact combination of the intercept and the predictors before it, so list first the ones that you'd rather keep. Relations are reported unrounded. A refused call fails with a `Problem` (problem.stet).
 
+### How names print
+Any text can be a name. You give it, and read it from a `Term`, a `Relation` or a `Problem`, exactly as it was declared. But a printed relation, a report and the text of a refusal quote any name that could be mistaken for something else:
+
+    dropped: "2022" = 1 - "2020" - "2021"
+
+- A name is *plain* if it begins with an ASCII letter or an underscore, and has only ASCII letters, digits and underscores. It prints as it is.
+- Any other name, including the empty one, prints between double quotes. Inside them, a double quote is written `\"`, a backslash `\\`, a line feed `\n` and a carriage return `\r`. Every other character is left as it is.
+
 ## Speed
 bench/survey.stet is a year of a business survey: 10 million rows of 60 variables in 2,000 batches, and then 50 revisions that each publish every mean, every covariance and a regression. These times are from a four-core 2 GHz Xeon with AVX-512, whose speed drifted by a fifth from run to run. With only AVX2, the first line takes 2.6 s.
 
@@ -115,6 +123,7 @@ With fewer than six variables no floats are used, and those three are proved out
 - A mean, variance or covariance is refused just when a name is unknown, the totals fail a stated test for real rows (`are_possible`), or the divisor isn't positive.
 - A fit reports the solution that was found, with each coefficient under its own variable's name and in the right units, and so does each relation. Every predictor is either a term or dropped with its relation.
 - `round` gives the fraction's exact value, rounded once by the rule that you chose, and the figure prints as that value, with all its places and no minus sign on zero.
+- Whatever the variables are named, a printed relation has no line feed or carriage return, and reading it from left to right finds exactly their names, in order (names.stet). The numbers and signs between the names are only tested.
 
 **Checked on every call,** with a panic if it fails, by checks that are proved. The elimination itself isn't.
 - Its solution satisfies the normal equations of the model's totals exactly, and uses no variable that was dropped. It's proved that no other coefficients then leave a smaller sum of squares on the rows.
@@ -127,4 +136,5 @@ Whatever this section says about rows needs the totals to be those of real rows.
 - Every redundant variable is found. Fits and relations are checked against their rows, with five variables and with a survey's 26 to 32, which reach the narrow rows, the residues and the other cores.
 - The elimination gives the same numbers on residues as in big integers, and refuses the same totals, even where its primes divide a pivot.
 - Real rows are never refused as impossible, and a refused statistic reports the right problem.
-- A fraction is in lowest terms, and a fraction, a relation and a report print as they should.
+- A fraction is in lowest terms, and prints as it should.
+- A whole printed relation reads back as itself, so no two print alike. Reports and refusals print as they should, whatever the names.

@@ -1,7 +1,7 @@
 // What a regression returns, and how it's printed.
 
 import ./fraction { Fraction }
-import ./names { has_names, is_one_line }
+import ./names { has_names, is_one_line, part_follows, printed_name }
 
 pub data Term { variable: Text, coefficient: Fraction }
 
@@ -22,7 +22,10 @@ pub Relation is Shown {
       "{@constant}"
     }
 
-    for term in @terms {
+    for at, term in @terms {
+      invariant is_one_line(sum) and has_names(sum, @terms[..at].map(each => each.variable.bytes))
+
+      spec before = sum
       is_negative = term.coefficient.numerator.negative
       if not sum.is_empty() {
         sum.add(if is_negative { " - " } else { " + " })
@@ -32,10 +35,15 @@ pub Relation is Shown {
 
       size = "{term.coefficient}"
       if size != "1" and size != "-1" { sum.add("{size.trim_prefix("-")} * ") }
-      sum.add(term.variable)
+      name = printed_name(term.variable)
+      prove sum == before + sum[before.size..]
+      proof part_follows(before, sum[before.size..], name)
+      sum.add(name)
     }
 
-    "{@variable} = {sum}"
+    left = printed_name(@variable)
+    proof part_follows(left, " = ", sum)
+    "{left} = {sum}"
   }
 }
 
@@ -68,7 +76,7 @@ pub fn Fit.report(self, places: Size, rounding: Round = :half_even) -> Text {
   }
 
   for term in @terms {
-    lines.push("{term.variable}: {term.coefficient.round(places, rounding)}")
+    lines.push("{printed_name(term.variable)}: {term.coefficient.round(places, rounding)}")
   }
 
   for relation in @dropped { lines.push("dropped: {relation}") }

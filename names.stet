@@ -1,4 +1,30 @@
-// How names are read from a printed line.
+// How a variable's name is printed, and how it's read from a printed line.
+
+part proofs/names
+
+// A plain name prints as it is. Any other is quoted, so that it can't pass for a number, for part
+// of a sum or for another line.
+pub fn printed_name(name: Str) -> Text {
+  claim is_one_line(result) and has_names(result, [name.bytes])
+  claim (result == name) == is_word(name)
+
+  if is_plain(name) {
+    proof word_reads_back(name)
+    return name
+  }
+
+  proof quoted_reads_back(name)
+
+  // The backslashes go first, or those of the other escapes would be doubled.
+  escaped = name.replace(`\`, `\\`).replace(`"`, `\"`).replace("\n", `\n`).replace("\r", `\r`)
+  "\"{escaped}\""
+}
+
+fn is_plain(name: Str) -> Bool {
+  not name.is_empty()
+    and not name[0].is_digit()
+    and name.bytes.all(byte => byte.is_letter() or byte.is_digit() or byte == '_')
+}
 
 pub spec fn is_one_line(text: [u8]) -> Bool { not text.has('\n') and not text.has('\r') }
 
@@ -6,6 +32,10 @@ pub spec fn is_one_line(text: [u8]) -> Bool { not text.has('\n') and not text.ha
 pub spec fn has_names(text: [u8], names: [List<u8>]) -> Bool {
   end = reading_of(text)
   (end.place is :outside | :in_word) and end.names == names
+}
+
+spec fn is_word(text: [u8]) -> Bool {
+  text.size > 0 and starts_word(text[0]) and every byte in text { continues_word(byte) }
 }
 
 spec fn starts_word(byte: u8) -> Bool { byte is 'A'..='Z' | 'a'..='z' | '_' }

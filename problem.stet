@@ -1,5 +1,7 @@
 // Why a call was refused.
 
+import ./names { printed_name }
+
 pub type Problem =
   | repeated_variable(Text)
   | unknown_variable(Text)
@@ -14,8 +16,8 @@ pub type Problem =
 pub Problem is Shown {
   fn text(self) -> Text {
     match self {
-      :repeated_variable(name) => "the variable {name} is named twice"
-      :unknown_variable(name) => "there's no variable named {name}"
+      :repeated_variable(name) => "the variable {printed_name(name)} is named twice"
+      :unknown_variable(name) => "there's no variable named {printed_name(name)}"
       :wrong_width(expected) => "a row needs {expected.with_noun("value", "values")}"
       :negative_weight => "a weight can't be negative"
       :too_many_changes => "totals can't take 2^63 additions and withdrawals"
