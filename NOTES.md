@@ -2,11 +2,6 @@
 
 ## Open questions about the spec
 - **Should a printed name escape other line separators too?** Only a line feed and a carriage return are taken to end a line. A form feed, a vertical tab, U+0085 and U+2028 are left as they are between the quotes, like any other character, although some viewers start a new line there.
-- **What does a weight mean to a variance?** The spec doesn't say, and offices differ. So there's no default: the caller names the divisor.
-- **May a weight be negative,** as a calibrated one can be? It's refused. With one, a sum of squares can be zero although the rows aren't, so a variable could be dropped without an exact dependence.
-- **Should withdrawing a row that was never added be refused?** Totals don't keep their rows, so they can't tell, and a batch of corrections has to be able to withdraw what another batch added. The withdrawal is accepted. A statistic is refused if it finds that its totals are impossible, which catches only some such mistakes.
-- **Should one impossible total stop every statistic?** It stops only those that use it. So after a mistaken withdrawal, a variable's mean can be refused while other variables' figures are still published. Even its own fit through the origin may be, since that doesn't use its sum. The alternative is to check all the totals first, which costs as much as `relations()`.
-- **Does the spec's fraction-free elimination have to use ordinary big integers?** It's taken not to. A large matrix goes through the same steps and gives the same determinants, but holds each as its residues by many primes.
 
 ## What must always hold
 1. Every total is the exact sum over the rows, however large the values are and however many rows there are.
@@ -18,6 +13,12 @@
 7. Whatever the variables are named, a printed relation takes one line and can be read in only one way, so two different relations never print alike.
 
 ## Other rules
+- The caller names a variance's divisor, and there's no default.
+- A negative weight is refused, even a calibrated one. With one, a sum of squares can be zero although the rows aren't, so a variable could be dropped without an exact dependence.
+- Withdrawing a row that was never added is accepted, since totals don't keep their rows, and a batch of corrections has to be able to withdraw what another batch added. README.md has to warn that it can give wrong figures.
+- An impossible total stops only the statistics that use it. So a variable's mean can be refused while other variables' figures are still published, and even its own fit through the origin, which doesn't use its sum.
+- Elimination on residues counts as the spec's fraction-free elimination. It goes through the same steps and gives the same determinants.
+- The floats' sums get no check at run time. README.md has to say that they're only tested.
 - Names of variables are compared exactly, so "Pay" isn't "pay".
 - `dropped` is a plain name, so its coefficient's line is "dropped: 2.00". A dropped variable's line differs by having " = ".
 - A refused row or merge reports the first thing wrong with it: its width, then its weight, then the limit on changes. A correction looks at its old row before its new one.

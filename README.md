@@ -43,7 +43,7 @@ A value is any Int, and a weight is any Int from 0 up. A row of weight 0 counts 
 | `merge(batch)` | Takes in other Totals with the same variables and places. To use several cores, give each a batch. |
 | `sums()` | Makes the delayed carries, and returns a `Sums`, which `==` compares exactly. |
 
-**Totals don't keep their rows, so withdraw exactly what you added.** A batch may withdraw a row that another batch holds, as long as they're merged before you ask for a statistic. Some mistaken withdrawals make a statistic fail with `:impossible_totals`, but others just give wrong figures.
+**Totals don't keep their rows, so withdraw exactly what you added.** A batch may withdraw a row that another batch holds, as long as they're merged before you ask for a statistic. Some mistaken withdrawals make a statistic fail with `:impossible_totals`, but others just give wrong figures. An impossible total stops only the statistics that use it, so **after one such refusal, trust no figure from those totals,** even one that isn't refused.
 
 The one limit is 2^63 - 1 additions and withdrawals, counting those of merged batches.
 
