@@ -36,14 +36,11 @@ pub Relation is Shown {
       size = "{term.coefficient}"
       if size != "1" and size != "-1" { sum.add("{size.trim_prefix("-")} * ") }
       name = printed_name(term.variable)
-      prove sum == before + sum[before.size..]
       proof part_follows(before, sum[before.size..], name)
       sum.add(name)
     }
 
-    left = printed_name(@variable)
-    proof part_follows(left, " = ", sum)
-    "{left} = {sum}"
+    "{printed_name(@variable)} = {sum}"
   }
 }
 

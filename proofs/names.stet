@@ -52,6 +52,7 @@ proof fn escaping_splits(a: [u8], b: [u8]) {
 proof fn replacing_splits(a: [u8], b: [u8], byte: u8, by: [u8]) {
   claim (a + b).replace([byte], by) == a.replace([byte], by) + b.replace([byte], by)
 
+  // All three replacements go a byte at a time, so they split wherever the text does.
   replacing_maps(a, byte, by)
   replacing_maps(b, byte, by)
   replacing_maps(a + b, byte, by)
