@@ -1,7 +1,7 @@
 # Notes
 
 ## Open questions about the spec
-- **Should a printed name escape other line separators too?** Only a line feed and a carriage return are taken to end a line. A form feed, a vertical tab, U+0085 and U+2028 are left as they are between the quotes, like any other character, although some viewers start a new line there.
+None.
 
 ## What must always hold
 1. Every total is the exact sum over the rows, however large the values are and however many rows there are.
@@ -11,6 +11,10 @@
 5. A variable is dropped only when it's an exact combination of the others, and that relation is reported.
 6. A call that's refused changes nothing.
 7. Whatever the variables are named, a printed relation takes one line and can be read in only one way, so two different relations never print alike.
+8. Saving and loading loses nothing. Within the limit on changes, whatever is added, withdrawn, corrected or merged afterward, every total and figure is what it would have been without the break.
+9. The same rows, variables and places always save as the same text, however the rows were ordered, batched, revised, saved or loaded.
+10. Any text that loads saves again as exactly that text.
+11. Whatever the text, loading never crashes, and takes time and memory in proportion to its length.
 
 ## Other rules
 - The caller names a variance's divisor, and there's no default.
@@ -27,3 +31,8 @@
 - With too few rows to tell the predictors apart, the later ones are exact combinations on those rows, so they're dropped and reported like any other.
 - A response that the predictors explain exactly isn't dropped. Its residual sum of squares is 0.
 - A figure that rounds to zero prints with no minus sign.
+- Only a line feed and a carriage return end a line. So a form feed, a vertical tab, U+0085 and U+2028 stay unescaped in a printed name, and in saved totals.
+- Loading's first test is only of how the text begins. So a text that begins `exactfit totals 10` is refused as damaged, or if its digest is right, for its line 1.
+- If saved totals have no line for the rows or for the weight, the wrong line is the digest's, which stands in its place.
+- A saved count or total that's written properly is never a wrong line, however long it is. It's refused as too many changes, after the lines and the names have been checked.
+- Saved places can be anything that can be declared, which is 0 to 2^56. Loading does no arithmetic with them, but a statistic works out 10 to that power, as it does for declared ones.
