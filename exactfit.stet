@@ -66,9 +66,10 @@ pub type Totals {
     }
   }
 
-pub spec fn Totals.variables(self) -> [Variable] { @layout.variables }
+// The variables, in the order of a row's values.
+pub fn Totals.variables(self) -> [Variable] { @layout.variables }
 
-pub spec fn Totals.weight_places(self) -> Int { @layout.weight_places }
+pub fn Totals.weight_places(self) -> Size { @layout.weight_places }
 
 // Starts with no rows. Weights are scaled integers too, with `weight_places` decimal places.
 pub fn Totals.new(variables: [Variable], weight_places: Size = 0) -> Totals fails Problem {

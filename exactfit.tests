@@ -41,6 +41,13 @@ test "totals are in the variables' own units" {
   expect found.sum("Pay") fails :unknown_variable("Pay")
 }
 
+test "totals tell their variables and their weights' places" {
+  variables = [Variable { name: "pay", places: 2 }, Variable { name: "staff" }]
+  totals = Totals.new(variables, 1)
+  expect totals.variables() == variables
+  expect totals.weight_places() == 1
+}
+
 test "adding rows and withdrawing them restores every total" (seed: u64, kept: Count, gone: Count) {
   var totals = totals_of(3, random_rows(seed, 3, kept))
   before = totals.sums()
