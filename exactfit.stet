@@ -202,6 +202,9 @@ pub fn Totals.sums(self) -> Sums {
   sums.of(@layout, @rows, products.carried(), were_floats_exact)
 }
 
+// Returns the totals as a text, which depends only on the variables, the places and the rows.
+pub fn Totals.save(self) -> Text { @sums().snapshot().text() }
+
 fn Totals.check_row(self, values: [Int], weight: Int) {
   if values.size != @layout.variables.size { fail Problem.wrong_width(@layout.variables.size) }
   if weight < 0 { fail Problem.negative_weight }

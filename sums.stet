@@ -12,6 +12,7 @@ import ./model { Pair, triangle }
 import ./problem { Problem }
 import ./products { pair_count, pair_index }
 import ./projection { Matrix, Projection }
+import ./snapshot { Snapshot }
 import ./spare_cores
 
 // Two Sums are equal exactly when their layouts, their counts of rows and all their totals are.
@@ -114,6 +115,10 @@ internal fn of(
 
   spreads = List.filled_by(columns.size + 1, column => centered(products, column, column))
   Sums { layout, rows, products, columns, spreads, were_floats_exact }
+}
+
+internal fn Sums.snapshot(take self) -> Snapshot {
+  Snapshot { layout: @layout, rows: @rows, totals: @products }
 }
 
 // The sum of the weights.

@@ -1,0 +1,90 @@
+import ../exactfit { Totals, Variable }
+
+const staff_and_pay: List<Variable> = [
+  Variable { name: "staff" },
+  Variable { name: "net pay", places: 2 },
+]
+
+const release = """
+  exactfit totals 1
+  rows 2
+  weight places 1 total 40
+  variable staff places 0 totals 110 370
+  variable "net pay" places 2 totals 8600 29500 2356000
+  sha256 8c62cbbc54c1dd2226c91ea969202316638a06be8ea65da374dcb4e13d40a283
+
+  """
+
+const revised = """
+  exactfit totals 1
+  rows 2
+  weight places 1 total 40
+  variable staff places 0 totals 110 370
+  variable "net pay" places 2 totals 9000 31500 2700000
+  sha256 7d31ac6c11142aa55bf5e57dfc333153328205b51d8c83c5f0cc6e5f93bc42ec
+
+  """
+
+const withdrawal = """
+  exactfit totals 1
+  rows -1
+  weight places 1 total -10
+  variable staff places 0 totals -50 -250
+  variable "net pay" places 2 totals -4100 -20500 -1681000
+  sha256 153e6565a7f663f9e54a73421a5a321bf0b6717a8c57c09cbc4ed304affb525f
+
+  """
+
+const no_variables = """
+  exactfit totals 1
+  rows 0
+  weight places 0 total 0
+  sha256 2a2b106297e8c0040abd5ec396844abc11bf5ecb246881b3cd822e135d74b490
+
+  """
+
+const odd_variable = Variable { name: "a \"b\"\nö" }
+
+const extreme = "exactfit totals 1\nrows 1\nweight places 0 total 9223372036854775807\n"
+  + `variable "a \"b\"\nö" places 0 totals -85070591730234615856620279821087277056 `
+  + "784637716923335095394403086170723686146950778700062261248\n"
+  + "sha256 0ca6df6afb61a6e8e282a1504deadd9aee69cdede1d5342b551ab14b425020f0\n"
+
+test "totals save in the fixed form, and saving changes nothing" {
+  var totals = Totals.new(staff_and_pay, 1)
+  totals.add([2, 150], 30)
+  totals.add([5, 410], 10)
+  before = totals.sums()
+  expect totals.save() == release
+  expect totals.sums() == before
+
+  totals.correct([5, 410], 10, [5, 450], 10)
+  expect totals.save() == revised
+}
+
+test "the order of the rows doesn't show in the text" {
+  var totals = Totals.new(staff_and_pay, 1)
+  totals.add([5, 450], 10)
+  totals.add([2, 150], 30)
+  expect totals.save() == revised
+}
+
+test "a batch that has only a withdrawal saves" {
+  var totals = Totals.new(staff_and_pay, 1)
+  totals.withdraw([5, 410], 10)
+  expect totals.save() == withdrawal
+}
+
+test "totals with no variables save, and a withdrawn row leaves no trace" {
+  var totals = Totals.new([])
+  expect totals.save() == no_variables
+  totals.add([], 7)
+  totals.withdraw([], 7)
+  expect totals.save() == no_variables
+}
+
+test "an odd name and the largest row save" {
+  var totals = Totals.new([odd_variable])
+  totals.add([Int.min_value()], Int.max_value())
+  expect totals.save() == extreme
+}
