@@ -52,6 +52,29 @@ pub fn Products.new(columns: Size) -> Products {
   Products { columns }
 }
 
+// Starts from totals in the order of `pair_index`, as `carried` returns them.
+pub fn Products.of(columns: Size, totals: [Integer]) -> Products {
+  require totals.size == pair_count(columns)
+  claim result.columns == columns
+  claim every pair: Pair {
+    result.total(pair) == if pair.later < columns { totals[pair.index()].value() } else { 0 }
+  }
+
+  var products = Products.new(columns)
+  for row in 0..columns {
+    for column in 0..row + 1 {
+      index = pair_index(row, column)
+      if totals[index].to_i128() is some(low) {
+        products.add(row, column, low)
+      } else {
+        products.wides()[index].add(Wide.of(totals[index]))
+      }
+    }
+  }
+
+  products
+}
+
 pub inline fn Products.add(edit self, a: Size, b: Size, amount: i128) {
   claim @columns == old @columns
   claim every pair: Pair {

@@ -39,3 +39,16 @@ test "a column's multiples count toward the totals on both sides of it" {
   products.add(1, 2, 5)
   expect "{products.carried()}" == "[0, 10, -20, 0, 35, 0]"
 }
+
+test "totals start from numbers on each side of what an i128 holds" {
+  edge = Integer.from_int(1).shl(127)
+  totals = [edge.sub_int(1), edge, edge.neg(), edge.neg().sub_int(1), edge.shl(125), edge.shr(127)]
+  var products = Products.of(3, totals)
+  expect products.carried() == totals
+  products.merge(copy products)
+  expect products.carried() == totals.map(total => total.mul_int(2))
+}
+
+test "totals that all fit in an i128 take no wide parts" {
+  expect Products.of(1, [Integer.from_i128(i128.min_value())]).high.is_empty()
+}

@@ -23,6 +23,22 @@ pub fn Wide.zero() -> Wide {
   Wide { words: [i128(0); place_count] }
 }
 
+// Every word but the top one gets a single digit. So a number within n * 2^189 moves no word as far
+// as n rows can.
+pub fn Wide.of(number: Integer) -> Wide {
+  claim result.value() == number.value()
+
+  var wide = Wide.zero(), rest = copy number
+  for place in 0..place_count - 1 {
+    division = rest.div_rem_truncated(Integer.from_int(base)) else panic("the base isn't zero")
+    wide.add_at(place, division.remainder.to_int() else panic("a digit fits in an Int"))
+    rest = division.quotient
+  }
+
+  wide.words[place_count - 1] = rest.to_i128() else panic("the number fits in a Wide")
+  wide
+}
+
 // Adds amount * base^place.
 pub fn Wide.add_at(edit self, place: Place, amount: Int) {
   claim @value() == (old self).value() + amount * place_value(place)

@@ -21,3 +21,16 @@ test "a word has room for 2^63 of the largest rows" {
   for _ in 0..63 { total.add(copy total) }
   expect total.carried() == Integer.from_int(-1).shl(56 + 63 + 6 * 27)
 }
+
+test "a number of up to 252 bits is held exactly" (limbs: [u64; 4], is_negative: Bool, shift: u8) {
+  magnitude = big.Nat.from_limbs(limbs).shr(4 + Int(shift))
+  number = Integer.from_sign_and_magnitude(is_negative, magnitude)
+  expect Wide.of(number).carried() == number
+}
+
+test "a word has room for 2^63 numbers that are each within 2^189" {
+  number = Integer.from_int(1).shl(189).sub_int(each(0, 1)).mul_int(each(1, -1))
+  var total = Wide.of(number)
+  for _ in 0..63 { total.add(copy total) }
+  expect total.carried() == number.shl(63)
+}
