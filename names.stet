@@ -20,6 +20,28 @@ pub fn printed_name(name: Str) -> Text {
   "\"{escaped}\""
 }
 
+// Returns the name that prints as exactly this text, if there is one.
+pub fn name_printed_as(text: Str) -> Text? {
+  inside = text.strip_prefix("\"")?.strip_suffix("\"")
+  name: Text = if inside is some(quoted) { try without_escapes(quoted) } else { text }
+  if printed_name(name) == text { name } else { none }
+}
+
+fn without_escapes(text: Str) -> Text? {
+  var bytes = List<u8>(), is_escaped = false
+  for byte in text.bytes {
+    if is_escaped {
+      bytes.push(if byte == 'n' { '\n' } else if byte == 'r' { '\r' } else { byte })
+    } else if byte != '\\' {
+      bytes.push(byte)
+    }
+
+    is_escaped = byte == '\\' and not is_escaped
+  }
+
+  bytes.into_text()
+}
+
 fn is_plain(name: Str) -> Bool {
   not name.is_empty()
     and not name[0].is_digit()

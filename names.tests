@@ -1,0 +1,30 @@
+import ./odd_names { OddName, lift_names }
+
+test name_printed_as {
+  `pay`       => "pay"
+  `"net pay"` => "net pay"
+  `""`        => ""
+  `"a\\n"`    => `a\n`
+  `"\"\n\r"`  => "\"\n\r"
+  ""          => none
+  `net pay`   => none
+  `2020`      => none
+  `"pay"`     => none
+  `"`         => none
+  `"a b`      => none
+  `"a b\"`    => none
+  `"a"b"`     => none
+  `"a\tb"`    => none
+  `"\ö"`      => none
+  "\"a\rb\""  => none
+}
+
+test "any printed name reads back" (name: OddName) {
+  expect name_printed_as(printed_name(name.spelled())) == name.spelled()
+}
+
+test "a text is read as a name just when the strict reader finds only that" (inside: OddName) {
+  text = each(inside.spelled(), "\"{inside.spelled()}\"")
+  expected: Text? = if lift_names(text) is some(("x", [name])) { name } else { none }
+  expect name_printed_as(text) == expected
+}
