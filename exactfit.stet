@@ -14,6 +14,7 @@ import ./model { exact_total, row_count, share }
 import ./narrow { Narrow }
 import ./problem
 import ./products { Products }
+import ./snapshot { Snapshot }
 import ./sums
 
 pub type Divisor = sums.Divisor
@@ -204,6 +205,19 @@ pub fn Totals.sums(self) -> Sums {
 
 // Returns the totals as a text, which depends only on the variables, the places and the rows.
 pub fn Totals.save(self) -> Text { @sums().snapshot().text() }
+
+// Carries on from a text that `save` returned. The text doesn't say how many changes were made, so
+// the totals count as the fewest that could have made them.
+pub fn Totals.load(text: Str) -> Totals fails Problem {
+  saved = Snapshot.read(text)
+  changes = saved.changes() else fail Problem.too_many_changes
+  Totals {
+    ..Totals.new(saved.layout.variables, saved.layout.weight_places),
+    rows: saved.rows,
+    changes,
+    products: Products.of(saved.layout.variables.size + 1, saved.totals),
+  }
+}
 
 fn Totals.check_row(self, values: [Int], weight: Int) {
   if values.size != @layout.variables.size { fail Problem.wrong_width(@layout.variables.size) }

@@ -12,6 +12,9 @@ pub type Problem =
   | impossible_totals
   | no_rows
   | too_few_rows
+  | unknown_version
+  | damaged_text
+  | wrong_line(Size)
 
 pub Problem is Shown {
   fn text(self) -> Text {
@@ -25,6 +28,9 @@ pub Problem is Shown {
       :impossible_totals => "no rows have these totals, so one was withdrawn without being added"
       :no_rows => "there are no rows"
       :too_few_rows => "the variance's divisor leaves no degrees of freedom"
+      :unknown_version => "this isn't version 1 of saved totals"
+      :damaged_text => "the saved totals are damaged"
+      :wrong_line(number) => "line {number} of the saved totals is wrong"
     }
   }
 }

@@ -3,11 +3,19 @@
 import big { Integer }
 import codec
 import sha256
-import ./layout { Layout, Variable }
-import ./names { printed_name }
+import ./layout { Layout, Variable, check_distinct }
+import ./names { name_printed_as, printed_name }
+import ./problem { Problem }
 import ./products { pair_count }
 
 const heading = "exactfit totals 1"
+const digest_line_size = "sha256 ".size + 64 + 1
+
+// A weight and two values have 63 bits each, so no change moves a total by as much as 2^189.
+const change_bits = 189
+
+// A minus sign and the 76 digits of 2^(63 + 189). A longer number is over the limit on changes.
+const longest_numeral = 77
 
 // All that a saved text says. The totals are in the order of `pair_index`, which is also the order
 // that they're written in.
@@ -35,3 +43,101 @@ fn variable_line(variable: Variable, totals: [Integer]) -> Text {
 }
 
 fn digest_line(body: Str) -> Text { "sha256 {codec.hex(sha256.sha256(body))}\n" }
+
+// The fewest changes that could have moved the count and the totals this far from 0, or none if
+// that's 2^63 or more.
+pub fn Snapshot.changes(self) -> Int? {
+  per_change = Integer.from_int(1).shl(change_bits)
+  var fewest = try Integer.from_int(@rows).abs().to_int()
+  for total in @totals {
+    needed = total.abs().div_rounded(per_change, :up) else panic("the divisor isn't zero")
+    fewest = max(fewest, try needed.to_int())
+  }
+
+  fewest
+}
+
+// Reads a text that's just as `text` would write it.
+pub fn Snapshot.read(text: Str) -> Snapshot fails Problem {
+  if not text.starts_with(heading) { fail Problem.unknown_version }
+  body = checked_body(text) else fail Problem.damaged_text
+  form = Form.read(body.split('\n').list())
+  check_distinct(form.layout.variables.map(variable => variable.name))
+  form.converted() else fail Problem.too_many_changes
+}
+
+// Returns the lines before the digest, without the last line feed, if the digest is right.
+fn checked_body(text: Str) -> Str? {
+  body = try text.slice(0, text.size - digest_line_size)
+  if text[body.size..] != digest_line(body) { return none }
+  body.strip_suffix("\n")
+}
+
+// A snapshot whose numbers are still text. They can be of any length, which is only refused once
+// everything else has been checked.
+data Form { layout: Layout, rows: Str, totals: List<Str> }
+
+fn Form.read(lines: [Str]) -> Form fails Problem {
+  if lines.first() != heading { fail Problem.wrong_line(1) }
+  rows = read_rows(lines) else fail Problem.wrong_line(2)
+  (weight_places, weight) = read_weight(lines) else fail Problem.wrong_line(3)
+
+  var variables = List<Variable>(), totals: List<Str> = [weight]
+  for index, line in lines[3..] {
+    (variable, numerals) = read_variable(line, index + 2) else fail Problem.wrong_line(index + 4)
+    variables.push(variable)
+    totals.extend(numerals)
+  }
+
+  Form { layout: Layout { variables, weight_places }, rows, totals }
+}
+
+fn read_rows(lines: [Str]) -> Str? {
+  rows = try lines.get(1)?.strip_prefix("rows ")
+  if is_numeral(rows) { rows } else { none }
+}
+
+fn read_weight(lines: [Str]) -> (Size, Str)? {
+  (places, rest) = try read_places(try lines.get(2)?.strip_prefix("weight"))
+  total = try rest.strip_prefix("total ")
+  if is_numeral(total) { (places, total) } else { none }
+}
+
+// Reads a variable's line, which has to have this many totals.
+fn read_variable(line: Str, count: Size) -> (Variable, List<Str>)? {
+  named = try line.strip_prefix("variable ")
+
+  // A quoted name can hold anything, but no quote comes after it.
+  name_end = if named.find_last('"') is some(quote) { quote + 1 } else { named.find_or_end(' ') }
+  name = try name_printed_as(named[..name_end])
+  (places, rest) = try read_places(named[name_end..])
+  numerals = (try rest.strip_prefix("totals ")).split(' ').list()
+  if numerals.size != count or not numerals.all(numeral => is_numeral(numeral)) { return none }
+  (Variable { name, places }, numerals)
+}
+
+// Reads " places 2 ", and returns the number and what follows.
+fn read_places(text: Str) -> (Size, Str)? {
+  (numeral, rest) = (try text.strip_prefix(" places ")).cut(' ')
+  if not is_numeral(numeral) { return none }
+  (try Size.of(try numeral.to_int()), try rest)
+}
+
+// Whether it's the one way that some whole number is written.
+fn is_numeral(text: Str) -> Bool {
+  digits = text.trim_prefix("-")
+  text == "0"
+    or (digits.bytes.first() is some('1'..='9') and digits.bytes.all(byte => byte.is_digit()))
+}
+
+// Returns none if a number is too long to be within the limit on changes. Converting it anyway
+// would take more than linear time.
+fn Form.converted(take self) -> Snapshot? {
+  rows = try @rows.to_int()
+  var totals = List<Integer>()
+  for numeral in @totals {
+    totals.push(try Integer.parse_decimal(numeral, longest_numeral))
+  }
+
+  Snapshot { layout: @layout, rows, totals }
+}

@@ -1,4 +1,6 @@
+import big { Integer }
 import ../exactfit { Totals, Variable }
+import ./texts { edited, refusal, sealed }
 
 const staff_and_pay: List<Variable> = [
   Variable { name: "staff" },
@@ -87,4 +89,97 @@ test "an odd name and the largest row save" {
   var totals = Totals.new([odd_variable])
   totals.add([Int.min_value()], Int.max_value())
   expect totals.save() == extreme
+}
+
+test "loaded totals tell their variables, and give their figures" {
+  totals = Totals.load(release)
+  expect totals.variables() == staff_and_pay
+  expect totals.weight_places() == 1
+  expect "{totals.sums().mean("net pay")}" == "43/20"
+}
+
+test "a loaded release is corrected" {
+  var totals = Totals.load(release)
+  totals.correct([5, 410], 10, [5, 450], 10)
+  expect totals.sums().regress("net pay", ["staff"]).report(2) == "(intercept): -0.50\nstaff: 1.00"
+  expect totals.save() == revised
+}
+
+test "impossible totals load, and merge either way" {
+  expect Totals.load(withdrawal).sums().mean("staff") fails :impossible_totals
+
+  (first, second) = each((release, withdrawal), (withdrawal, release))
+  var totals = Totals.load(first)
+  totals.merge(Totals.load(second))
+  expect totals.sums().rows == 1
+  expect "{totals.sums().mean("net pay")}" == "3/2"
+}
+
+test "each sample saves again as it was" {
+  text = each(release, revised, withdrawal, no_variables, extreme, nearly_full)
+  expect Totals.load(text).save() == text
+}
+
+test "the largest row is withdrawn after loading" {
+  var totals = Totals.load(extreme)
+  totals.withdraw([Int.min_value()], Int.max_value())
+  expect totals.sums() == Totals.new([odd_variable]).sums()
+}
+
+test "a text of another kind is refused" {
+  text = each("", release.replace("totals 1\n", "totals 2\n"))
+  expect refusal(text) == "this isn't version 1 of saved totals"
+}
+
+test "a damaged text is refused" {
+  text = each(
+    release.replace("rows 2", "rows 3"),
+    release.cut_text("sha256").0,
+    release.trim_suffix("\n"),
+    "{release}\n",
+    release.replace("\n", "\r\n"),
+  )
+
+  expect refusal(text) == "the saved totals are damaged"
+}
+
+fn refusal_after(before: Str, after: Str) -> Text? { refusal(edited(release, before, after)) }
+
+test refusal_after {
+  "rows 2", "rows 02"     => "line 2 of the saved totals is wrong"
+  "staff", `"staff"`      => "line 4 of the saved totals is wrong"
+  " 370", ""              => "line 4 of the saved totals is wrong"
+  "places 2", "places -2" => "line 5 of the saved totals is wrong"
+  `"net pay"`, "staff"    => "the variable staff is named twice"
+}
+
+const too_many = "totals can't take 2^63 additions and withdrawals"
+
+const nearly_full = """
+  exactfit totals 1
+  rows 9223372036854775806
+  weight places 0 total 9223372036854775806
+  variable x places 0 totals 0 0
+  sha256 0a6f38b829775e29f0738ac085b488eaa2ade4124489501c5b8a247e601a11bb
+
+  """
+
+test "loaded rows count toward the limit on changes" {
+  var totals = Totals.load(nearly_full)
+  expect totals.correct([0], 1, [1], 1) fails :too_many_changes
+  expect totals.save() == nearly_full
+  totals.add([0], 1)
+  expect totals.add([0], 1) fails :too_many_changes
+}
+
+fn with_squares(total: Integer) -> Text {
+  sealed(
+    "exactfit totals 1\nrows 1\nweight places 0 total 1\nvariable x places 0 totals 0 {total}\n"
+  )
+}
+
+test "so does a loaded total" {
+  largest = Integer.from_int(Int.max_value()).shl(189)
+  expect Totals.load(with_squares(largest)).save() == with_squares(largest)
+  expect refusal(with_squares(largest.add_int(1))) == too_many
 }
