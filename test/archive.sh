@@ -1,0 +1,6 @@
+#!/bin/sh
+# Loads texts of 20 MB. They take seconds, and anything quadratic would take far over the limit.
+set -e
+mkdir -p tmp
+stet build bench/archive.stet -o tmp/archive
+timeout 120 tmp/archive 20
