@@ -10,7 +10,7 @@ import ./block { Block }
 import ./fit
 import ./fraction
 import ./layout { Layout, check_distinct }
-import ./model { exact_total, row_count, share }
+import ./model { exact_total, row_count, share, share_is_within }
 import ./narrow { Narrow }
 import ./problem
 import ./products { Products }
@@ -29,6 +29,7 @@ pub type Variable = layout.Variable
 
 // These are only for claims.
 pub type Change = model.Change
+pub type Opening = model.Opening
 pub type Pair = model.Pair
 
 // Fewer variables than this would leave most of a vector empty on the narrow path.
@@ -42,7 +43,8 @@ const wide_stretch = 256
 pub type Totals {
   layout: Layout,
   rows: Int,
-  // Counts additions and withdrawals alike. While this fits in an Int, no Wide can overflow.
+  // Counts additions and withdrawals alike, and those that loaded totals count as. While this fits
+  // in an Int, no Wide can overflow.
   changes: Int,
   // Each total is what `products` has, plus the products of the rows that are still in the blocks.
   products: Products,
@@ -53,19 +55,36 @@ pub type Totals {
   wide_streak: Size,
   // Every addition and withdrawal, including those of merged batches. Only proofs have this.
   pub readonly history: ProofOnly<List<Change>>,
+  // Every text that was loaded, here or in a merged batch. The history is what came after those.
+  pub readonly openings: ProofOnly<List<Opening>>,
 }
   claim every method { @layout == old @layout }
   claim @layout.has_distinct_names()
-  claim @rows == row_count(@history) and @changes == @history.size
+  claim every method except [merge] { @openings == old @openings }
+  claim @rows == @exact_rows() and @changes == @change_count()
+  // This is why any totals that were saved are within the limit when they're loaded.
+  claim @rows.abs() <= @changes
+    and every pair: Pair { @exact_total(pair).abs() <= @changes * (1 << 189) }
   claim @narrow.width() == @layout.variables.size and @products.columns == @narrow.width() + 1
   claim every change in @history { change.values.size == @layout.variables.size }
   claim @narrow.width() >= least_narrow_width or @narrow.is_unused()
   claim if @narrow.was_exact() {
     every pair: Pair {
-      @products.total(pair) + @narrow.total(pair) + block_total(@block, pair)
-        == exact_total(@history, pair)
+      @products.total(pair) + @narrow.total(pair) + block_total(@block, pair) == @exact_total(pair)
     }
   }
+
+pub spec fn Totals.exact_total(self, pair: Pair) -> Int {
+  @openings.sum(opening => opening.total(pair)) + exact_total(@history, pair)
+}
+
+pub spec fn Totals.exact_rows(self) -> Int {
+  @openings.sum(opening => opening.rows) + row_count(@history)
+}
+
+pub spec fn Totals.change_count(self) -> Int {
+  @openings.sum(opening => opening.changes) + @history.size
+}
 
 // The variables, in the order of a row's values.
 pub fn Totals.variables(self) -> [Variable] { @layout.variables }
@@ -77,6 +96,7 @@ pub fn Totals.new(variables: [Variable], weight_places: Size = 0) -> Totals fail
   claim succeeds == variables.all_distinct(variable => variable.name)
   claim if succeeds {
     result.history.is_empty()
+      and result.openings.is_empty()
       and result.variables() == variables
       and result.weight_places() == weight_places
   }
@@ -91,6 +111,7 @@ pub fn Totals.new(variables: [Variable], weight_places: Size = 0) -> Totals fail
     block: none,
     wide_streak: 0,
     history: proof_only([]),
+    openings: proof_only([]),
   }
 }
 
@@ -171,7 +192,9 @@ pub fn Totals.merge(edit self, batch: Totals) fails Problem {
   }
 
   claim if fails { identical(self, old self) }
-  claim if succeeds { @history == old @history + batch.history }
+  claim if succeeds {
+    @history == old @history + batch.history and @openings == old @openings + batch.openings
+  }
 
   if batch.layout != @layout { fail Problem.different_layout }
   @check_room(batch.changes)
@@ -179,6 +202,7 @@ pub fn Totals.merge(edit self, batch: Totals) fails Problem {
   @rows += batch.rows
   @changes += batch.changes
   @history = proof_only(@history + batch.history)
+  @openings = proof_only(@openings + batch.openings)
   @products.merge(batch.products)
   @narrow.merge(batch.narrow, edit @products)
   if batch.block is some(block) { block.add_to(edit @products.wides()) }
@@ -188,11 +212,11 @@ pub fn Totals.merge(edit self, batch: Totals) fails Problem {
 // afterward, which doesn't affect the result.
 pub fn Totals.sums(self) -> Sums {
   claim result.variables() == @variables() and result.weight_places() == @weight_places()
-  claim result.rows == row_count(@history)
+  claim result.rows == @exact_rows()
 
   // Every total is the exact sum over the rows. With under six variables, no floats are used.
   claim if result.were_floats_exact {
-    every pair: Pair { result.units(pair) == exact_total(@history, pair) }
+    every pair: Pair { result.units(pair) == @exact_total(pair) }
   }
 
   claim if @variables().size < 6 { result.were_floats_exact }
@@ -216,6 +240,7 @@ pub fn Totals.load(text: Str) -> Totals fails Problem {
     rows: saved.rows,
     changes,
     products: Products.of(saved.layout.variables.size + 1, saved.totals),
+    openings: proof_only([saved.opening(changes)]),
   }
 }
 
@@ -232,6 +257,7 @@ inline fn Totals.record(edit self, values: [Int], signed_weight: Int) {
   proved require values.size == @layout.variables.size
   claim @history == old @history + [Change { values, weight: signed_weight }]
 
+  proof share_is_within(values, signed_weight)
   @rows += signed_weight.sign()
   @changes += 1
   @history = proof_only(@history + [Change { values, weight: signed_weight }])

@@ -65,7 +65,26 @@ pub spec fn row_count(changes: [Change]) -> Int {
   changes.sum(change => if change.weight > 0 { 1 } else if change.weight < 0 { -1 } else { 0 })
 }
 
+// What a text said when it was loaded, and how many changes that counts as.
+pub spec data Opening { rows: Int, totals: List<Int>, changes: Int }
+
+pub spec fn Opening.total(self, pair: Pair) -> Int { @totals.get(pair.index()) else 0 }
+
 pub proof fn product_is_within(a: Int, b: Int, a_limit: Int, b_limit: Int) {
   require -a_limit <= a <= a_limit, -b_limit <= b <= b_limit
   claim -a_limit * b_limit <= a * b <= a_limit * b_limit
+}
+
+// No row moves a total by more than 2^189.
+pub proof fn share_is_within(values: [Int], weight: Int) {
+  require weight.abs() <= 1 << 63, every value in values { value.abs() <= 1 << 63 }
+  claim every pair: Pair { share(values, weight, pair).abs() <= 1 << 189 } by {
+    product_is_within(weight, value_at(values, pair.later), 1 << 63, 1 << 63)
+    product_is_within(
+      weight * value_at(values, pair.later),
+      value_at(values, pair.earlier),
+      1 << 126,
+      1 << 63,
+    )
+  }
 }

@@ -62,7 +62,11 @@ pub fn Products.of(columns: Size, totals: [Integer]) -> Products {
 
   var products = Products.new(columns)
   for row in 0..columns {
+    invariant products.columns == columns and products.has_totals_before(totals, row, 0)
+
     for column in 0..row + 1 {
+      invariant products.columns == columns and products.has_totals_before(totals, row, column)
+
       index = pair_index(row, column)
       if totals[index].to_i128() is some(low) {
         products.add(row, column, low)
@@ -73,6 +77,13 @@ pub fn Products.of(columns: Size, totals: [Integer]) -> Products {
   }
 
   products
+}
+
+spec fn Products.has_totals_before(self, totals: [Integer], row: Int, column: Int) -> Bool {
+  every pair: Pair {
+    is_set = is_before(pair.later, pair.earlier, row, column) and pair.index() < totals.size
+    @total(pair) == if is_set { totals[pair.index()].value() } else { 0 }
+  }
 }
 
 pub inline fn Products.add(edit self, a: Size, b: Size, amount: i128) {

@@ -11,8 +11,11 @@ spec fn agree(a: Sums, b: Sums) -> Bool {
   if a.were_floats_exact and b.were_floats_exact { a == b }
 }
 
-spec fn have_same_variables(a: Totals, b: Totals) -> Bool {
-  a.variables() == b.variables() and a.weight_places() == b.weight_places()
+// They have the same variables and places, and the same texts were loaded into them, if any were.
+spec fn start_alike(a: Totals, b: Totals) -> Bool {
+  a.variables() == b.variables()
+    and a.weight_places() == b.weight_places()
+    and is_permutation(a.openings, b.openings)
 }
 
 // Adding a row and then withdrawing it restores every total.
@@ -37,7 +40,7 @@ pub fn a_withdrawn_row_leaves_no_trace(
 ) -> (Sums, Sums) {
   spec with_row = plain.history + [Change { values, weight }, Change { values, weight: -weight }]
 
-  claim if have_same_variables(revised, plain) and is_permutation(revised.history, with_row) {
+  claim if start_alike(revised, plain) and is_permutation(revised.history, with_row) {
     agree(result.0, result.1)
   }
 
@@ -48,7 +51,7 @@ pub fn a_withdrawn_row_leaves_no_trace(
 
 // The same changes give the same sums, however they were ordered, batched and merged.
 pub fn batching_is_ignored(merged: Totals, single: Totals) -> (Sums, Sums) {
-  claim if have_same_variables(merged, single) and is_permutation(merged.history, single.history) {
+  claim if start_alike(merged, single) and is_permutation(merged.history, single.history) {
     agree(result.0, result.1)
   }
 

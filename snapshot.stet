@@ -4,6 +4,7 @@ import big { Integer }
 import codec
 import sha256
 import ./layout { Layout, Variable, check_distinct }
+import ./model { Opening, Pair }
 import ./names { name_printed_as, printed_name }
 import ./problem { Problem }
 import ./products { pair_count }
@@ -21,6 +22,23 @@ const longest_numeral = 77
 // that they're written in.
 pub data Snapshot { layout: Layout, rows: Int, totals: List<Integer> }
   where totals.size == pair_count(layout.variables.size + 1)
+
+pub spec fn Snapshot.total(self, pair: Pair) -> Int {
+  if pair.index() < @totals.size { @totals[pair.index()].value() } else { 0 }
+}
+
+pub spec fn Snapshot.opening(self, changes: Int) -> Opening {
+  claim every pair: Pair { result.total(pair) == @total(pair) }
+
+  Opening { rows: @rows, totals: @totals.map(total => total.value()), changes }
+}
+
+// Whether this many changes could have moved the count and the totals so far from 0.
+pub spec fn Snapshot.is_within(self, changes: Int) -> Bool { are_within(@rows, @totals, changes) }
+
+spec fn are_within(rows: Int, totals: [Integer], changes: Int) -> Bool {
+  rows.abs() <= changes and every total in totals { total.value().abs() <= changes * (1 << 189) }
+}
 
 pub fn Snapshot.text(self) -> Text {
   var lines: List<Text> = [
@@ -47,9 +65,16 @@ fn digest_line(body: Str) -> Text { "sha256 {codec.hex(sha256.sha256(body))}\n" 
 // The fewest changes that could have moved the count and the totals this far from 0, or none if
 // that's 2^63 or more.
 pub fn Snapshot.changes(self) -> Int? {
+  claim (result is not none) == @is_within((1 << 63) - 1)
+  claim if result is some(fewest) { @is_within(fewest) and not @is_within(fewest - 1) }
+
   per_change = Integer.from_int(1).shl(change_bits)
   var fewest = try Integer.from_int(@rows).abs().to_int()
-  for total in @totals {
+  prove per_change.value() == 1 << 189
+  for index, total in @totals {
+    invariant are_within(@rows, @totals[..index], fewest)
+      and not are_within(@rows, @totals[..index], fewest - 1)
+
     needed = total.abs().div_rounded(per_change, :up) else panic("the divisor isn't zero")
     fewest = max(fewest, try needed.to_int())
   }
@@ -59,6 +84,8 @@ pub fn Snapshot.changes(self) -> Int? {
 
 // Reads a text that's just as `text` would write it.
 pub fn Snapshot.read(text: Str) -> Snapshot fails Problem {
+  claim if succeeds { result.layout.has_distinct_names() }
+
   if not text.starts_with(heading) { fail Problem.unknown_version }
   body = checked_body(text) else fail Problem.damaged_text
   form = Form.read(body.split('\n').list())

@@ -118,6 +118,9 @@ internal fn of(
 }
 
 internal fn Sums.snapshot(take self) -> Snapshot {
+  claim result.layout == @layout and result.rows == @rows
+  claim every pair: Pair { result.total(pair) == @units(pair) }
+
   Snapshot { layout: @layout, rows: @rows, totals: @products }
 }
 
