@@ -7,6 +7,7 @@ part proofs/names
 pub fn printed_name(name: Str) -> Text {
   claim is_one_line(result) and has_names(result, [name.bytes])
   claim (result == name) == is_word(name)
+  claim result == spelling_of(name)
 
   if is_plain(name) {
     proof word_reads_back(name)
@@ -22,14 +23,27 @@ pub fn printed_name(name: Str) -> Text {
 
 // Returns the name that prints as exactly this text, if there is one.
 pub fn name_printed_as(text: Str) -> Text? {
+  claim if result is some(name) { text == spelling_of(name) }
+  claim every name: Text {
+    if text == spelling_of(name) { result == name }
+  }
+
   inside = text.strip_prefix("\"")?.strip_suffix("\"")
   name: Text = if inside is some(quoted) { try without_escapes(quoted) } else { text }
   if printed_name(name) == text { name } else { none }
 }
 
 fn without_escapes(text: Str) -> Text? {
+  claim every name: Text {
+    if text == escaped(name) { result == name }
+  } by {
+    escapes_are_undone(name)
+  }
+
   var bytes = List<u8>(), is_escaped = false
-  for byte in text.bytes {
+  for at, byte in text.bytes {
+    invariant unescaped(text.bytes[..at]) == (bytes, is_escaped)
+
     if is_escaped {
       bytes.push(if byte == 'n' { '\n' } else if byte == 'r' { '\r' } else { byte })
     } else if byte != '\\' {
@@ -46,6 +60,12 @@ fn is_plain(name: Str) -> Bool {
   not name.is_empty()
     and not name[0].is_digit()
     and name.bytes.all(byte => byte.is_letter() or byte.is_digit() or byte == '_')
+}
+
+pub spec fn spelling_of(name: [u8]) -> [u8] {
+  claim is_one_line(result) by { quoted_reads_back(name) }
+
+  if is_word(name) { name } else { ['"'] + escaped(name) + ['"'] }
 }
 
 pub spec fn is_one_line(text: [u8]) -> Bool { not text.has('\n') and not text.has('\r') }

@@ -3,9 +3,12 @@
 import big { Integer }
 import codec
 import sha256
+
+part snapshot_model, proofs/snapshot
+
 import ./layout { Layout, Variable, check_distinct }
-import ./model { Opening, Pair }
-import ./names { name_printed_as, printed_name }
+import ./model { Opening, Pair, triangle }
+import ./names { name_printed_as, printed_name, spelling_of }
 import ./problem { Problem }
 import ./products { pair_count }
 
@@ -41,6 +44,8 @@ spec fn are_within(rows: Int, totals: [Integer], changes: Int) -> Bool {
 }
 
 pub fn Snapshot.text(self) -> Text {
+  claim result == @content().text()
+
   var lines: List<Text> = [
     heading,
     "rows {@rows}",
@@ -48,7 +53,12 @@ pub fn Snapshot.text(self) -> Text {
   ]
 
   for index, variable in @layout.variables {
-    lines.push(variable_line(variable, @totals[pair_count(index + 1)..pair_count(index + 2)]))
+    invariant lines == @content().lines()[..index + 3]
+
+    totals = @totals[pair_count(index + 1)..pair_count(index + 2)]
+    prove @content().entry(index) == Entry { variable, totals: totals.map(total => total.value()) }
+    prove @content().lines()[index + 3] == @content().entry(index).spelling()
+    lines.push(variable_line(variable, totals))
   }
 
   body = "{lines.join("\n")}\n"
@@ -56,11 +66,17 @@ pub fn Snapshot.text(self) -> Text {
 }
 
 fn variable_line(variable: Variable, totals: [Integer]) -> Text {
+  claim result == Entry { variable, totals: totals.map(total => total.value()) }.spelling()
+
   numerals = totals.map(total => total.decimal()).join(" ")
   "variable {printed_name(variable.name)} places {variable.places} totals {numerals}"
 }
 
-fn digest_line(body: Str) -> Text { "sha256 {codec.hex(sha256.sha256(body))}\n" }
+fn digest_line(body: Str) -> Text {
+  claim result == digest_spelling(body)
+
+  "sha256 {codec.hex(sha256.sha256(body))}\n"
+}
 
 // The fewest changes that could have moved the count and the totals this far from 0, or none if
 // that's 2^63 or more.
@@ -84,7 +100,15 @@ pub fn Snapshot.changes(self) -> Int? {
 
 // Reads a text that's just as `text` would write it.
 pub fn Snapshot.read(text: Str) -> Snapshot fails Problem {
-  claim if succeeds { result.layout.has_distinct_names() }
+  claim if succeeds {
+    text == result.content().text() and result.layout.has_distinct_names()
+  }
+
+  claim every content: Content {
+    if content.is_loadable() and text == content.text() { succeeds and result.content() == content }
+  } by {
+    lines_split(content)
+  }
 
   if not text.starts_with(heading) { fail Problem.unknown_version }
   body = checked_body(text) else fail Problem.damaged_text
@@ -95,6 +119,11 @@ pub fn Snapshot.read(text: Str) -> Snapshot fails Problem {
 
 // Returns the lines before the digest, without the last line feed, if the digest is right.
 fn checked_body(text: Str) -> Str? {
+  claim if result is some(body) { text == sealed(body) }
+  claim every content: Content {
+    if text == content.text() { result is some(body) and body == content.lines().join("\n") }
+  }
+
   body = try text.slice(0, text.size - digest_line_size)
   if text[body.size..] != digest_line(body) { return none }
   body.strip_suffix("\n")
@@ -105,26 +134,75 @@ fn checked_body(text: Str) -> Str? {
 data Form { layout: Layout, rows: Str, totals: List<Str> }
 
 fn Form.read(lines: [Str]) -> Form fails Problem {
+  claim if succeeds {
+    result.is_written() and result.content().is_whole() and lines == result.content().lines()
+  }
+
+  claim every content: Content {
+    if content.is_whole() and lines == content.lines() { succeeds and result.content() == content }
+  }
+
   if lines.first() != heading { fail Problem.wrong_line(1) }
   rows = read_rows(lines) else fail Problem.wrong_line(2)
   (weight_places, weight) = read_weight(lines) else fail Problem.wrong_line(3)
 
-  var variables = List<Variable>(), totals: List<Str> = [weight]
+  var form = Form { layout: Layout { variables: [], weight_places }, rows, totals: [weight] }
   for index, line in lines[3..] {
+    invariant form.layout.variables.size == index
+      and form.is_written()
+      and form.content().is_whole()
+    invariant lines[..index + 3] == form.content().lines()
+    invariant every content: Content {
+      if content.is_whole() and lines == content.lines() { form.content().is_start_of(content) }
+    }
+
+    prove every content: Content {
+      if content.is_whole() and lines == content.lines() {
+        line == content.entry(index).spelling() and content.entry(index).totals.size == index + 2
+      }
+    }
+
     (variable, numerals) = read_variable(line, index + 2) else fail Problem.wrong_line(index + 4)
-    variables.push(variable)
-    totals.extend(numerals)
+    spec before = form.content()
+    spec entry = Entry { variable, totals: numerals.map(numeral => number_in(numeral)) }
+    form.layout.variables.push(variable)
+    form.totals.extend(numerals)
+    proof entry_is_added(before, form.content(), entry)
   }
 
-  Form { layout: Layout { variables, weight_places }, rows, totals }
+  form
 }
 
 fn read_rows(lines: [Str]) -> Str? {
+  claim if result is some(rows) {
+    is_written(rows) and lines.size > 1 and lines[1] == "rows " + rows
+  }
+
+  claim every content: Content {
+    if lines == content.lines() { result is some(rows) and number_in(rows) == content.rows }
+  } by {
+    numeral_reads_back(content.rows)
+  }
+
   rows = try lines.get(1)?.strip_prefix("rows ")
   if is_numeral(rows) { rows } else { none }
 }
 
 fn read_weight(lines: [Str]) -> (Size, Str)? {
+  claim if result is some((places, total)) {
+    is_written(total) and lines.size > 2 and lines[2] == weight_spelling(places, number_in(total))
+  }
+
+  claim every content: Content {
+    if lines == content.lines() {
+      result is some((places, total))
+        and places == content.layout.weight_places
+        and number_in(total) == (content.totals.first() else 0)
+    }
+  } by {
+    numeral_reads_back(content.totals.first() else 0)
+  }
+
   (places, rest) = try read_places(try lines.get(2)?.strip_prefix("weight"))
   total = try rest.strip_prefix("total ")
   if is_numeral(total) { (places, total) } else { none }
@@ -132,19 +210,61 @@ fn read_weight(lines: [Str]) -> (Size, Str)? {
 
 // Reads a variable's line, which has to have this many totals.
 fn read_variable(line: Str, count: Size) -> (Variable, List<Str>)? {
+  claim if result is some((variable, numerals)) {
+    numerals.size == count
+      and (every numeral in numerals { is_written(numeral) })
+      and line == Entry { variable, totals: numerals.map(numeral => number_in(numeral)) }.spelling()
+  }
+
+  claim every entry: Entry {
+    if line == entry.spelling() and entry.totals.size == count > 0 {
+      result is some((variable, numerals))
+        and entry == Entry { variable, totals: numerals.map(numeral => number_in(numeral)) }
+    }
+  }
+
   named = try line.strip_prefix("variable ")
 
   // A quoted name can hold anything, but no quote comes after it.
   name_end = if named.find_last('"') is some(quote) { quote + 1 } else { named.find_or_end(' ') }
+  prove every entry: Entry {
+    if line == entry.spelling() {
+      named[..name_end] == spelling_of(entry.variable.name)
+        and named[name_end..] == entry.after_name()
+    }
+  } by {
+    name_is_found(entry)
+  }
+
   name = try name_printed_as(named[..name_end])
   (places, rest) = try read_places(named[name_end..])
-  numerals = (try rest.strip_prefix("totals ")).split(' ').list()
+  listed = try rest.strip_prefix("totals ")
+  numerals = listed.split(' ').list()
+  prove every entry: Entry {
+    if line == entry.spelling() and entry.totals.size > 0 {
+      numerals == entry.totals.map(total => signed_decimal(total))
+    }
+  } by {
+    numerals_split(entry.totals)
+  }
+
   if numerals.size != count or not numerals.all(numeral => is_numeral(numeral)) { return none }
+  prove numerals.map(numeral => number_in(numeral)).map(total => signed_decimal(total)) == numerals
+  prove numerals.join(" ") == listed
   (Variable { name, places }, numerals)
 }
 
 // Reads " places 2 ", and returns the number and what follows.
 fn read_places(text: Str) -> (Size, Str)? {
+  claim if result is some((places, rest)) { text == places_spelling(places, rest) }
+  claim every places: Size {
+    if text.starts_with(places_spelling(places, "")) {
+      result is some((found, _)) and found == places
+    }
+  } by {
+    numeral_reads_back(places)
+  }
+
   (numeral, rest) = (try text.strip_prefix(" places ")).cut(' ')
   if not is_numeral(numeral) { return none }
   (try Size.of(try numeral.to_int()), try rest)
@@ -152,6 +272,9 @@ fn read_places(text: Str) -> (Size, Str)? {
 
 // Whether it's the one way that some whole number is written.
 fn is_numeral(text: Str) -> Bool {
+  claim result == is_written(text)
+
+  proof numeral_has_one_spelling(text)
   digits = text.trim_prefix("-")
   text == "0"
     or (digits.bytes.first() is some('1'..='9') and digits.bytes.all(byte => byte.is_digit()))
@@ -160,9 +283,17 @@ fn is_numeral(text: Str) -> Bool {
 // Returns none if a number is too long to be within the limit on changes. Converting it anyway
 // would take more than linear time.
 fn Form.converted(take self) -> Snapshot? {
+  proved require @is_written()
+  claim if result is some(saved) { saved.content() == (old self).content() }
+  claim if (old self).content().is_within((1 << 63) - 1) { result is not none }
+
   rows = try @rows.to_int()
   var totals = List<Integer>()
-  for numeral in @totals {
+  for index, numeral in @totals {
+    invariant totals.size == index
+      and every at, total in totals { total.value() == number_in(@totals[at]) }
+
+    proof numeral_is_short(number_in(numeral).abs(), 76)
     totals.push(try Integer.parse_decimal(numeral, longest_numeral))
   }
 

@@ -23,9 +23,33 @@ proof fn quoted_reads_back(name: [u8]) {
   }
 }
 
-// What `printed_name` puts between the quotes. Only these lemmas use it.
+// What `printed_name` puts between the quotes.
 spec fn escaped(name: [u8]) -> [u8] {
   name.replace(`\`, `\\`).replace(`"`, `\"`).replace("\n", `\n`).replace("\r", `\r`)
+}
+
+// The bytes that a text stands for between quotes, and whether it ends in the middle of an escape.
+spec fn unescaped(text: [u8]) -> (List<u8>, Bool) {
+  byte = text.last() else return ([], false)
+  (bytes, is_escaped) = unescaped(text[..text.size - 1])
+  match byte {
+    'n' if is_escaped => (bytes + ['\n'], false)
+    'r' if is_escaped => (bytes + ['\r'], false)
+    '\\' if not is_escaped => (bytes, true)
+    else => (bytes + [byte], false)
+  }
+}
+
+proof fn escapes_are_undone(name: [u8]) {
+  claim unescaped(escaped(name)) == (name, false)
+
+  if name.last() is some(last) {
+    start = name[..name.size - 1]
+    escapes_are_undone(start)
+    escaping_splits(start, [last])
+    prove start + [last] == name
+    byte_escapes(last)
+  }
 }
 
 proof fn byte_escapes(byte: u8) {
