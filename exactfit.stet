@@ -6,15 +6,17 @@
 
 pub module
 
+part proofs/exactfit
+
 import ./block { Block }
 import ./fit
 import ./fraction
 import ./layout { Layout, check_distinct }
-import ./model { exact_total, row_count, share, share_is_within }
+import ./model { exact_total, row_count, share, share_is_within, triangle }
 import ./narrow { Narrow }
 import ./problem
 import ./products { Products }
-import ./snapshot { Snapshot }
+import ./snapshot { Content, Snapshot }
 import ./sums
 
 pub type Divisor = sums.Divisor
@@ -67,6 +69,9 @@ pub type Totals {
     and every pair: Pair { @exact_total(pair).abs() <= @changes * (1 << 189) }
   claim @narrow.width() == @layout.variables.size and @products.columns == @narrow.width() + 1
   claim every change in @history { change.values.size == @layout.variables.size }
+  claim every pair: Pair {
+    pair.later <= @layout.variables.size or @exact_total(pair) == 0
+  }
   claim @narrow.width() >= least_narrow_width or @narrow.is_unused()
   claim if @narrow.was_exact() {
     every pair: Pair {
@@ -85,6 +90,25 @@ pub spec fn Totals.exact_rows(self) -> Int {
 pub spec fn Totals.change_count(self) -> Int {
   @openings.sum(opening => opening.changes) + @history.size
 }
+
+// The two have the same variables, places, count of rows and totals.
+pub spec fn Totals.holds_same_as(self, other: Totals) -> Bool {
+  @layout == other.layout
+    and @exact_rows() == other.exact_rows()
+    and every pair: Pair { @exact_total(pair) == other.exact_total(pair) }
+}
+
+// The text of the exact totals.
+pub spec fn Totals.exact_text(self) -> [u8] { @content().text() }
+
+spec fn Totals.content(self) -> Content {
+  count = triangle(@layout.variables.size + 1)
+  totals = range_list(0, count).map(index => @exact_total(Pair.at(index)))
+  Content { layout: @layout, rows: @exact_rows(), totals }
+}
+
+// No row has been through the floats since the totals were made or loaded.
+pub spec fn Totals.has_no_floats(self) -> Bool { @narrow.is_unused() }
 
 // The variables, in the order of a row's values.
 pub fn Totals.variables(self) -> [Variable] { @layout.variables }
@@ -219,7 +243,7 @@ pub fn Totals.sums(self) -> Sums {
     every pair: Pair { result.units(pair) == @exact_total(pair) }
   }
 
-  claim if @variables().size < 6 { result.were_floats_exact }
+  claim if @variables().size < 6 or @has_no_floats() { result.were_floats_exact }
 
   var products = copy @products
   were_floats_exact = (copy @narrow).finish(edit products)
@@ -228,20 +252,59 @@ pub fn Totals.sums(self) -> Sums {
 }
 
 // Returns the totals as a text, which depends only on the variables, the places and the rows.
-pub fn Totals.save(self) -> Text { @sums().snapshot().text() }
+pub fn Totals.save(self) -> Text {
+  claim if every Totals.sums returned sums { sums.were_floats_exact } { result == @exact_text() }
+  claim if @variables().size < 6 or @has_no_floats() { result == @exact_text() }
+
+  saved = @sums().snapshot()
+  proof contents_match(self, saved)
+  saved.text()
+}
 
 // Carries on from a text that `save` returned. The text doesn't say how many changes were made, so
 // the totals count as the fewest that could have made them.
 pub fn Totals.load(text: Str) -> Totals fails Problem {
+  claim if succeeds {
+    text == result.exact_text() and result.history.is_empty() and result.has_no_floats()
+  }
+
+  claim if succeeds {
+    result.content().is_within(result.change_count())
+      and not result.content().is_within(result.change_count() - 1)
+  }
+
+  claim every original: Totals {
+    if text == original.exact_text() {
+      succeeds
+        and result.holds_same_as(original)
+        and result.change_count() <= original.change_count()
+    }
+  }
+
+  prove every original: Totals {
+    original.content().is_loadable() and original.content().is_within(original.changes)
+  } by {
+    any_totals_are_loadable(original)
+  }
+
   saved = Snapshot.read(text)
   changes = saved.changes() else fail Problem.too_many_changes
-  Totals {
+  totals = Totals {
     ..Totals.new(saved.layout.variables, saved.layout.weight_places),
     rows: saved.rows,
     changes,
     products: Products.of(saved.layout.variables.size + 1, saved.totals),
     openings: proof_only([saved.opening(changes)]),
   }
+
+  proof contents_match(totals, saved)
+  prove every original: Totals {
+    (totals.content() == original.content()) == totals.holds_same_as(original)
+  } by {
+    content_is_all_it_holds(totals, original)
+  }
+
+  totals
 }
 
 fn Totals.check_row(self, values: [Int], weight: Int) {

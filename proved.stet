@@ -60,7 +60,48 @@ pub fn batching_is_ignored(merged: Totals, single: Totals) -> (Sums, Sums) {
   both
 }
 
-// This is what `Totals.sums` claims, if the floats were exact.
+// Any text that loads saves again as exactly that text.
+pub fn a_loaded_text_saves_again(text: Str) -> Text fails Problem {
+  claim if succeeds { result == text }
+
+  Totals.load(text).save()
+}
+
+// The same changes give the same text, however they were ordered, batched and merged.
+pub proof fn the_text_ignores_batching(merged: Totals, single: Totals) {
+  require start_alike(merged, single), is_permutation(merged.history, single.history)
+  claim merged.exact_text() == single.exact_text()
+
+  exactfit.content_is_all_it_holds(merged, single)
+}
+
+// The text of any totals loads. Whatever changes the totals could still have taken, the loaded ones
+// take too, and the two then hold the same.
+pub fn a_break_loses_nothing(take totals: Totals, text: Str, later: Totals) -> (Totals, Totals)?
+    fails Problem {
+  claim if text == (old totals).exact_text() {
+    succeeds and if result is some((unbroken, broken)) { broken.holds_same_as(unbroken) }
+  }
+
+  totals.merge(later) catch _ { return none }
+  var loaded = Totals.load(text)
+  loaded.merge(later)
+  (totals, loaded)
+}
+
+// So no figure and no later text shows that there was a break.
+pub fn only_what_is_held_shows(a: Totals, b: Totals) -> (Sums, Sums) {
+  claim if a.holds_same_as(b) {
+    agree(result.0, result.1) and a.exact_text() == b.exact_text()
+  }
+
+  both = (a.sums(), b.sums())
+  proof equal_by_totals(both.0, both.1)
+  proof exactfit.content_is_all_it_holds(a, b)
+  both
+}
+
+// This is what `Totals.sums` claims, if the floats were exact and nothing was loaded.
 spec fn has_totals_of(sums: Sums, rows: [Change]) -> Bool {
   every pair: Pair { sums.units(pair) == exact_total(rows, pair) }
 }

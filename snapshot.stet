@@ -101,7 +101,9 @@ pub fn Snapshot.changes(self) -> Int? {
 // Reads a text that's just as `text` would write it.
 pub fn Snapshot.read(text: Str) -> Snapshot fails Problem {
   claim if succeeds {
-    text == result.content().text() and result.layout.has_distinct_names()
+    text == result.content().text()
+      and result.content().is_whole()
+      and result.layout.has_distinct_names()
   }
 
   claim every content: Content {

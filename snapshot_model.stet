@@ -12,7 +12,7 @@ pub spec fn Content.is_loadable(self) -> Bool {
   @is_whole() and @layout.has_distinct_names() and @is_within((1 << 63) - 1)
 }
 
-spec fn Content.is_within(self, changes: Int) -> Bool {
+pub spec fn Content.is_within(self, changes: Int) -> Bool {
   @rows.abs() <= changes and every total in @totals { total.abs() <= changes * (1 << 189) }
 }
 

@@ -118,7 +118,7 @@ internal fn of(
 }
 
 internal fn Sums.snapshot(take self) -> Snapshot {
-  claim result.layout == @layout and result.rows == @rows
+  claim result.layout == @layout and result.rows == @rows and result.content().is_whole()
   claim every pair: Pair { result.total(pair) == @units(pair) }
 
   Snapshot { layout: @layout, rows: @rows, totals: @products }
