@@ -42,10 +42,71 @@ A value is any Int, and a weight is any Int from 0 up. A row of weight 0 counts 
 | `correct(old_values, old_weight, new_values, new_weight)` | Does both, or neither if one is refused. |
 | `merge(batch)` | Takes in other Totals with the same variables and places. To use several cores, give each a batch. |
 | `sums()` | Makes the delayed carries, and returns a `Sums`, which `==` compares exactly. |
+| `variables()`, `weight_places()` | Return what was declared. |
+| `save()`, `Totals.load(text)` | Turn the totals into a text, and back. |
 
 **Totals don't keep their rows, so withdraw exactly what you added.** A batch may withdraw a row that another batch holds, as long as they're merged before you ask for a statistic. Some mistaken withdrawals make a statistic fail with `:impossible_totals`, but others just give wrong figures. An impossible total stops only the statistics that use it, so **after one such refusal, trust no figure from those totals,** even one that isn't refused.
 
 The one limit is 2^63 - 1 additions and withdrawals, counting those of merged batches.
+
+## Saving and loading
+Any totals can be saved, and loading needs only the text. Loaded totals can be added to, withdrawn from, corrected, merged and saved like any others. The package touches no files, so keep the text wherever you like.
+
+```stet
+import stats/exactfit { Totals, Variable }
+
+fn main() {
+  variables = [Variable { name: "staff" }, Variable { name: "net pay", places: 2 }]
+  var release = Totals.new(variables, weight_places: 1)
+  release.add([2, 1_50], weight: 30)
+  release.add([5, 4_10], weight: 10)
+  text = release.save()
+  Console.print(text)
+
+  // Weeks later, a return is corrected. This can be in another program.
+  var revised = Totals.load(text)
+  revised.correct([5, 4_10], 10, [5, 4_50], 10)
+  Console.print(revised.sums().regress("net pay", ["staff"]).report(2))
+}
+```
+```text
+exactfit totals 1
+rows 2
+weight places 1 total 40
+variable staff places 0 totals 110 370
+variable "net pay" places 2 totals 8600 29500 2356000
+sha256 8c62cbbc54c1dd2226c91ea969202316638a06be8ea65da374dcb4e13d40a283
+
+(intercept): -0.50
+staff: 1.00
+```
+
+- **The digest finds accidents, but not forgery.** Anyone who changes the text can work it out again.
+- **A batch that's merged twice counts twice.** Nothing in a text says which batch it is, so keep track of those that you've merged.
+- **A text can give rows away.** The totals of a few rows can show those rows, and two saves that are a row apart show that row. Guard them as you would the returns.
+
+### The form
+The same rows, variables and places always save as the same text, in the form that's printed above. It begins with the version, the count of rows, and the weights' places and total.
+
+- Each variable has a line, in order, with its name [printed as in a relation](#how-names-print). Its totals are its weighted sum, its weighted products with each earlier variable in order, and then with itself.
+- Totals are in the scaled integers that were given. A number has no leading zeros or plus sign, and zero has no minus sign.
+- One space separates items. Every line ends with a line feed, so don't let an editor or a transfer change the line endings.
+- The last line has the SHA-256, in lower case, of the UTF-8 of everything before that line.
+
+### What loading refuses
+Loading fails with the first of these that applies. Impossible totals do load, and stop statistics as any others do.
+
+| If | The `Problem` | Prints as |
+|-|-|-|
+| The text doesn't begin with `exactfit totals 1` | `:unknown_version` | this isn't version 1 of saved totals |
+| It doesn't end with exactly the right last line | `:damaged_text` | the saved totals are damaged |
+| A line isn't just as saving would write it, or has places that couldn't be declared | `:wrong_line(4)`, for the first, counting from 1 | line 4 of the saved totals is wrong |
+| A name is repeated | `:repeated_variable("staff")` | the variable staff is named twice |
+| N is over the limit | `:too_many_changes` | totals can't take 2^63 additions and withdrawals |
+
+The text doesn't say how many changes were made, so loaded totals count as N toward the limit. That's the smallest whole number for which, ignoring signs, the count of rows is at most N and every total is at most N × 2^189.
+
+Loading takes time and memory in proportion to the text's length. The costliest text in bench/archive.stet is all zeros, and takes about 8 s and 4 GB for 100 MB. A statistic has no such bound, since it works out 10 to the power of the places, so look at `variables()` and `weight_places()` if a text comes from someone you don't trust.
 
 ## Results
 | Call on a `Sums` | What it returns |
@@ -96,13 +157,13 @@ These times are from bench/main.stet.
 | 250 | 32, 16 | 20 µs | 0.4 s |
 
 ## What's proved, and what's tested
-Every proof is about calls that return, so none of them rules out a panic. They rely on the claims of the `big` library. model.stet says what an exact total is, regression_model.stet what a fit is, and proved.stet and least_squares.stet have the rules that follow.
+Every proof is about calls that return, so none of them rules out a panic. They rely on the claims of the `big` library. model.stet says what an exact total is, regression_model.stet what a fit is, snapshot_model.stet what a saved text is, and proved.stet and least_squares.stet have the rules that follow.
 
-A claim of your own can't be proved if it calls `sums()` itself. Call that in the function's body, and claim something of the result, as proved.stet does.
+A claim of your own can't be proved if it calls `sums()` or `save()` itself. Call those in the function's body, and claim something of the result, as proved.stet does.
 
 ### The totals
 **Proved, unless the floats give a wrong sum** (see below):
-- Every total that `sums()` returns is the exact sum over all that was added, withdrawn, corrected and merged.
+- Every total that `sums()` returns is the exact sum over all that was loaded, added, withdrawn, corrected and merged.
 - Adding a row and withdrawing it leaves equal sums, even with other changes in between, or in different batches.
 - The same changes give equal sums, however they're ordered and batched.
 
@@ -117,6 +178,19 @@ With fewer than six variables no floats are used, and those three are proved out
 - It's proved that within those limits, the whole numbers that they should hold all fit in a float (proofs/tiles.stet, proofs/flags.stet). Those lemmas share the kernel's constants, but not its code.
 - **That the floats do give the exact sums is only tested.** That covers their arithmetic, merging them, turning them back into integers, the weight of rows where two flags are set, and which column goes to which slot, tile or flag (plan.stet, running.stet, tiles.stet, flags.stet). The tests compare them with big integers on generated rows and at each limit. test/census.sh also runs five million rows of each kind through the real vector instructions, and test/survey.sh checks a whole survey's figures.
 
+### Saving and loading
+The *exact text* of some totals is the form above, filled in with their exact sums.
+
+**Proved:**
+- `save` returns the exact text, unless the floats gave a wrong sum. The same changes give the same exact text, however they're ordered and batched.
+- Loading never refuses the exact text of any totals, and gives back their variables, places, count and totals. They have at least as much room for changes as before, and after the same changes they have the same totals and the same exact text.
+- Any text that loads saves again as exactly that text, and counts as N changes.
+
+**Only tested:**
+- A text that's refused gets the right refusal, and the right line's number.
+- Loading never panics, and nor do statistics on any totals that it accepts.
+- Loading takes linear time. test/archive.sh gives it nine awkward texts of 20 MB. Its memory was only measured by hand.
+
 ### The figures
 **Proved,** from the totals that a `Sums` has:
 - A weight, sum, sum of products, mean, variance or covariance is the exact fraction for the variables that you named, in their own units and with the divisor that you chose. A covariance equals what two passes over the rows would give, and a variance is never negative.
@@ -130,7 +204,7 @@ With fewer than six variables no floats are used, and those three are proved out
 - A variable is dropped only if its relation leaves a sum of squares of exactly zero. It's proved that the relation then holds on every row that has any weight.
 - Reducing a fraction keeps its value.
 
-Whatever this section says about rows needs the totals to be those of real rows. A mistaken withdrawal can break that, and so would a wrong sum from the floats.
+Whatever this section says about rows needs the totals to be those of real rows. A mistaken withdrawal or a forged text can break that, and so would a wrong sum from the floats.
 
 **Only tested,** on generated and extreme inputs:
 - Every redundant variable is found. Fits and relations are checked against their rows, with five variables and with a survey's 26 to 32, which reach the narrow rows, the residues and the other cores.
