@@ -62,8 +62,6 @@ pub fn Products.of(columns: Size, totals: [Integer]) -> Products {
 
   var products = Products.new(columns)
   for row in 0..columns {
-    invariant products.columns == columns and products.has_totals_before(totals, row, 0)
-
     for column in 0..row + 1 {
       invariant products.columns == columns and products.has_totals_before(totals, row, column)
 

@@ -57,7 +57,6 @@ pub fn Snapshot.text(self) -> Text {
 
     totals = @totals[pair_count(index + 1)..pair_count(index + 2)]
     prove @content().entry(index) == Entry { variable, totals: totals.map(total => total.value()) }
-    prove @content().lines()[index + 3] == @content().entry(index).spelling()
     lines.push(variable_line(variable, totals))
   }
 
@@ -182,8 +181,6 @@ fn read_rows(lines: [Str]) -> Str? {
 
   claim every content: Content {
     if lines == content.lines() { result is some(rows) and number_in(rows) == content.rows }
-  } by {
-    numeral_reads_back(content.rows)
   }
 
   rows = try lines.get(1)?.strip_prefix("rows ")
@@ -252,7 +249,6 @@ fn read_variable(line: Str, count: Size) -> (Variable, List<Str>)? {
 
   if numerals.size != count or not numerals.all(numeral => is_numeral(numeral)) { return none }
   prove numerals.map(numeral => number_in(numeral)).map(total => signed_decimal(total)) == numerals
-  prove numerals.join(" ") == listed
   (Variable { name, places }, numerals)
 }
 

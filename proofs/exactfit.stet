@@ -9,14 +9,6 @@ proof fn contents_match(totals: Totals, saved: Snapshot) {
     and every pair: Pair { saved.total(pair) == totals.exact_total(pair) }
 
   claim if is_same { totals.content() == saved.content() }
-
-  if is_same {
-    prove every index in 0..saved.totals.size {
-      totals.content().totals[index] == saved.content().totals[index]
-    } by {
-      prove saved.total(Pair.at(index)) == totals.exact_total(Pair.at(index))
-    }
-  }
 }
 
 proof fn any_totals_are_loadable(totals: Totals) {

@@ -47,7 +47,6 @@ proof fn escapes_are_undone(name: [u8]) {
     start = name[..name.size - 1]
     escapes_are_undone(start)
     escaping_splits(start, [last])
-    prove start + [last] == name
     byte_escapes(last)
   }
 }

@@ -10,20 +10,11 @@ proof fn numeral_has_one_spelling(text: [u8]) {
       or (digits.first() is some('1'..='9') and every c in digits { '0' <= c <= '9' }))
 
   one_decimal(digits)
-  has_no_leading_zero(number_in(text).abs())
-}
-
-proof fn has_no_leading_zero(number: Int) {
-  claim if number > 0 { decimal(number).first() is some('1'..='9') }
-
-  if number >= 10 { has_no_leading_zero(number / 10) }
 }
 
 proof fn numeral_reads_back(number: Int) {
   claim parsed_int(signed_decimal(number)) == number
   claim every c in signed_decimal(number) { c == '-' or '0' <= c <= '9' }
-
-  int_reads_back(number, 0)
 }
 
 proof fn numeral_is_short(number: Int, digits: Int) {
@@ -39,13 +30,6 @@ proof fn numerals_split(totals: [Int]) {
   claim if totals.size > 0 { numerals.join(" ").parts(' ') == numerals }
   claim not numerals.join(" ").has('"') and not numerals.join(" ").has('\n')
 
-  prove every total in totals {
-    every c in signed_decimal(total) { c == '-' or '0' <= c <= '9' }
-  } by {
-    numeral_reads_back(total)
-  }
-
-  splitting_undoes_joining(numerals, ' ')
   joining_adds_no_other(numerals, ' ', '"')
   joining_adds_no_other(numerals, ' ', '\n')
 }
@@ -57,7 +41,6 @@ proof fn splitting_undoes_joining(parts: [[u8]], separator: u8) {
   if parts.last() is some(last) {
     start = parts[..parts.size - 1]
     splitting_undoes_joining(start, separator)
-    parts_join(start.join([separator]), separator, last)
   }
 }
 
@@ -74,9 +57,6 @@ proof fn lines_split(content: Content) {
   claim content.lines().join("\n").parts('\n') == content.lines()
   claim content.text().starts_with("exactfit totals 1")
 
-  numeral_reads_back(content.rows)
-  numeral_reads_back(content.layout.weight_places)
-  numeral_reads_back(content.totals.first() else 0)
   prove every index in 0..content.layout.variables.size {
     not content.entry(index).spelling().has('\n')
   } by {
@@ -86,12 +66,7 @@ proof fn lines_split(content: Content) {
   splitting_undoes_joining(content.lines(), '\n')
 }
 
-proof fn entry_is_one_line(entry: Entry) {
-  claim not entry.spelling().has('\n')
-
-  numerals_split(entry.totals)
-  numeral_reads_back(entry.variable.places)
-}
+proof fn entry_is_one_line(entry: Entry) { claim not entry.spelling().has('\n') }
 
 // A variable's line comes after the others, and leaves them as they were.
 proof fn entry_is_added(before: Content, after: Content, entry: Entry) {
@@ -105,7 +80,6 @@ proof fn entry_is_added(before: Content, after: Content, entry: Entry) {
   claim after.is_whole() and after.lines() == before.lines() + [entry.spelling()]
 
   prove every index in 0..count { after.entry(index) == before.entry(index) }
-  prove after.entry(count) == entry
 }
 
 // It has the first few of the other's variables, and their totals.
@@ -124,8 +98,4 @@ proof fn name_is_found(entry: Entry) {
     == if named.find_last('"') is some(quote) { quote + 1 } else { named.find_or_end(' ') }
 
   numerals_split(entry.totals)
-  numeral_reads_back(entry.variable.places)
-  prove not entry.after_name().has('"') and entry.after_name().first() == ' '
-  prove named[name.size] == ' '
-  prove (not name.has('"') and not name.has(' ')) or named[name.size - 1] == '"'
 }
