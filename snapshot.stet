@@ -26,23 +26,6 @@ const longest_numeral = 77
 pub data Snapshot { layout: Layout, rows: Int, totals: List<Integer> }
   where totals.size == pair_count(layout.variables.size + 1)
 
-pub spec fn Snapshot.total(self, pair: Pair) -> Int {
-  if pair.index() < @totals.size { @totals[pair.index()].value() } else { 0 }
-}
-
-pub spec fn Snapshot.opening(self, changes: Int) -> Opening {
-  claim every pair: Pair { result.total(pair) == @total(pair) }
-
-  Opening { rows: @rows, totals: @totals.map(total => total.value()), changes }
-}
-
-// Whether this many changes could have moved the count and the totals so far from 0.
-pub spec fn Snapshot.is_within(self, changes: Int) -> Bool { are_within(@rows, @totals, changes) }
-
-spec fn are_within(rows: Int, totals: [Integer], changes: Int) -> Bool {
-  rows.abs() <= changes and every total in totals { total.value().abs() <= changes * (1 << 189) }
-}
-
 pub fn Snapshot.text(self) -> Text {
   claim result == @content().text()
 
@@ -80,15 +63,18 @@ fn digest_line(body: Str) -> Text {
 // The fewest changes that could have moved the count and the totals this far from 0, or none if
 // that's 2^63 or more.
 pub fn Snapshot.changes(self) -> Int? {
-  claim (result is not none) == @is_within((1 << 63) - 1)
-  claim if result is some(fewest) { @is_within(fewest) and not @is_within(fewest - 1) }
+  claim (result is not none) == @content().is_within((1 << 63) - 1)
+  claim if result is some(fewest) {
+    @content().is_within(fewest) and not @content().is_within(fewest - 1)
+  }
 
   per_change = Integer.from_int(1).shl(change_bits)
   var fewest = try Integer.from_int(@rows).abs().to_int()
   prove per_change.value() == 1 << 189
   for index, total in @totals {
-    invariant are_within(@rows, @totals[..index], fewest)
-      and not are_within(@rows, @totals[..index], fewest - 1)
+    spec so_far = Content { ..@content(), totals: @content().totals[..index] }
+
+    invariant so_far.is_within(fewest) and not so_far.is_within(fewest - 1)
 
     needed = total.abs().div_rounded(per_change, :up) else panic("the divisor isn't zero")
     fewest = max(fewest, try needed.to_int())
@@ -268,7 +254,6 @@ fn read_places(text: Str) -> (Size, Str)? {
   (try Size.of(try numeral.to_int()), try rest)
 }
 
-// Whether it's the one way that some whole number is written.
 fn is_numeral(text: Str) -> Bool {
   claim result == is_written(text)
 

@@ -5,13 +5,14 @@ part of snapshot
 // What a text says, in numbers that have no limit.
 pub spec data Content { layout: Layout, rows: Int, totals: List<Int> }
 
+// It has a total for each pair of columns.
 pub spec fn Content.is_whole(self) -> Bool { @totals.size == triangle(@layout.variables.size + 1) }
 
-// Whether it could be that of some totals.
 pub spec fn Content.is_loadable(self) -> Bool {
   @is_whole() and @layout.has_distinct_names() and @is_within((1 << 63) - 1)
 }
 
+// Whether this many changes could have moved the count and the totals so far from 0.
 pub spec fn Content.is_within(self, changes: Int) -> Bool {
   @rows.abs() <= changes and every total in @totals { total.abs() <= changes * (1 << 189) }
 }
@@ -60,10 +61,21 @@ spec fn Entry.after_name(self) -> [u8] {
 
 spec fn number_in(numeral: [u8]) -> Int { parsed_int(numeral) else 0 }
 
+// Whether it's the one way that some whole number is written.
 spec fn is_written(numeral: [u8]) -> Bool { numeral == signed_decimal(number_in(numeral)) }
 
 pub spec fn Snapshot.content(self) -> Content {
   Content { layout: @layout, rows: @rows, totals: @totals.map(total => total.value()) }
+}
+
+pub spec fn Snapshot.total(self, pair: Pair) -> Int {
+  if pair.index() < @totals.size { @totals[pair.index()].value() } else { 0 }
+}
+
+pub spec fn Snapshot.opening(self, changes: Int) -> Opening {
+  claim every pair: Pair { result.total(pair) == @total(pair) }
+
+  Opening { rows: @rows, totals: @totals.map(total => total.value()), changes }
 }
 
 spec fn Form.content(self) -> Content {
