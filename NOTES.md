@@ -7,7 +7,7 @@ None.
 1. Every total is the exact sum over the rows, however large the values are and however many rows there are.
 2. Adding a row and then withdrawing it restores every total exactly.
 3. Merged batches give the same digits as a single pass, in any order.
-4. A published figure is the exact answer, rounded once.
+4. A published figure is the exact answer, rounded once. That goes for a square root too, so it's never taken of a rounded variance.
 5. A variable is dropped only when it's an exact combination of the others, and that relation is reported.
 6. A call that's refused changes nothing.
 7. Whatever the variables are named, a printed relation takes one line and can be read in only one way, so two different relations never print alike.
@@ -15,6 +15,8 @@ None.
 9. The same rows, variables and places always save as the same text, however the rows were ordered, batched, revised, saved or loaded.
 10. Any text that loads saves again as exactly that text.
 11. Whatever the text, loading never crashes, and takes time and memory in proportion to its length.
+12. A standard deviation is never negative, and a correlation is never below -1 or above 1, however they're rounded.
+13. A correlation is the same whichever variable is named first.
 
 ## Other rules
 - The caller names a variance's divisor, and there's no default.
@@ -30,9 +32,10 @@ None.
 - A statistic looks for impossible totals only in the count, the total weight and the totals that it uses. But with a count of 0, it reports `:no_rows` only if every total is 0, and otherwise `:impossible_totals`.
 - With too few rows to tell the predictors apart, the later ones are exact combinations on those rows, so they're dropped and reported like any other.
 - A response that the predictors explain exactly isn't dropped. Its residual sum of squares is 0.
+- Whether a variable varies goes by its exact variance. So one whose standard deviation prints as 0.00 can still have correlations, and one that differs only on rows of weight 0 has none, even with itself.
 - A figure that rounds to zero prints with no minus sign.
 - Only a line feed and a carriage return end a line. So a form feed, a vertical tab, U+0085 and U+2028 stay unescaped in a printed name, and in saved totals.
 - Loading's first test is only of how the text begins. So a text that begins `exactfit totals 10` is refused as damaged, or if its digest is right, for its line 1.
 - If saved totals have no line for the rows or for the weight, the wrong line is the digest's, which stands in its place.
 - A saved count or total that's written properly is never a wrong line, however long it is. It's refused as too many changes, after the lines and the names have been checked.
-- Saved places can be anything that can be declared, which is 0 to 2^56. Loading does no arithmetic with them, but a statistic works out 10 to that power, as it does for declared ones.
+- Saved places can be anything that can be declared, which is 0 to 2^56, and the owner wants no other limit. Loading does no arithmetic with them, and nor does a correlation. Other statistics work out 10 to that power, as they do for declared ones, and README.md has to warn of that.
