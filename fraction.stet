@@ -1,4 +1,4 @@
-// Exact results, and the one place where they're rounded.
+// Exact results that are fractions, and the figures that results are rounded to.
 
 import big { Integer }
 
