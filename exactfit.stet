@@ -16,6 +16,7 @@ import ./model { exact_total, row_count, share, share_is_within, triangle }
 import ./narrow { Narrow }
 import ./problem
 import ./products { Products }
+import ./root
 import ./snapshot { Content, Snapshot }
 import ./sums
 
@@ -25,6 +26,7 @@ pub type Fit = fit.Fit
 pub type Fraction = fraction.Fraction
 pub type Problem = problem.Problem
 pub type Relation = fit.Relation
+pub type Root = root.Root
 pub type Sums = sums.Sums
 pub type Term = fit.Term
 pub type Variable = layout.Variable

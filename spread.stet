@@ -1,4 +1,4 @@
-// Means, variances and covariances.
+// Means, variances, standard deviations and covariances.
 
 part of sums
 
@@ -31,6 +31,11 @@ pub fn Sums.variance(self, variable: Str, divisor: Divisor) -> Fraction fails Pr
   claim if succeeds { result.numerator.value() >= 0 }
 
   @covariance(variable, variable, divisor)
+}
+
+// The square root of the variance, in the variable's own units.
+pub fn Sums.standard_deviation(self, variable: Str, divisor: Divisor) -> Root fails Problem {
+  Root { signed_square: @variance(variable, divisor) }
 }
 
 pub fn Sums.covariance(self, first: Str, second: Str, divisor: Divisor) -> Fraction fails Problem {

@@ -12,6 +12,7 @@ import ./model { Pair, triangle }
 import ./problem { Problem }
 import ./products { pair_count, pair_index }
 import ./projection { Matrix, Projection }
+import ./root { Root }
 import ./snapshot { Snapshot }
 import ./spare_cores
 

@@ -1,0 +1,160 @@
+// Standard deviations.
+
+import ../exactfit { Divisor, Problem, Root, Sums, Totals, Variable }
+import ../plain { Ratio, Row, dot, ratio, without }
+import ../samples { random_rows, ratio_of, sums_of, survey_of, totals_of }
+
+fn payroll() -> Totals {
+  var totals = Totals.new([
+    Variable { name: "staff" },
+    Variable { name: "pay", places: 2 },
+    Variable { name: "overtime", places: 1 },
+  ])
+
+  totals.add([2, 150000, 125], 3)
+  totals.add([5, 410050, 40], 1)
+  totals.add([9, 690000, 65], 2)
+  totals
+}
+
+fn totals_named(names: [Text], rows: [List<Int>], weight: Int = 1, places: Size = 0) -> Totals {
+  var totals = Totals.new(names.map(name => Variable { name }), weight_places: places)
+  for values in rows { totals.add(values, weight) }
+  totals
+}
+
+// The figure as it prints, or the words of the refusal.
+fn deviation(sums: Sums, name: Str, divisor: Divisor, places: Size = 2) -> Text {
+  root = sums.standard_deviation(name, divisor) catch problem { return "{problem}" }
+  "{root.round(places)}"
+}
+
+test "each divisor gives its own standard deviation, in the variable's units" {
+  sums = payroll().sums()
+  expect deviation(sums, "pay", :population) == "2420.53"
+  expect deviation(sums, "pay", :frequency) == "2651.55"
+  expect deviation(sums, "pay", :sample) == "2964.53"
+  expect deviation(sums, "staff", :population, 0) == "3"
+}
+
+test "a figure that's whole prints with all its places" {
+  sums = totals_named(["x", "y", "z"], [[1, 10, 4], [3, 6, 1], [5, 2, 4]]).sums()
+  expect deviation(sums, "x", :sample, 3) == "2.000"
+}
+
+test "a variable that doesn't vary" {
+  sums = totals_named(["x", "2027"], [[1, 1], [3, 1]]).sums()
+  expect deviation(sums, "2027", :sample) == "0.00"
+}
+
+test "weights that add up to 1" {
+  sums = totals_named(["x", "y"], [[1, 2], [4, 1]], weight: 5, places: 1).sums()
+  expect deviation(sums, "x", :frequency) == "the variance's divisor leaves no degrees of freedom"
+  expect deviation(sums, "x", :population) == "1.50"
+}
+
+test "no rows, one row, and one that was only withdrawn" {
+  var totals = totals_named(["x", "y"], [])
+  expect deviation(totals.sums(), "x", each(Divisor.all)) == "there are no rows"
+
+  one = totals_named(["x", "y"], [[1, 2]]).sums()
+  expect deviation(one, "x", :population) == "0.00"
+
+  totals.withdraw([1, 2], 1)
+  impossible = "no rows have these totals, so one was withdrawn without being added"
+  expect deviation(totals.sums(), "x", :population) == impossible
+}
+
+test "a standard deviation can be a tie" {
+  expect deviation(sums_of([[0], [5]]), "a", :population, 0) == "2"
+  expect deviation(sums_of([[0], [7]]), "a", :population, 0) == "4"
+
+  widest = sums_of([[Int.min_value()], [Int.max_value()]]).standard_deviation("a", :population)
+  expect "{widest.round(1)}" == "9223372036854775807.5"
+  expect "{widest.round(0)}" == "9223372036854775808"
+  expect "{widest.round(0, :half_down)}" == "9223372036854775807"
+}
+
+fn signed_square(number: Ratio) -> Ratio { number.mul(Ratio { ..number, top: number.top.abs() }) }
+
+// Checks each rule's figure by squaring it, so this takes no root of its own.
+fn expect_to_be_root_of(root: Root, square: Ratio, places: Size) {
+  expect ratio_of(root.signed_square) == square
+
+  unit = ratio(1, places)
+  low = root.round(places, :floor).units
+  below = Ratio.of(low, unit.bottom)
+  (middle, above) = (below.add(unit.div(ratio(2))), below.add(unit))
+  expect square.sub(signed_square(below)).top.sign() >= 0
+  expect square.sub(signed_square(above)).top.sign() < 0
+
+  high = low.add_int(Int(square != signed_square(below)))
+  (inner, outer) = if square.top.negative { (high, low) } else { (low, high) }
+  even = if low.magnitude.is_odd() { high } else { low }
+  expect root.round(places, :ceiling).units == high
+  expect root.round(places, :down).units == inner
+  expect root.round(places, :up).units == outer
+
+  side = square.sub(signed_square(middle)).top.sign()
+  nearest = if side < 0 { low } else { high }
+  expect root.round(places, :half_down).units == if side == 0 { inner } else { nearest }
+  expect root.round(places, :half_up).units == if side == 0 { outer } else { nearest }
+  expect root.round(places, :half_even).units == if side == 0 { even } else { nearest }
+}
+
+type Count = Int where 0 <= it <= 12
+
+test "a standard deviation is what two passes over the rows give" (
+  seed: u64,
+  count: Count,
+  divisor: Divisor,
+  places: u8,
+) {
+  survey = survey_of(seed, 1, random_rows(seed, 1, count))
+  (sums, weights, ones) = (survey.sums, survey.weights, survey.ones)
+  if weights.is_empty() {
+    expect sums.standard_deviation("a", divisor) fails :no_rows
+    return
+  }
+
+  weight = dot(weights, ones, ones)
+  by = match divisor {
+    :population => weight
+    :frequency => weight.sub(ratio(1))
+    :sample => weight.mul(ratio(weights.size - 1)).div(ratio(weights.size))
+  }
+
+  if by.top.sign() <= 0 {
+    expect sums.standard_deviation("a", divisor) fails :too_few_rows
+    return
+  }
+
+  centered = without(weights, ones, survey.columns[0])
+  variance = dot(weights, centered, centered).div(by)
+  expect_to_be_root_of(sums.standard_deviation("a", divisor), variance, places)
+}
+
+type Small = Int where -1 <= it <= 2
+
+// A negative weight withdraws its row, which may never have been added.
+fn sums_after(changes: [(Small, Small, Small)]) -> Sums {
+  var totals = totals_of(2, [])
+  for (a, b, weight) in changes.first_items(5) {
+    if weight < 0 { totals.withdraw([a, b], -weight) } else { totals.add([a, b], weight) }
+  }
+
+  totals.sums()
+}
+
+fn refusal_of<T>(statistic: fn() -> T fails Problem) -> Problem? {
+  _ = statistic() catch problem { return problem }
+  none
+}
+
+test "a standard deviation is refused just as its variance is" (
+  changes: List<(Small, Small, Small)>,
+) {
+  (sums, name, divisor) = (sums_after(changes), each("a", "zz"), each(Divisor.all))
+  expect refusal_of(() => sums.standard_deviation(name, divisor))
+    == refusal_of(() => sums.variance(name, divisor))
+}
