@@ -1,8 +1,9 @@
 // Regression from exact totals.
 //
 // Add, withdraw and merge rows of scaled integers in a `Totals`. Its `sums()` gives means,
-// variances, covariances and least-squares fits as exact fractions, which `round` turns into
-// decimals. The same rows always give the same digits, however they were batched or revised.
+// variances, covariances and least-squares fits as exact fractions, and standard deviations and
+// correlations as exact roots, which `round` turns into decimals. The same rows always give the
+// same digits, however they were batched or revised.
 
 pub module
 

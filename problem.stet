@@ -15,6 +15,7 @@ pub type Problem =
   | unknown_version
   | damaged_text
   | wrong_line(Size)
+  | constant_variable(Text)
 
 pub Problem is Shown {
   fn text(self) -> Text {
@@ -31,6 +32,7 @@ pub Problem is Shown {
       :unknown_version => "this isn't version 1 of saved totals"
       :damaged_text => "the saved totals are damaged"
       :wrong_line(number) => "line {number} of the saved totals is wrong"
+      :constant_variable(name) => "the variable {printed_name(name)} doesn't vary"
     }
   }
 }

@@ -20,6 +20,8 @@ fn expect_to_read_back(name: Str) {
   expect name_between(unknown, "there's no variable named ", "") == name
   repeated = message(:repeated_variable(name))
   expect name_between(repeated, "the variable ", " is named twice") == name
+  constant = message(:constant_variable(name))
+  expect name_between(constant, "the variable ", " doesn't vary") == name
 }
 
 test "any name reads back from a refusal" (name: OddName) { expect_to_read_back(name.spelled()) }

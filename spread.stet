@@ -1,4 +1,4 @@
-// Means, variances, standard deviations and covariances.
+// Means, variances, standard deviations, covariances and correlations.
 
 part of sums
 
@@ -65,6 +65,18 @@ pub fn Sums.covariance(self, first: Str, second: Str, divisor: Divisor) -> Fract
   prove by.value() * rows == @divisor_units(divisor).0
     and numerator.value() == centered_units(@products, a, b) * @divisor_units(divisor).1
   over_factors(numerator, weight, by, rows, places)
+}
+
+// The covariance over the product of the standard deviations.
+pub fn Sums.correlation(self, first: Str, second: Str) -> Root fails Problem {
+  (a, b) = (@column(first), @column(second))
+  joint = centered(@products, a, b)
+  @check_pair(a, b, joint)
+  if @spreads[a].is_zero() { fail Problem.constant_variable(first) }
+  if @spreads[b].is_zero() { fail Problem.constant_variable(second) }
+
+  // The divisor and the places cancel.
+  Root { signed_square: scaled(joint.mul(joint.abs()), @spreads[a].mul(@spreads[b]), 0) }
 }
 
 // Returns numerator / (weight * by * rows * 10^places).

@@ -161,4 +161,13 @@ test "any totals within the limit load, and give each statistic or are impossibl
   } catch problem {
     expect problem == :impossible_totals and not has_heavy_diagonal
   }
+
+  {
+    deviation = sums.standard_deviation("x1", :sample).round(9)
+    expect deviation.units.sign() >= 0
+    correlation = sums.correlation("x1", "x{width}").round(9, :up)
+    expect correlation.units.abs().compare(Integer.from_int(1_000_000_000)) <= 0
+  } catch problem {
+    expect problem == :impossible_totals and not has_heavy_diagonal
+  }
 }
