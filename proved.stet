@@ -1,9 +1,10 @@
 // The rules that compare several calls, or follow a result back to the rows. Nothing imports this,
 // and `stet prove` proves it.
 
-import ./exactfit { Change, Divisor, Fraction, Pair, Problem, Sums, Totals }
+import ./exactfit { Change, Divisor, Fraction, Pair, Problem, Root, Sums, Totals }
 import ./model { exact_total, value_at }
 import ./projection { Matrix, is_matrix_of }
+import ./root { equal_roots_round_alike, signed_square_of }
 import ./sums { equal_by_totals }
 
 // The two are equal, and so give the same digits for every figure, unless the floats were inexact.
@@ -135,6 +136,106 @@ pub proof fn a_covariance_is_about_the_means(
   sum_about_expands(rows, a, b, weight, sums.units_of(0, a), sums.units_of(0, b))
   prove about_means
     == weight * (weight * sums.units_of(a, b) - sums.units_of(0, a) * sums.units_of(0, b))
+}
+
+// A correlation is the covariance over the product of the standard deviations, with any divisor.
+// Both sides are squared here, and keep their signs.
+pub proof fn a_correlation_is_of_the_covariances(
+  sums: Sums,
+  found: Root,
+  covariance: Fraction,
+  variances: (Fraction, Fraction),
+  a: Size,
+  b: Size,
+  divisor: Divisor,
+) {
+  spec tops = variances.0.numerator.value() * variances.1.numerator.value()
+  spec bottoms = variances.0.denominator.value() * variances.1.denominator.value()
+
+  require sums.is_correlation(found, a, b), sums.is_covariance(covariance, a, b, divisor)
+  require sums.is_covariance(variances.0, a, a, divisor),
+    sums.is_covariance(variances.1, b, b, divisor)
+  require sums.rows > 0
+
+  claim found.signed_square.is_ratio(
+    signed_square_of(covariance.numerator.value()) * bottoms,
+    signed_square_of(covariance.denominator.value()) * tops,
+  )
+
+  spec by = sums.divisor_units(divisor)
+  spec common = sums.units_of(0, 0) * by.0
+  spec joint = sums.centered_of(a, b) * by.1
+  spec first = sums.centered_of(a, a) * by.1
+  spec second = sums.centered_of(b, b) * by.1
+  spec whole = common * sums.scale(a) * sums.scale(b)
+  prove by.1 > 0
+  prove signed_square_of(joint) == signed_square_of(sums.centered_of(a, b)) * by.1 * by.1
+  prove found.signed_square.is_ratio(signed_square_of(joint), first * second)
+  ratios_multiply(
+    variances,
+    (first, second),
+    (common * sums.scale(a) * sums.scale(a), common * sums.scale(b) * sums.scale(b)),
+    whole * whole,
+  )
+  prove tops * (whole * whole) == first * second * bottoms
+  divisors_cancel(found.signed_square, covariance, tops, bottoms, joint, first * second, whole)
+}
+
+proof fn ratios_multiply(
+  found: (Fraction, Fraction),
+  tops: (Int, Int),
+  bottoms: (Int, Int),
+  bottom: Int,
+) {
+  require found.0.is_ratio(tops.0, bottoms.0), found.1.is_ratio(tops.1, bottoms.1)
+  require bottom == bottoms.0 * bottoms.1
+  claim found.0.numerator.value() * found.1.numerator.value() * bottom
+    == tops.0 * tops.1 * (found.0.denominator.value() * found.1.denominator.value())
+}
+
+proof fn divisors_cancel(
+  square: Fraction,
+  covariance: Fraction,
+  tops: Int,
+  bottoms: Int,
+  joint: Int,
+  spreads: Int,
+  whole: Int,
+) {
+  spec top = signed_square_of(covariance.numerator.value())
+  spec bottom = signed_square_of(covariance.denominator.value())
+
+  require square.is_ratio(signed_square_of(joint), spreads), covariance.is_ratio(joint, whole)
+  require tops * (whole * whole) == spreads * bottoms, bottoms > 0
+
+  claim square.is_ratio(top * bottoms, bottom * tops)
+
+  prove tops > 0 and bottom > 0
+  prove covariance.numerator.value().abs() * whole == joint.abs() * covariance.denominator.value()
+  prove top * (whole * whole) == signed_square_of(joint) * bottom
+  prove square.numerator.value() * bottom * tops * (whole * whole)
+    == top * bottoms * square.denominator.value() * (whole * whole)
+}
+
+// A correlation is refused in both orders or in neither, and gives the same figure in both.
+pub fn a_correlation_ignores_order(
+  sums: Sums,
+  first: Str,
+  second: Str,
+  places: Size,
+  rounding: Round,
+) -> Bool {
+  claim result
+
+  one = sums.correlation(first, second) catch _ {
+    _ = sums.correlation(second, first) catch _ { return true }
+    return false
+  }
+
+  other = sums.correlation(second, first) catch _ { return false }
+  figures = (one.round(places, rounding), other.round(places, rounding))
+  proof equal_roots_round_alike(one, other, figures, places, rounding)
+  figures.0 == figures.1
 }
 
 // The matrix that `regress` and `relations` solve is that of the rows, so least_squares.stet

@@ -41,12 +41,15 @@ pub spec fn is_rounded_root(units: Int, top: Int, bottom: Int, rounding: Round) 
     }
 }
 
+pub spec fn Root.rounds_to(self, figure: Figure, places: Int, rounding: Round) -> Bool {
+  top = @signed_square.numerator.value() * ten_to(places) * ten_to(places)
+  figure.places == places
+    and is_rounded_root(figure.units.value(), top, @signed_square.denominator.value(), rounding)
+}
+
 // Rounds to a number of decimal places. By default, a tie goes to the even digit.
 pub fn Root.round(self, places: Size, rounding: Round = :half_even) -> Figure {
-  spec exact = @signed_square.numerator.value() * ten_to(places) * ten_to(places)
-
-  claim result.places == places
-  claim is_rounded_root(result.units.value(), exact, @signed_square.denominator.value(), rounding)
+  claim @rounds_to(result, places, rounding)
 
   // No rule takes a root below 0, or beyond 1 either way.
   claim @is_negative() or result.units.value() >= 0

@@ -35,6 +35,12 @@ pub fn Sums.variance(self, variable: Str, divisor: Divisor) -> Fraction fails Pr
 
 // The square root of the variance, in the variable's own units.
 pub fn Sums.standard_deviation(self, variable: Str, divisor: Divisor) -> Root fails Problem {
+  spec x = @column_of(variable)
+
+  claim succeeds == @has_covariance(x, x, divisor)
+  claim if succeeds { @is_covariance(result.signed_square, x, x, divisor) }
+  claim if succeeds { not result.is_negative() }
+
   Root { signed_square: @variance(variable, divisor) }
 }
 
@@ -69,6 +75,15 @@ pub fn Sums.covariance(self, first: Str, second: Str, divisor: Divisor) -> Fract
 
 // The covariance over the product of the standard deviations.
 pub fn Sums.correlation(self, first: Str, second: Str) -> Root fails Problem {
+  spec x = @column_of(first)
+  spec y = @column_of(second)
+
+  claim succeeds == (@has_covariance(x, y, :population) and @varies(x) and @varies(y))
+  claim if succeeds { @is_correlation(result, x, y) }
+
+  // No mistaken withdrawal gets one beyond 1 published.
+  claim if succeeds { result.is_within_one() }
+
   (a, b) = (@column(first), @column(second))
   joint = centered(@products, a, b)
   @check_pair(a, b, joint)
@@ -76,7 +91,10 @@ pub fn Sums.correlation(self, first: Str, second: Str) -> Root fails Problem {
   if @spreads[b].is_zero() { fail Problem.constant_variable(second) }
 
   // The divisor and the places cancel.
-  Root { signed_square: scaled(joint.mul(joint.abs()), @spreads[a].mul(@spreads[b]), 0) }
+  (top, bottom) = (joint.mul(joint.abs()), @spreads[a].mul(@spreads[b]))
+  signed_square = scaled(top, bottom, 0)
+  proof ratio_is_within_one(signed_square, top.value(), bottom.value())
+  Root { signed_square }
 }
 
 // Returns numerator / (weight * by * rows * 10^places).
@@ -110,6 +128,16 @@ pub spec fn Sums.is_covariance(self, found: Fraction, a: Int, b: Int, divisor: D
     @units_of(0, 0) * top * @scale(a) * @scale(b),
   )
 }
+
+// proved.stet shows that this is the covariance over the product of the standard deviations.
+pub spec fn Sums.is_correlation(self, found: Root, a: Int, b: Int) -> Bool {
+  spreads = @centered_of(a, a) * @centered_of(b, b)
+  found.signed_square.is_ratio(signed_square_of(@centered_of(a, b)), spreads)
+}
+
+pub spec fn Sums.centered_of(self, a: Int, b: Int) -> Int { centered_units(@products, a, b) }
+
+spec fn Sums.varies(self, column: Int) -> Bool { @centered_of(column, column) != 0 }
 
 // The divisor's numerator and denominator, in units of weight.
 pub spec fn Sums.divisor_units(self, divisor: Divisor) -> (Int, Int) {
@@ -200,6 +228,11 @@ proof fn lengths_settle(
   big.exponents_add(2, first_bits - 1, second_bits - 1)
   big.exponents_add(2, joint_bits, joint_bits)
   big.power_of_two_is_monotonic(2 * joint_bits, first_bits + second_bits - 2)
+}
+
+proof fn ratio_is_within_one(found: Fraction, top: Int, bottom: Int) {
+  require found.is_ratio(top, bottom), top.abs() <= bottom
+  claim found.numerator.value().abs() <= found.denominator.value()
 }
 
 proof fn powers_agree(exponent: Int) {

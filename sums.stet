@@ -12,7 +12,7 @@ import ./model { Pair, triangle }
 import ./problem { Problem }
 import ./products { pair_count, pair_index }
 import ./projection { Matrix, Projection }
-import ./root { Root }
+import ./root { Root, signed_square_of }
 import ./snapshot { Snapshot }
 import ./spare_cores
 

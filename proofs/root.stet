@@ -47,3 +47,49 @@ proof fn rounding_stays_within(units: Int, top: Int, bottom: Int, scale: Int, ro
   squares_keep_order(2 * scale, 2 * units - 2, bottom)
   squares_keep_order(2 * units + 2, -2 * scale, bottom)
 }
+
+// Just one figure is right, and it doesn't depend on how the square is written as a fraction.
+pub proof fn equal_roots_round_alike(
+  one: Root,
+  other: Root,
+  figures: (Figure, Figure),
+  places: Size,
+  rounding: Round,
+) {
+  spec top = one.signed_square.numerator.value() * ten_to(places) * ten_to(places)
+  spec bottom = one.signed_square.denominator.value()
+  spec other_top = other.signed_square.numerator.value() * ten_to(places) * ten_to(places)
+  spec other_bottom = other.signed_square.denominator.value()
+  spec units = figures.0.units.value()
+  spec other_units = figures.1.units.value()
+
+  require one.signed_square.is_ratio(other.signed_square.numerator.value(), other_bottom)
+  require one.rounds_to(figures.0, places, rounding), other.rounds_to(figures.1, places, rounding)
+
+  claim figures.0 == figures.1
+
+  prove top * other_bottom == other_top * bottom
+  prove (top < 0) == (other_top < 0)
+  prove every halves in 2 * other_units - 2..=2 * other_units + 2 {
+    versus(top, bottom, halves).sign() == versus(other_top, other_bottom, halves).sign()
+  } by {
+    prove versus(top, bottom, halves) * other_bottom
+      == versus(other_top, other_bottom, halves) * bottom
+  }
+
+  prove is_rounded_root(other_units, top, bottom, rounding)
+  rounding_is_unique(units, other_units, top, bottom, rounding)
+  rounding_is_unique(other_units, units, top, bottom, rounding)
+  figures.0.units.equals_by_value(figures.1.units)
+}
+
+proof fn rounding_is_unique(units: Int, other: Int, top: Int, bottom: Int, rounding: Round) {
+  require bottom > 0,
+    is_rounded_root(units, top, bottom, rounding),
+    is_rounded_root(other, top, bottom, rounding)
+  claim units >= other
+
+  squares_keep_order(2 * units + 2, 2 * other - 2, bottom)
+  prove other <= units + 1
+  prove other != units + 1 by { cases rounding }
+}
