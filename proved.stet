@@ -177,7 +177,6 @@ pub proof fn a_correlation_is_of_the_covariances(
     (common * sums.scale(a) * sums.scale(a), common * sums.scale(b) * sums.scale(b)),
     whole * whole,
   )
-  prove tops * (whole * whole) == first * second * bottoms
   divisors_cancel(found.signed_square, covariance, tops, bottoms, joint, first * second, whole)
 }
 
@@ -211,8 +210,6 @@ proof fn divisors_cancel(
   claim square.is_ratio(top * bottoms, bottom * tops)
 
   prove tops > 0 and bottom > 0
-  prove covariance.numerator.value().abs() * whole == joint.abs() * covariance.denominator.value()
-  prove top * (whole * whole) == signed_square_of(joint) * bottom
   prove square.numerator.value() * bottom * tops * (whole * whole)
     == top * bottoms * square.denominator.value() * (whole * whole)
 }

@@ -34,7 +34,6 @@ proof fn quarters_round_alike(units: Int, quarters: Int, top: Int, bottom: Int, 
   quarters_compare_alike(quarters, top, bottom, 0)
   quarters_compare_alike(quarters, top, bottom, 2 * units - 2)
   quarters_compare_alike(quarters, top, bottom, 2 * units - 1)
-  quarters_compare_alike(quarters, top, bottom, 2 * units)
   quarters_compare_alike(quarters, top, bottom, 2 * units + 1)
   quarters_compare_alike(quarters, top, bottom, 2 * units + 2)
 }
@@ -77,7 +76,6 @@ pub proof fn equal_roots_round_alike(
       == versus(other_top, other_bottom, halves) * bottom
   }
 
-  prove is_rounded_root(other_units, top, bottom, rounding)
   rounding_is_unique(units, other_units, top, bottom, rounding)
   rounding_is_unique(other_units, units, top, bottom, rounding)
   figures.0.units.equals_by_value(figures.1.units)
@@ -90,6 +88,4 @@ proof fn rounding_is_unique(units: Int, other: Int, top: Int, bottom: Int, round
   claim units >= other
 
   squares_keep_order(2 * units + 2, 2 * other - 2, bottom)
-  prove other <= units + 1
-  prove other != units + 1 by { cases rounding }
 }
