@@ -1,5 +1,5 @@
 # exactfit
-Regression from exact totals. This Stet package keeps the weighted sum of every product of two variables in wide integers, so rows can be added, withdrawn and merged with no rounding error. It derives means, variances, covariances and least-squares coefficients as exact fractions, and rounds each once. The same rows always give the same digits, however they were batched or revised.
+Regression from exact totals. This Stet package keeps the weighted sum of every product of two variables in wide integers, so rows can be added, withdrawn and merged with no rounding error. It derives means, variances, covariances and least-squares coefficients as exact fractions, and standard deviations and correlations as exact roots, and rounds each once. The same rows always give the same digits, however they were batched or revised.
 
 Add it to a project with `stet add PATH/TO/exactfit stats/exactfit`.
 
@@ -20,11 +20,15 @@ fn main() {
 
   sums = totals.sums()
   Console.print("variance: {sums.variance("pay", :sample).round(2)}")
+  Console.print("standard deviation: {sums.standard_deviation("pay", :sample).round(2)}")
+  Console.print("correlation: {sums.correlation("staff", "pay").round(3)}")
   Console.print(sums.regress("pay", ["staff", "hours"]).report(4))
 }
 ```
 ```text
 variance: 8788425.05
+standard deviation: 2964.53
+correlation: 0.999
 (intercept): 0.9263
 staff: 772.2394
 dropped: hours = 40 * staff
@@ -114,10 +118,12 @@ Loading takes time and memory in proportion to the text's length. The costliest 
 | `rows`, `weight()`, `sum(x)`, `sum_of_products(x, y)` | The count of rows, and the weighted totals. |
 | `mean(x)` | The weighted mean. |
 | `variance(x, divisor)`, `covariance(x, y, divisor)` | For n rows of total weight W, `:population` divides by W, `:frequency` by W - 1, and `:sample` by W(n - 1)/n. |
+| `standard_deviation(x, divisor)` | The square root of that variance, in the variable's own units. It's refused just when the variance is. |
+| `correlation(x, y)` | The covariance over the product of the standard deviations. It's refused when the population covariance is, or else with `:constant_variable` for the first of the two that doesn't vary. |
 | `regress(y, predictors, has_intercept = true)` | A `Fit`, with `intercept`, `terms`, `coefficient(x)`, `residual_sum_of_squares`, `dropped` and `report(places)`. |
 | `relations()` | A `Relation` for each variable that's an exact combination of a constant and earlier variables. |
 
-Each number is a `Fraction`. Its `round(places)` gives a `Figure`, which prints as a decimal. Ties go to the even digit, unless you pass another rule, as in `round(2, :half_up)`.
+A standard deviation or a correlation is a `Root`, which holds its exact square, with its own sign, as `signed_square`. Every other number is a `Fraction`. For both, `round(places)` gives a `Figure`, which prints as a decimal. Ties go to the even digit, unless you pass another rule, as in `round(2, :half_up)`.
 
 A predictor is dropped if it's an exact combination of the intercept and the predictors before it, so list first the ones that you'd rather keep. Relations are reported unrounded. A refused call fails with a `Problem` (problem.stet).
 
@@ -195,20 +201,24 @@ The *exact text* of some totals is the form above, filled in with their exact su
 **Proved,** from the totals that a `Sums` has:
 - A weight, sum, sum of products, mean, variance or covariance is the exact fraction for the variables that you named, in their own units and with the divisor that you chose. A covariance equals what two passes over the rows would give, and a variance is never negative.
 - A mean, variance or covariance is refused just when a name is unknown, the totals fail a stated test for real rows (`are_possible`), or the divisor isn't positive.
+- A standard deviation is the exact root of that variance, and is refused just when the variance is. It's never negative, however it's rounded.
+- A correlation is exactly the covariance over the product of the standard deviations. It's refused just when the population covariance is, or a variable doesn't vary. It's never below -1 or above 1, however it's rounded, and even after a mistaken withdrawal.
+- Whichever variable is named first, a correlation gives the same figure, or is refused both ways.
 - A fit reports the solution that was found, with each coefficient under its own variable's name and in the right units, and so does each relation. Every predictor is either a term or dropped with its relation.
-- `round` gives the fraction's exact value, rounded once by the rule that you chose, and the figure prints as that value, with all its places and no minus sign on zero.
+- `round` gives the exact value of the fraction or the root, rounded once by the rule that you chose, and the figure prints as that value, with all its places and no minus sign on zero.
 - Whatever the variables are named, a printed relation has no line feed or carriage return, and reading it from left to right finds exactly their names, in order (names.stet). The numbers and signs between the names are only tested.
 
 **Checked on every call,** with a panic if it fails, by checks that are proved. The elimination itself isn't.
 - Its solution satisfies the normal equations of the model's totals exactly, and uses no variable that was dropped. It's proved that no other coefficients then leave a smaller sum of squares on the rows.
 - A variable is dropped only if its relation leaves a sum of squares of exactly zero. It's proved that the relation then holds on every row that has any weight.
 - Reducing a fraction keeps its value.
+- The whole square root that `big` gives, from which a root is rounded, is the right one.
 
 Whatever this section says about rows needs the totals to be those of real rows. A mistaken withdrawal or a forged text can break that, and so would a wrong sum from the floats.
 
 **Only tested,** on generated and extreme inputs:
 - Every redundant variable is found. Fits and relations are checked against their rows, with five variables and with a survey's 26 to 32, which reach the narrow rows, the residues and the other cores.
 - The elimination gives the same numbers on residues as in big integers, and refuses the same totals, even where its primes divide a pivot.
-- Real rows are never refused as impossible, and a refused statistic reports the right problem.
+- Real rows are never refused as impossible, and a refused statistic reports the right problem, and names the right variable.
 - A fraction is in lowest terms, and prints as it should.
 - A whole printed relation reads back as itself, so no two print alike. Reports and refusals print as they should, whatever the names.
