@@ -110,7 +110,7 @@ Loading fails with the first of these that applies. Impossible totals do load, a
 
 The text doesn't say how many changes were made, so loaded totals count as N toward the limit. That's the smallest whole number for which, ignoring signs, the count of rows is at most N and every total is at most N × 2^189.
 
-Loading takes time and memory in proportion to the text's length. The costliest text in bench/archive.stet is all zeros, and takes about 8 s and 4 GB for 100 MB. A statistic has no such bound, since it works out 10 to the power of the places, so look at `variables()` and `weight_places()` if a text comes from someone you don't trust.
+Loading takes time and memory in proportion to the text's length. The costliest text in bench/archive.stet is all zeros, and takes about 8 s and 4 GB for 100 MB. A statistic has no such bound, since it works out 10 to the power of the places. With huge places it can panic or never finish, so look at `variables()` and `weight_places()` if a text comes from someone you don't trust.
 
 ## Results
 | Call on a `Sums` | What it returns |
@@ -163,62 +163,63 @@ These times are from bench/main.stet.
 | 250 | 32, 16 | 20 µs | 0.4 s |
 
 ## What's proved, and what's tested
-Every proof is about calls that return, so none of them rules out a panic. They rely on the claims of the `big` library. model.stet says what an exact total is, regression_model.stet what a fit is, snapshot_model.stet what a saved text is, and proved.stet and least_squares.stet have the rules that follow.
+Three limits apply throughout:
+- **With six or more variables, exact totals rest partly on tests.** Most everyday rows are then [narrow](#speed), and are multiplied in floats. That the floats give exact sums is only tested, and nothing checks it at run time. With fewer than six variables, the totals use no floats, and are proved exact outright.
+- **A figure is only as right as its totals.** A mistaken withdrawal, a batch that's merged twice or a forged text gives totals that aren't those of your rows, and no proof rules that out.
+- **No proof rules out a panic.** Each is about calls that return, and relies on the claims of the libraries that it uses, chiefly `big`.
 
-A claim of your own can't be proved if it calls `sums()` or `save()` itself. Call those in the function's body, and claim something of the result, as proved.stet does.
+model.stet says what an exact total is, regression_model.stet what a fit is, and snapshot_model.stet what a saved text is. proved.stet and least_squares.stet have the rules that follow. A claim of your own can't be proved if it calls `sums()` or `save()` itself. Call those in the function's body, and claim something of the result, as proved.stet does.
 
 ### The totals
-**Proved, unless the floats give a wrong sum** (see below):
+**Proved, if the floats give exact sums:**
 - Every total that `sums()` returns is the exact sum over all that was loaded, added, withdrawn, corrected and merged.
 - Adding a row and withdrawing it leaves equal sums, even with other changes in between, or in different batches.
 - The same changes give equal sums, however they're ordered and batched.
-
-With fewer than six variables no floats are used, and those three are proved outright.
 
 **Proved outright:**
 - The count of rows is right, and two `Sums` are equal just when their variables, places, counts and totals are.
 - `add`, `withdraw`, `correct` and `merge` refuse exactly the calls with a wrong width, a negative weight, different variables or places, or too many changes, and report the first of those. A refused call changes nothing.
 
-**Where that proof stops.** It covers the digits of wide rows and their wrapping sums, the outliers, the 128-bit words and their carries. It follows a narrow row as far as the floats, and starts again with the sums that they return (`Running.add_to`). The prover can't show that a product of floats is exact, so what's between is a condition of the claims, `were_floats_exact`. Nothing checks it at run time.
-- It's proved that the floats only get values that suit their columns, and never more rows or weight than their limits, even in a merge.
-- It's proved that within those limits, the whole numbers that they should hold all fit in a float (proofs/tiles.stet, proofs/flags.stet). Those lemmas share the kernel's constants, but not its code.
-- **That the floats do give the exact sums is only tested.** That covers their arithmetic, merging them, turning them back into integers, the weight of rows where two flags are set, and which column goes to which slot, tile or flag (plan.stet, running.stet, tiles.stet, flags.stet). The tests compare them with big integers on generated rows and at each limit. test/census.sh also runs five million rows of each kind through the real vector instructions, and test/survey.sh checks a whole survey's figures.
+**Where the floats come in.** The proof covers rows that aren't narrow, the few large values in those that are, and the carries. It follows a narrow row as far as the floats, and starts again with the sums that they return (`Running.add_to`). The claims call the assumption in between `were_floats_exact`.
+- It's proved that the floats never get larger values, more rows or more weight than their limits allow, even in a merge.
+- It's proved that within those limits, the whole numbers that they should hold all fit in a float (proofs/tiles.stet, proofs/flags.stet). That's a proof about the method and its constants, and not about the code.
+- The code itself is only tested: its arithmetic, its shortcut for variables that are always 0 or 1, its merging, and putting each sum back in the right total (plan.stet, running.stet, tiles.stet, flags.stet). The tests compare it with big integers on generated rows and at each limit. test/census.sh also runs five million rows of each kind through the real vector instructions, and test/survey.sh checks a whole survey's figures.
 
 ### Saving and loading
 The *exact text* of some totals is the form above, filled in with their exact sums.
 
 **Proved:**
-- `save` returns the exact text, unless the floats gave a wrong sum. The same changes give the same exact text, however they're ordered and batched.
-- Loading never refuses the exact text of any totals, and gives back their variables, places, count and totals. They have at least as much room for changes as before, and after the same changes they have the same totals and the same exact text.
-- Any text that loads saves again as exactly that text, and counts as N changes.
+- `save` returns the exact text, if the floats give exact sums. The same changes give the same exact text, however they're ordered and batched.
+- Loading never refuses the exact text of any totals, and gives back their variables, places, count and totals. The loaded totals have at least as much room for changes as the originals, and after the same changes the two have the same exact text.
+- Any text that loads saves again as exactly that text, and counts as [N changes](#what-loading-refuses).
 
 **Only tested:**
 - A text that's refused gets the right refusal, and the right line's number.
-- Loading never panics, and nor do statistics on any totals that it accepts.
+- Loading never panics. Nor do statistics on the totals that it accepts, unless the places are huge.
 - Loading takes linear time. test/archive.sh gives it nine awkward texts of 20 MB. Its memory was only measured by hand.
 
 ### The figures
 **Proved,** from the totals that a `Sums` has:
 - A weight, sum, sum of products, mean, variance or covariance is the exact fraction for the variables that you named, in their own units and with the divisor that you chose. A covariance equals what two passes over the rows would give, and a variance is never negative.
-- A mean, variance or covariance is refused just when a name is unknown, the totals fail a stated test for real rows (`are_possible`), or the divisor isn't positive.
+- A mean, variance or covariance is refused just when a name is unknown, there are no rows, the divisor isn't positive, or the totals fail a test for impossible ones (`are_possible`).
 - A standard deviation is the exact root of that variance, and is refused just when the variance is. It's never negative, however it's rounded.
 - A correlation is exactly the covariance over the product of the standard deviations. It's refused just when the population covariance is, or a variable doesn't vary. It's never below -1 or above 1, however it's rounded, and even after a mistaken withdrawal.
 - Whichever variable is named first, a correlation gives the same figure, or is refused both ways.
-- A fit reports the solution that was found, with each coefficient under its own variable's name and in the right units, and so does each relation. Every predictor is either a term or dropped with its relation.
+- In a fit or a relation, each coefficient is under its own variable's name and in the right units. Every predictor is either a term or dropped with its relation.
 - `round` gives the exact value of the fraction or the root, rounded once by the rule that you chose, and the figure prints as that value, with all its places and no minus sign on zero.
 - Whatever the variables are named, a printed relation has no line feed or carriage return, and reading it from left to right finds exactly their names, in order (names.stet). The numbers and signs between the names are only tested.
 
-**Checked on every call,** with a panic if it fails, by checks that are proved. The elimination itself isn't.
-- Its solution satisfies the normal equations of the model's totals exactly, and uses no variable that was dropped. It's proved that no other coefficients then leave a smaller sum of squares on the rows.
-- A variable is dropped only if its relation leaves a sum of squares of exactly zero. It's proved that the relation then holds on every row that has any weight.
+**Checked on every call.** The code that finds these answers isn't proved. A proved check tests each one, and panics if it's wrong.
+- A fit is the exact least-squares one, so no other coefficients leave a smaller sum of squares on the rows. It uses no variable that was dropped.
+- A variable is dropped only if its relation holds exactly on every row that has any weight.
 - Reducing a fraction keeps its value.
 - The whole square root that `big` gives, from which a root is rounded, is the right one.
-
-Whatever this section says about rows needs the totals to be those of real rows. A mistaken withdrawal or a forged text can break that, and so would a wrong sum from the floats.
 
 **Only tested,** on generated and extreme inputs:
 - Every redundant variable is found. Fits and relations are checked against their rows, with five variables and with a survey's 26 to 32, which reach the narrow rows, the residues and the other cores.
 - The elimination gives the same numbers on residues as in big integers, and refuses the same totals, even where its primes divide a pivot.
-- Real rows are never refused as impossible, and a refused statistic reports the right problem, and names the right variable.
+- `regress` and `relations` refuse only what they should. Their proofs don't say that they ever give an answer.
+- Real rows are never refused as impossible.
+- A refused statistic reports the right problem, and names the right variable.
 - A fraction is in lowest terms, and prints as it should.
 - A whole printed relation reads back as itself, so no two print alike. Reports and refusals print as they should, whatever the names.
