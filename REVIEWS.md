@@ -19,3 +19,20 @@ README.md or NOTES.md already names each of these gaps. They could still hurt a 
 5. **Control characters in a name print as they are,** apart from line feeds and carriage returns. So a name with the terminal's escape for "erase line", which could come in someone else's saved text, reaches a printed relation unescaped.
 
 Very large places are already settled, so I don't count them as a bug. With 2^56 places, a standard deviation panics, and a mean was still running when I stopped it at 20 s. README.md said that statistics never panic on totals that load, which the next commit corrects.
+
+## 2027-01-07, at 1129926
+**No bug found.** This second review looked where the one above didn't.
+
+### What I tried
+I added the package to a new project, and compared its saved texts and reports with a new model in Python's exact integers and fractions. They agreed every time.
+- **Long runs:** 594 runs that repeat a worst-case row up to 100,001 times, so that nothing cancels in the floats, with weights of every length from 1 to 27 bits. They mixed in withdrawals, copies, reloads, 64-bit rows and hundreds of merges, and 54 of them had 191 to 513 variables. One more added a billion rows, one at a time.
+- **Hard fits:** 600 data sets of Hadamard designs, polynomials up to degree 15, chains with huge coefficients, 62-bit columns that differ by 1 on a single row, indicators for age, period and cohort, and many zero or repeated columns. They had up to 40 places, shuffled predictors or none, and fits through the origin.
+- **Builds:** those 1,194 cases on a release, and on plain, `--min` and `--no-avx512` builds, and 700 of them on a `--dev` build. I didn't try JavaScript, Wasm or an Arm processor.
+- **Callers at once:** 16 parallel fits of one `Sums`, on one, three and four cores. Then, built into a Python library, eight threads, a forked child, and a host that had changed the processor's rounding mode.
+- **Time, changing one argument:** 28 figures to a million places took 8 s, and a fit with 100,000 declared places 0.2 s. Fits of 300 variables on 10 to 301 rows took 2 s at worst. The survey's time and memory are about what README.md says.
+
+### For the owner to decide
+These follow the five above, which still stand.
+
+6. **Tiny batches are slow to merge if their rows aren't narrow.** Take a million rows of 60 variables, put each in a batch of its own, and merge them. With a weight of 2^27 - 1 that takes 6 s, and with 2^27 it takes 109 s. If weights have six places, that's any weight from 134.217728 up. In batches of 20 the heavier rows take 6 s, and in batches of 1,000 they take 0.5 s, as the lighter ones do. I don't count it as a bug, since it takes about a million batches to matter, and the survey has 2,000. README.md gives such a batch's memory, but not this cost.
+7. **A correction that's sent twice is applied twice, with no warning.** This is gap 1, but a retry is enough to cause it. Add 10, 20, 30, 40 and 50, and correct 30 to 35, for a mean of 31.00. Repeat that correction, and the mean is 32.00. The count of rows and the weight don't move, so checking those won't find it.
