@@ -1,0 +1,87 @@
+// Fills small batches and merges each into a release. It fails if heavy rows take too much longer
+// than light ones, or if a release isn't what a single pass gives.
+
+import exactfit { Totals, Variable }
+import random
+
+// The same rows are added over and over, so that making them isn't timed.
+const distinct_rows = 1021
+
+// With six places, a weight of 134 is narrow and one of 135 isn't.
+const light_weight = 134_000000
+const heavy_weight = 135_000000
+
+const most_times_as_long = 4
+
+data Row { values: List<Int>, weight: Int }
+
+// Some rows, and the release that they go to in batches of one size.
+type Job {
+  rows: List<Row>,
+  batch_size: Size,
+  release: Totals,
+  done: Size = 0,
+  // Other programs can only slow a round down, so the quickest is the one that counts.
+  quickest: Duration = 1h,
+}
+
+fn Job.new(rows: [Row], batch_size: Size) -> Job {
+  variables = List.filled_by(rows[0].values.size, index => Variable { name: "x{index}" })
+  Job { rows, batch_size, release: Totals.new(variables, weight_places: 6) }
+}
+
+fn Job.batch(self, first: Size, size: Size) -> Totals {
+  var batch = Totals.new(@release.variables(), @release.weight_places())
+  for index in first..first + size {
+    row = @rows[index % distinct_rows]
+    batch.add(row.values, row.weight)
+  }
+
+  batch
+}
+
+fn Job.run_round(edit self, batches: Size) {
+  start = Clock.monotonic()
+  for _ in 0..batches {
+    batch = @batch(@done, @batch_size)
+    @release.merge(batch)
+    @done += @batch_size
+  }
+
+  @quickest = min(@quickest, Clock.monotonic() - start)
+}
+
+fn Job.check(self, allowed: Duration, what: Str) {
+  Console.print("{what}, in batches of {@batch_size}: {@quickest} a round, of {allowed} allowed")
+  if @quickest > allowed { panic("that's too slow") }
+  if @release.save() != @batch(0, @done).save() { panic("a single pass gives other totals") }
+}
+
+fn rows_below(limit: Int, width: Size, weight: Int) -> List<Row> {
+  var rng = random.new(2027)
+  List.filled_by(distinct_rows, _ => Row {
+    values: List.filled_by(width, _ => rng.below(limit)),
+    weight,
+  })
+}
+
+// 1.2 million returns of 60 variables.
+fn check_returns(batch_size: Size) {
+  var light = Job.new(rows_below(1_000_000, 60, light_weight), batch_size)
+  var heavy = Job.new(rows_below(1_000_000, 60, heavy_weight), batch_size)
+  var large = Job.new(rows_below(1_000_000_000_001, 60, heavy_weight), batch_size)
+  batches = 3000 / batch_size
+  for _ in 0..400 {
+    light.run_round(batches)
+    heavy.run_round(batches)
+    large.run_round(batches)
+  }
+
+  heavy.check(light.quickest * most_times_as_long, "heavy weights")
+  large.check(light.quickest * most_times_as_long, "large values")
+}
+
+fn main() {
+  check_returns(12)
+  check_returns(1)
+}
