@@ -81,7 +81,43 @@ fn check_returns(batch_size: Size) {
   large.check(light.quickest * most_times_as_long, "large values")
 }
 
+// The weights have any number of bits. So do some of each row's values, in any of its columns.
+fn any_rows(edit rng: random.Rng, width: Size) -> (List<Row>, Text) {
+  (weight_bits, value_bits) = (rng.between(1, 63), rng.between(1, 64))
+  count = width >> rng.below(6)
+  rows = List.filled_by(distinct_rows, _ => {
+    var values = List.filled_by(width, index => {
+      if index < count { Int.wrap(rng.next()) >> (64 - value_bits) } else { rng.below(1_000_000) }
+    })
+
+    rng.shuffle(edit values)
+    Row { values, weight: Int(rng.next() >> (64 - weight_bits)) }
+  })
+
+  (rows, "{weight_bits}-bit weights, and {value_bits} bits in {count} of {width} values")
+}
+
+// Being in a small batch mustn't cost any rows much more than it costs light ones. The time of a
+// single pass is allowed on top, since for the widest rows that alone can be four times as long.
+fn check_any_rows(edit rng: random.Rng) {
+  width = rng.between(1, 100)
+  batch_size = rng.between(1, 1 << rng.between(1, 9))
+  (rows, what) = any_rows(edit rng, width)
+  batches = 1024.ceil_div(batch_size)
+  var light = Job.new(rows_below(1_000_000, width, light_weight), batch_size)
+  var drawn = Job.new(rows, batch_size), single = Job.new(rows, batches * batch_size)
+  for _ in 0..15 {
+    light.run_round(batches)
+    drawn.run_round(batches)
+    single.run_round(1)
+  }
+
+  drawn.check(light.quickest * most_times_as_long + single.quickest, what)
+}
+
 fn main() {
+  var rng = random.new(2027)
+  for _ in 0..100 { check_any_rows(edit rng) }
   check_returns(12)
   check_returns(1)
 }

@@ -1,5 +1,6 @@
+import random
 import ../exactfit { Totals, Variable }
-import ../samples { names }
+import ../samples { names, random_rows, survey_rows, totals_of }
 
 fn batch_of(values: [Int], weight: Int) -> Totals {
   var batch = no_rows()
@@ -27,4 +28,35 @@ test "one-row batches of heavy, light and large rows are merged, and stay as the
   release.merge(withdrawal)
   expect rows_and_mean(release) == (2, "1000000000268/135")
   expect rows_and_mean(first) == (1, "1")
+}
+
+type Count = Int where 0 <= it <= 700
+
+// Runs of rows take turns at being a survey's and of any size. Some are withdrawn, and batches go
+// through a region's totals, so that rows are passed on twice.
+test "however small the batches, merging them gives the totals of a single pass" (
+  seed: u64,
+  count: Count,
+) {
+  var rng = random.new(seed), single = totals_of(6, [])
+  var batch = copy single, region = copy single, release = copy single
+  (survey, wide) = (survey_rows(seed, count), random_rows(seed, 6, count))
+  usual_size = 1 << rng.below(9)
+  for index in 0..count {
+    row = if index % 50 < 10 { survey[index] } else { wide[index] }
+    if rng.below(10) == 0 {
+      batch.withdraw(row.values[..6], row.weight)
+      single.withdraw(row.values[..6], row.weight)
+    } else {
+      batch.add(row.values[..6], row.weight)
+      single.add(row.values[..6], row.weight)
+    }
+
+    if rng.below(usual_size) == 0 { region.merge(replace(edit batch, totals_of(6, []))) }
+    if rng.below(200) == 0 { release.merge(replace(edit region, totals_of(6, []))) }
+  }
+
+  release.merge(region)
+  release.merge(batch)
+  expect release.save() == single.save()
 }
