@@ -1,12 +1,12 @@
 # Notes
 
 ## Open questions about the spec
-None.
+- How small is a batch that has to take at most four times as long as one of lighter rows, and with how many variables? It's taken to be up to a dozen rows of up to 60 variables, where that holds whatever the sizes. With more rows or variables, the multiplying itself takes over, and for the widest rows that's about five times as slow, even in a single pass. With 60 variables, 64-bit values with 63-bit weights take 4.1 to 4.6 times as long in batches of 30 to 1,000, and with 250 variables, about 5 times in batches of 12.
 
 ## What must always hold
 1. Every total is the exact sum over the rows, however large the values are and however many rows there are.
 2. Adding a row and then withdrawing it restores every total exactly.
-3. Merged batches give the same digits as a single pass, in any order.
+3. Merged batches give the same digits as a single pass, in any order and however small they are.
 4. A published figure is the exact answer, rounded once. That goes for a square root too, so it's never taken of a rounded variance.
 5. A variable is dropped only when it's an exact combination of the others, and that relation is reported.
 6. A call that's refused changes nothing.

@@ -144,10 +144,12 @@ bench/survey.stet is a year of a business survey: 10 million rows of 60 variable
 | All kept until the end | 1.5 s | 1.9 s | 150 MB |
 | Filled on four cores, and all kept | 0.45 s | 0.75 s | 150 MB |
 
-Adding to one batch uses one core, and a large regression uses them all. Memory doesn't grow with the rows. A batch of that survey takes about 75 KB, or 750 KB once it has rows that aren't narrow.
+Adding to one batch uses one core, and a large regression uses them all. Memory doesn't grow with the rows. A batch of that survey takes about 75 KB. Rows that aren't narrow add 130 KB, and the batch takes about 750 KB once it has had 256 of them.
+
+Batches can be as small as one row. With 60 variables, a batch of up to a dozen rows takes at most four times as long to fill and merge as one of narrow rows, whatever its weights and values. Longer batches come closer to the times of a single pass, where 64-bit values with 63-bit weights take nearly five times as long as narrow rows.
 
 - **Narrow rows are the quickest** (narrow.stet, outliers.stet). Those have six or more variables, a weight below 2^27, and values within 2^29. One value in eight can be larger, if it still fits in an Int when it's weighted. They're multiplied in floats, as digits that are too short ever to round, and a variable that's always 0 or 1 costs little where it's 0.
-- **Any other row** is multiplied as 27-bit digits in integers (block.stet).
+- **Any other row** is multiplied as 27-bit digits in integers, 256 rows at a time (block.stet). The rows of small batches share a block once they're merged, and `sums()` multiplies any that are still waiting.
 - **The elimination is Bareiss's.** From ten columns up, its determinants are held as residues by many primes (bareiss_residues.stet). It uses only as many as the variables that it keeps call for, and if one happens to divide a pivot, others take its place.
 
 These times are from bench/main.stet.
@@ -179,6 +181,8 @@ model.stet says what an exact total is, regression_model.stet what a fit is, and
 **Proved outright:**
 - The count of rows is right, and two `Sums` are equal just when their variables, places, counts and totals are.
 - `add`, `withdraw`, `correct` and `merge` refuse exactly the calls with a wrong width, a negative weight, different variables or places, or too many changes, and report the first of those. A refused call changes nothing.
+
+**Only tested:** the time that small batches take. test/batches.sh compares heavy rows with light ones, for 1.2 million returns and for a hundred drawn kinds of batch.
 
 **Where the floats come in.** The proof covers rows that aren't narrow, the few large values in those that are, and the carries. It follows a narrow row as far as the floats, and starts again with the sums that they return (`Running.add_to`). The claims call the assumption in between `were_floats_exact`.
 - It's proved that the floats never get larger values, more rows or more weight than their limits allow, even in a merge.

@@ -8,7 +8,7 @@ import ./digits {
   span_for,
 }
 import ./model { Pair, share, value_at }
-import ./products { pair_count, wide_total }
+import ./products { Products, pair_count, wide_total }
 import ./wide { Wide, base, place_value }
 
 // The planes that are multiplied together in registers.
@@ -53,20 +53,61 @@ pub fn Block.new(variables: Size) -> Block {
 }
 
 // A negative weight takes the row away.
-pub fn Block.push(edit self, values: [Int], weight: Int, edit totals: [Wide]) {
+pub fn Block.push(edit self, values: [Int], weight: Int, edit products: Products) {
   require values.size + 1 == @columns.size
+  claim products.columns == old products.columns
   claim every pair: Pair {
-    wide_total(totals, pair) + @total(pair)
-      == wide_total(old totals, pair) + (old self).total(pair) + share(values, weight, pair)
+    products.total(pair) + @total(pair)
+      == (old products).total(pair) + (old self).total(pair) + share(values, weight, pair)
   }
 
   row = @size
   for index, value in values { @columns[index + 1][row] = value }
-  @weights[row] = weight
+  proof earlier_rows_stay(old @columns, @weights, @columns, @weights, row)
+  @keep_row(weight, edit products)
+}
+
+// Takes in the rows that are waiting in another block.
+pub fn Block.merge(edit self, other: Block, edit products: Products) {
+  require other.columns.size == @columns.size
+  claim products.columns == old products.columns
+  claim every pair: Pair {
+    products.total(pair) + @total(pair)
+      == (old products).total(pair) + (old self).total(pair) + other.total(pair)
+  }
+
+  for row in 0..other.size {
+    invariant @columns.size == other.columns.size and products.columns == old products.columns
+    invariant every pair: Pair {
+      products.total(pair) + @total(pair)
+        == (old products).total(pair)
+          + (old self).total(pair)
+          + rows_total(other.columns, other.weights, pair, row)
+    }
+
+    spec before = @columns
+    at = @size
+    for index in 1..@columns.size { @columns[index][at] = other.columns[index][row] }
+    proof earlier_rows_stay(before, @weights, @columns, @weights, at)
+    @keep_row(other.weights[row], edit products)
+  }
+}
+
+// Counts the row whose values have been put in the next cells.
+inline fn Block.keep_row(edit self, weight: Int, edit products: Products) {
+  claim @columns == old @columns and products.columns == old products.columns
+  claim every pair: Pair {
+    products.total(pair) + @total(pair)
+      == (old products).total(pair)
+        + (old self).total(pair)
+        + weight * cell(@columns, pair.later, old @size) * cell(@columns, pair.earlier, old @size)
+  }
+
+  @weights[@size] = weight
+  proof earlier_rows_stay(@columns, old @weights, @columns, @weights, @size)
   @size += 1
-  proof row_is_added(old @columns, old @weights, @columns, @weights, values, row)
   if @size == block_rows {
-    @scratch.add_products(@columns, @weights, edit totals)
+    @scratch.add_products(@columns, @weights, edit products.wides())
     @weights.fill(0)
     @size = 0
   }

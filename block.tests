@@ -5,14 +5,14 @@ import ./products { pair_index }
 
 // Runs rows through one block and its scratch space, and compares every total with the plain sum.
 fn expect_exact_totals(variables: Size, rows: [Row]) {
-  var block = Block.new(variables)
-  var totals = List.filled(pair_count(variables + 1), Wide.zero())
-  for row in rows { block.push(row.values, row.weight, edit totals) }
-  block.add_to(edit totals)
+  var block = Block.new(variables), products = Products.new(variables + 1)
+  for row in rows { block.push(row.values, row.weight, edit products) }
+  block.add_to(edit products.wides())
 
+  totals = products.carried()
   for a in 0..=variables {
     for b in 0..=a {
-      expect totals[pair_index(a, b)].carried() == sum_of_products(rows, a, b)
+      expect totals[pair_index(a, b)] == sum_of_products(rows, a, b)
     }
   }
 }

@@ -44,6 +44,11 @@ const least_narrow_width = 6
 const telling_streak = 4
 const wide_stretch = 256
 
+// Multiplying a block takes as long however few rows it has, so a small batch hands its rows over
+// to share a block with others. A large one's are multiplied as it's merged, which adds little to
+// its cost, and doesn't leave them for every later `sums()` to multiply.
+const least_large_batch = 1024
+
 // The weighted sums of every product of two variables. It doesn't keep the rows themselves.
 pub type Totals {
   layout: Layout,
@@ -232,7 +237,13 @@ pub fn Totals.merge(edit self, batch: Totals) fails Problem {
   @openings = proof_only(@openings + batch.openings)
   @products.merge(batch.products)
   @narrow.merge(batch.narrow, edit @products)
-  if batch.block is some(block) { block.add_to(edit @products.wides()) }
+  if batch.block is some(block) {
+    if batch.changes < least_large_batch {
+      merge_wide(edit @block, block, @layout.variables.size, edit @products)
+    } else {
+      block.add_to(edit @products.wides())
+    }
+  }
 }
 
 // Makes the delayed carries, and returns the totals as they stand. Rows can still be changed
@@ -346,7 +357,18 @@ fn push_wide(edit held: Box<Block>?, values: [Int], signed_weight: Int, edit pro
 
   if held is none { held = Box.of(Block.new(values.size)) }
   edit block = held else panic("it was just made")
-  block.push(values, signed_weight, edit products.wides())
+  block.push(values, signed_weight, edit products)
+}
+
+fn merge_wide(edit held: Box<Block>?, other: Block, width: Size, edit products: Products) {
+  claim every pair: Pair {
+    products.total(pair) + block_total(held, pair)
+      == (old products).total(pair) + block_total(old held, pair) + other.total(pair)
+  }
+
+  if held is none { held = Box.of(Block.new(width)) }
+  edit block = held else panic("it was just made")
+  block.merge(other, edit products)
 }
 
 spec fn block_total(held: Box<Block>?, pair: Pair) -> Int {

@@ -2,24 +2,21 @@
 
 part of block
 
-proof fn row_is_added(
+proof fn earlier_rows_stay(
   old_columns: [Column],
   old_weights: Plane,
   columns: [Column],
   weights: Plane,
-  values: [Int],
   row: Int,
 ) {
-  require 0 <= row < block_rows, columns.size == old_columns.size, columns.size == values.size + 1
+  require 0 <= row < block_rows, columns.size == old_columns.size
   require every at in 0..row { weights[at] == old_weights[at] }
   require every column in 0..columns.size {
     every at in 0..row { columns[column][at] == old_columns[column][at] }
   }
 
-  require every column in 0..columns.size { columns[column][row] == value_at(values, column) }
   claim every pair: Pair {
-    rows_total(columns, weights, pair, row + 1)
-      == rows_total(old_columns, old_weights, pair, row) + share(values, weights[row], pair)
+    rows_total(columns, weights, pair, row) == rows_total(old_columns, old_weights, pair, row)
   }
 }
 

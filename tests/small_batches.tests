@@ -60,3 +60,11 @@ test "however small the batches, merging them gives the totals of a single pass"
   release.merge(batch)
   expect release.save() == single.save()
 }
+
+test "a batch is merged exactly on each side of a block's end, and of being large" {
+  (held, size) = (each(0, 1, 255), each(1, 255, 256, 257, 1023, 1024, 1025))
+  rows = random_rows(1, 2, held + size)
+  var release = totals_of(2, rows[..held])
+  release.merge(totals_of(2, rows[held..]))
+  expect release.sums() == totals_of(2, rows).sums()
+}
