@@ -66,8 +66,17 @@ pub fn Wide.add(edit self, other: Wide) {
 pub fn Wide.carried(self) -> Integer {
   claim result.value() == @value()
 
-  var number = Integer.from_int(0)
-  for place in reverse 0..place_count {
+  // Big integers are far slower, so they only take over where an i128 runs out.
+  var top = i128(0), rest = place_count
+  while rest > 0 {
+    invariant top == @value_from(rest)
+
+    top = top.checked_mul(base)?.checked_add(@words[rest - 1]) else break
+    rest -= 1
+  }
+
+  var number = Integer.from_i128(top)
+  for place in reverse 0..rest {
     number = number.mul_int(base).add(Integer.from_i128(@words[place]))
   }
 

@@ -34,3 +34,9 @@ test "a word has room for 2^63 numbers that are each within 2^189" {
   for _ in 0..63 { total.add(copy total) }
   expect total.carried() == number.shl(63)
 }
+
+test "a total is carried on each side of what an i128 holds, from any place" {
+  edge = Integer.from_int(each(1, -1)).shl(127 + digit_bits * each(0..5))
+  number = edge.add_int(each(-1, 0, 1))
+  expect Wide.of(number).carried() == number
+}
