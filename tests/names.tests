@@ -80,3 +80,41 @@ test "a refusal's text quotes a name, and the problem holds it as it was given" 
   expect sums.mean("pay ") fails :unknown_variable("pay ")
   expect sums_named(["2020", "2020"], []) fails :repeated_variable("2020")
 }
+
+test "a backspace can't make one name look like another" {
+  name = "10-48\u{8}9"
+  rows: List<List<Int>> = [[1, 2], [2, 4]]
+  expect printed_relations(["staff", name], rows) == [`"10-48\x089" = 2 * staff`]
+
+  fit = sums_named(["staff", name], rows).regress("staff", [name])
+  expect fit.report(1) == "(intercept): 0.0\n" + `"10-48\x089": 0.5`
+  expect fit.terms[0].variable == name and name.char_count() == 7
+}
+
+test "a control character prints as its code, and no other character does" {
+  names: List<Text> = [
+    "a\tb",
+    "\u{1b}[2K",
+    "\u{0}",
+    "\u{1f} ~\u{7f}",
+    "\u{80}\u{9f}",
+    `a\x09b`,
+    "\u{100}\u{2013}",
+    "a\nb",
+  ]
+
+  expect printed_relations(names, [[1, 2, 3, 4, 5, 6, 7, 8]]) == [
+    `"a\x09b" = 1`,
+    `"\x1b[2K" = 2`,
+    `"\x00" = 3`,
+    `"\x1f ~\x7f" = 4`,
+    `"\x80\x9f" = 5`,
+    `"a\\x09b" = 6`,
+    `"Ā–" = 7`,
+    `"a\nb" = 8`,
+  ]
+
+  expect printed_relations(["\u{a0}\u{2028}\r"], [[1]]) == ["\"\u{a0}\u{2028}\\r\" = 1"]
+  expect refusal_of_mean(sums_named(["pay"], [[1]]), "pay\t")
+    == `there's no variable named "pay\x09"`
+}

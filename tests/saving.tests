@@ -183,3 +183,15 @@ test "so does a loaded total" {
   expect Totals.load(with_squares(largest)).save() == with_squares(largest)
   expect refusal(with_squares(largest.add_int(1))) == too_many
 }
+
+const with_tab = "exactfit totals 1\nrows 1\nweight places 0 total 1\n"
+  + "variable \"a\tb\" places 0 totals 7 49\n"
+  + "sha256 82c046b9f375ee9a92f63874b9badfaa96e16aa9499b91e444e4fb0a87e02bfe\n"
+
+test "a control character is saved as it is, and only escaped when it's printed" {
+  var totals = Totals.new([Variable { name: "a\tb" }])
+  totals.add([7], 1)
+  expect totals.save() == with_tab
+  expect refusal(edited(with_tab, "\t", `\x09`)) == "line 4 of the saved totals is wrong"
+  expect Totals.load(with_tab).sums().relations().map(each => "{each}") == [`"a\x09b" = 7`]
+}
