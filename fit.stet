@@ -1,7 +1,7 @@
 // What a regression returns, and how it's printed.
 
 import ./fraction { Fraction }
-import ./names { has_names, is_one_line, part_follows, printed_name }
+import ./names { has_names, has_no_controls, part_follows, printed_name }
 
 pub data Term { variable: Text, coefficient: Fraction }
 
@@ -12,8 +12,8 @@ pub data Relation { variable: Text, constant: Fraction, terms: List<Term> }
 // otherwise.
 pub Relation is Shown {
   fn text(self) -> Text {
-    // No name can split the line, or pass for a number, an operator or another name.
-    claim is_one_line(result)
+    // No name can split or overwrite the line, or pass for a number, an operator or another name.
+    claim has_no_controls(result)
     claim has_names(result, [@variable.bytes] + @terms.map(term => term.variable.bytes))
 
     var sum = if @constant.numerator.is_zero() and not @terms.is_empty() {
@@ -23,7 +23,8 @@ pub Relation is Shown {
     }
 
     for at, term in @terms {
-      invariant is_one_line(sum) and has_names(sum, @terms[..at].map(each => each.variable.bytes))
+      invariant has_no_controls(sum)
+      invariant has_names(sum, @terms[..at].map(each => each.variable.bytes))
 
       spec before = sum
       is_negative = term.coefficient.numerator.negative

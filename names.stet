@@ -5,7 +5,7 @@ part proofs/names
 // A plain name prints as it is. Any other is quoted, so that it can't pass for a number, for part
 // of a sum or for another line.
 pub fn printed_name(name: Str) -> Text {
-  claim is_one_line(result) and has_names(result, [name.bytes])
+  claim has_no_controls(result) and has_names(result, [name.bytes])
   claim (result == name) == is_word(name)
   claim result == spelling_of(name)
 
@@ -69,6 +69,16 @@ pub spec fn spelling_of(name: [u8]) -> [u8] {
 }
 
 pub spec fn is_one_line(text: [u8]) -> Bool { not text.has('\n') and not text.has('\r') }
+
+// The text has nothing from U+0000 to U+001F, or from U+007F to U+009F. So it's also one line.
+pub spec fn has_no_controls(text: [u8]) -> Bool {
+  every at, byte in text {
+    // In UTF-8, the characters from U+0080 to U+00BF are 0xc2 and then their code.
+    byte >= 0x20
+      and byte != 0x7f
+      and (byte != 0xc2 or (at + 1 < text.size and text[at + 1] >= 0xa0))
+  }
+}
 
 // Whether someone who reads the text from left to right finds just these names, in this order.
 pub spec fn has_names(text: [u8], names: [List<u8>]) -> Bool {

@@ -15,6 +15,8 @@ test name_printed_as {
   `"a b\"`    => none
   `"a"b"`     => none
   `"a\tb"`    => none
+  `"a\x09b"`  => none
+  "\"a\tb\""  => "a\tb"
   `"\ö"`      => none
   "\"a\rb\""  => none
 }
@@ -25,6 +27,6 @@ test "any printed name reads back" (name: OddName) {
 
 test "a text is read as a name just when the strict reader finds only that" (inside: OddName) {
   text = each(inside.spelled(), "\"{inside.spelled()}\"")
-  expected: Text? = if lift_names(text) is some(("x", [name])) { name } else { none }
+  expected: Text? = if lift_names(text, :saved) is some(("x", [name])) { name } else { none }
   expect name_printed_as(text) == expected
 }

@@ -1,6 +1,6 @@
 // Why a call was refused.
 
-import ./names { printed_name }
+import ./names { has_no_controls, printed_name }
 
 pub type Problem =
   | repeated_variable(Text)
@@ -19,6 +19,8 @@ pub type Problem =
 
 pub Problem is Shown {
   fn text(self) -> Text {
+    claim has_no_controls(result)
+
     match self {
       :repeated_variable(name) => "the variable {printed_name(name)} is named twice"
       :unknown_variable(name) => "there's no variable named {printed_name(name)}"
