@@ -10,9 +10,9 @@
 4. A published figure is the exact answer, rounded once. That goes for a square root too, so it's never taken of a rounded variance.
 5. A variable is dropped only when it's an exact combination of the others, and that relation is reported.
 6. A call that's refused changes nothing.
-7. Whatever the variables are named, a printed relation takes one line and can be read in only one way, so two different relations never print alike.
+7. Whatever the variables are named, a printed relation takes one line and can be read in only one way, so two different relations never print alike. No printed name has a control character in it, and two different names never print as the same text.
 8. Saving and loading loses nothing. Within the limit on changes, whatever is added, withdrawn, corrected or merged afterward, every total and figure is what it would have been without the break.
-9. The same rows, variables and places always save as the same text, however the rows were ordered, batched, revised, saved or loaded.
+9. The same rows, variables and places always save as the same text, however the rows were ordered, batched, revised, saved or loaded. That text doesn't change from one release of the package to the next, and a text that loaded still loads.
 10. Any text that loads saves again as exactly that text.
 11. Whatever the text, loading never crashes, and takes time and memory in proportion to its length.
 12. A standard deviation is never negative, and a correlation is never below -1 or above 1, however they're rounded.
@@ -34,7 +34,7 @@
 - A response that the predictors explain exactly isn't dropped. Its residual sum of squares is 0.
 - Whether a variable varies goes by its exact variance. So one whose standard deviation prints as 0.00 can still have correlations, and one that differs only on rows of weight 0 has none, even with itself.
 - A figure that rounds to zero prints with no minus sign.
-- Only a line feed and a carriage return end a line. So a form feed, a vertical tab, U+0085 and U+2028 stay unescaped in a printed name, and in saved totals.
+- Only a line feed and a carriage return end a line. So a form feed, a vertical tab, U+0085 and U+2028 stay unescaped in saved totals, and U+2028 does in a printed name.
 - Loading's first test is only of how the text begins. So a text that begins `exactfit totals 10` is refused as damaged, or if its digest is right, for its line 1.
 - If saved totals have no line for the rows or for the weight, the wrong line is the digest's, which stands in its place.
 - A saved count or total that's written properly is never a wrong line, however long it is. It's refused as too many changes, after the lines and the names have been checked.

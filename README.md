@@ -92,7 +92,7 @@ staff: 1.00
 ### The form
 The same rows, variables and places always save as the same text, in the form that's printed above. It begins with the version, the count of rows, and the weights' places and total.
 
-- Each variable has a line, in order, with its name [printed as in a relation](#how-names-print). Its totals are its weighted sum, its weighted products with each earlier variable in order, and then with itself.
+- Each variable has a line, in order, with its name [quoted as in a relation](#how-names-print), except that the only control characters escaped are line feeds and carriage returns. Its totals are its weighted sum, its weighted products with each earlier variable in order, and then with itself.
 - Totals are in the scaled integers that were given. A number has no leading zeros or plus sign, and zero has no minus sign.
 - One space separates items. Every line ends with a line feed, so don't let an editor or a transfer change the line endings.
 - The last line has the SHA-256, in lower case, of the UTF-8 of everything before that line.
@@ -133,7 +133,12 @@ Any text can be a name. You give it, and read it from a `Term`, a `Relation` or 
     dropped: "2022" = 1 - "2020" - "2021"
 
 - A name is *plain* if it begins with an ASCII letter or an underscore, and has only ASCII letters, digits and underscores. It prints as it is.
-- Any other name, including the empty one, prints between double quotes. Inside them, a double quote is written `\"`, a backslash `\\`, a line feed `\n` and a carriage return `\r`. Every other character is left as it is.
+- Any other name, including the empty one, prints between double quotes. Inside them, a double quote is written `\"`, a backslash `\\`, a line feed `\n` and a carriage return `\r`.
+- Any other *control character*, which is one from U+0000 to U+001F or from U+007F to U+009F, is written `\x` and its code point in two lower-case hex digits. So `10-48`, a backspace and `9` print as `"10-48\x089"`.
+
+That has two limits:
+- **Other invisible or look-alike characters are left alone,** such as U+2028, a zero-width space or a Cyrillic а. So two names can still look the same on a screen, though their texts differ.
+- **A saved text can still hold control characters,** since [its form](#the-form) has no `\x`. So can a name that you read from `variables()`, a `Term`, a `Relation` or a `Problem`. Take care before you show either on a terminal.
 
 ## Speed
 bench/survey.stet is a year of a business survey: 10 million rows of 60 variables in 2,000 batches, and then 50 revisions that each publish every mean, every covariance and a regression. These times are from a four-core 2 GHz Xeon with AVX-512, whose speed drifted by a fifth from run to run. With only AVX2, the first line takes 2.6 s.
@@ -211,7 +216,8 @@ The *exact text* of some totals is the form above, filled in with their exact su
 - Whichever variable is named first, a correlation gives the same figure, or is refused both ways.
 - In a fit or a relation, each coefficient is under its own variable's name and in the right units. Every predictor is either a term or dropped with its relation.
 - `round` gives the exact value of the fraction or the root, rounded once by the rule that you chose, and the figure prints as that value, with all its places and no minus sign on zero.
-- Whatever the variables are named, a printed relation has no line feed or carriage return, and reading it from left to right finds exactly their names, in order (names.stet). The numbers and signs between the names are only tested.
+- No printed name, relation or refusal has a control character in it, and two different names never print as the same text (names.stet).
+- Whatever the variables are named, reading a printed relation from left to right finds exactly their names, in order. The numbers and signs between the names are only tested.
 
 **Checked on every call.** The code that finds these answers isn't proved. A proved check tests each one, and panics if it's wrong.
 - A fit is the exact least-squares one, so no other coefficients leave a smaller sum of squares on the rows. It uses no variable that was dropped.
@@ -226,4 +232,5 @@ The *exact text* of some totals is the form above, filled in with their exact su
 - Real rows are never refused as impossible.
 - A refused statistic reports the right problem, and names the right variable.
 - A fraction is in lowest terms, and prints as it should.
-- A whole printed relation reads back as itself, so no two print alike. Reports and refusals print as they should, whatever the names.
+- A whole printed relation reads back as itself, so no two print alike. Reports and refusals print as they should, whatever the names, and a report's only control characters are the line feeds between its lines.
+- A printed name has just the escapes that its rule calls for.

@@ -1,28 +1,62 @@
-// How a variable's name is printed, and how it's read from a printed line.
+// How a variable's name is printed, and how it's written in saved totals and read from them.
+
+import codec
 
 part proofs/names
 
 // A plain name prints as it is. Any other is quoted, so that it can't pass for a number, for part
-// of a sum or for another line.
+// of a sum or for another line. It has no control character left for a terminal to act on.
 pub fn printed_name(name: Str) -> Text {
   claim has_no_controls(result) and has_names(result, [name.bytes])
   claim (result == name) == is_word(name)
-  claim result == spelling_of(name)
 
   if is_plain(name) {
     proof word_reads_back(name)
     return name
   }
 
-  proof quoted_reads_back(name)
+  var text = "\""
+  spec var done = List<u8>()
+  for c in name.chars {
+    invariant done + _rest.bytes == name.bytes and is_quoting(text, done)
+    invariant has_no_controls(text) and text.size > done.size
+
+    piece = printed_char(c)
+    proof piece_reads_back(text, done, piece, "{c}")
+    text.add(piece)
+    spec done = done + "{c}".bytes
+  }
+
+  text + "\""
+}
+
+fn printed_char(c: Char) -> Text {
+  claim has_no_controls(result) and stands_for(result, "{c}")
+
+  match c {
+    '"' => `\"`
+    '\\' => `\\`
+    '\n' => `\n`
+    '\r' => `\r`
+    '\u{0}'..='\u{1f}' | '\u{7f}'..='\u{9f}' => `\x` + codec.hex([u8(Int(c))])
+    else => "{c}"
+  }
+}
+
+// Archives rely on this form, so it can't follow changes to how a name prints. The only control
+// characters that it escapes are those that would end a line.
+pub fn saved_name(name: Str) -> Text {
+  claim result == spelling_of(name)
+
+  if is_plain(name) { return name }
 
   // The backslashes go first, or those of the other escapes would be doubled.
   escaped = name.replace(`\`, `\\`).replace(`"`, `\"`).replace("\n", `\n`).replace("\r", `\r`)
   "\"{escaped}\""
 }
 
-// Returns the name that prints as exactly this text, if there is one.
-pub fn name_printed_as(text: Str) -> Text? {
+// Returns the name that's saved as exactly this text, if there is one.
+pub fn name_saved_as(text: Str) -> Text? {
   claim if result is some(name) { text == spelling_of(name) }
   claim every name: Text {
     if text == spelling_of(name) { result == name }
@@ -30,7 +64,7 @@ pub fn name_printed_as(text: Str) -> Text? {
 
   inside = text.strip_prefix("\"")?.strip_suffix("\"")
   name: Text = if inside is some(quoted) { try without_escapes(quoted) } else { text }
-  if printed_name(name) == text { name } else { none }
+  if saved_name(name) == text { name } else { none }
 }
 
 fn without_escapes(text: Str) -> Text? {
@@ -62,13 +96,14 @@ fn is_plain(name: Str) -> Bool {
     and name.bytes.all(byte => byte.is_letter() or byte.is_digit() or byte == '_')
 }
 
+// How a name is written in saved totals.
 pub spec fn spelling_of(name: [u8]) -> [u8] {
-  claim is_one_line(result) by { quoted_reads_back(name) }
+  claim is_one_line(result) by { escaped_is_one_line(name) }
 
   if is_word(name) { name } else { ['"'] + escaped(name) + ['"'] }
 }
 
-pub spec fn is_one_line(text: [u8]) -> Bool { not text.has('\n') and not text.has('\r') }
+spec fn is_one_line(text: [u8]) -> Bool { not text.has('\n') and not text.has('\r') }
 
 // The text has nothing from U+0000 to U+001F, or from U+007F to U+009F. So it's also one line.
 pub spec fn has_no_controls(text: [u8]) -> Bool {
@@ -94,7 +129,8 @@ spec fn starts_word(byte: u8) -> Bool { byte is 'A'..='Z' | 'a'..='z' | '_' }
 
 spec fn continues_word(byte: u8) -> Bool { starts_word(byte) or byte is '0'..='9' }
 
-spec type Place = outside | in_word | in_quotes | after_backslash
+// An escape such as \x1b has two hex digits, and `after_digit` holds the first one's value.
+spec type Place = outside | in_word | in_quotes | after_backslash | after_x | after_digit(Int)
 
 // Unless the place is `outside`, the last name is still being read.
 spec data Reading { place: Place, names: List<List<u8>> }
@@ -107,11 +143,14 @@ spec fn reading_of(text: [u8]) -> Reading {
   match before.place {
     :in_quotes if byte == '"' => Reading { ..before, place: :outside }
     :in_quotes if byte == '\\' => Reading { ..before, place: :after_backslash }
-    :in_quotes => before.extended(:in_quotes, byte)
-    :after_backslash if byte == 'n' => before.extended(:in_quotes, '\n')
-    :after_backslash if byte == 'r' => before.extended(:in_quotes, '\r')
-    :after_backslash => before.extended(:in_quotes, byte)
-    :in_word if continues_word(byte) => before.extended(:in_word, byte)
+    :in_quotes => before.extended(:in_quotes, [byte])
+    :after_backslash if byte == 'n' => before.extended(:in_quotes, ['\n'])
+    :after_backslash if byte == 'r' => before.extended(:in_quotes, ['\r'])
+    :after_backslash if byte == 'x' => Reading { ..before, place: :after_x }
+    :after_backslash => before.extended(:in_quotes, [byte])
+    :after_x => Reading { ..before, place: :after_digit(hex_value(byte)) }
+    :after_digit(high) => before.extended(:in_quotes, character(16 * high + hex_value(byte)))
+    :in_word if continues_word(byte) => before.extended(:in_word, [byte])
     else => if byte == '"' {
       Reading { place: :in_quotes, names: before.names + [[]] }
     } else if starts_word(byte) {
@@ -122,7 +161,16 @@ spec fn reading_of(text: [u8]) -> Reading {
   }
 }
 
-spec fn Reading.extended(self, place: Place, byte: u8) -> Reading {
+spec fn Reading.extended(self, place: Place, bytes: [u8]) -> Reading {
   name = @names.last() else return self
-  Reading { place, names: @names[..@names.size - 1] + [name + [byte]] }
+  Reading { place, names: @names[..@names.size - 1] + [name + bytes] }
+}
+
+spec fn hex_value(digit: u8) -> Int {
+  if digit <= '9' { Int(digit) - '0' } else { Int(digit) - 'a' + 10 }
+}
+
+// The UTF-8 of a code point below 256.
+spec fn character(code: Int) -> [u8] {
+  if code < 0x80 { [u8.wrap(code)] } else { [u8.wrap(0xc0 + code / 64), u8.wrap(0x80 + code % 64)] }
 }

@@ -1,6 +1,6 @@
 import ./odd_names { OddName, lift_names }
 
-test name_printed_as {
+test name_saved_as {
   `pay`       => "pay"
   `"net pay"` => "net pay"
   `""`        => ""
@@ -21,12 +21,12 @@ test name_printed_as {
   "\"a\rb\""  => none
 }
 
-test "any printed name reads back" (name: OddName) {
-  expect name_printed_as(printed_name(name.spelled())) == name.spelled()
+test "any saved name reads back" (name: OddName) {
+  expect name_saved_as(saved_name(name.spelled())) == name.spelled()
 }
 
 test "a text is read as a name just when the strict reader finds only that" (inside: OddName) {
   text = each(inside.spelled(), "\"{inside.spelled()}\"")
   expected: Text? = if lift_names(text, :saved) is some(("x", [name])) { name } else { none }
-  expect name_printed_as(text) == expected
+  expect name_saved_as(text) == expected
 }

@@ -8,7 +8,7 @@ part snapshot_model, proofs/snapshot
 
 import ./layout { Layout, Variable, check_distinct }
 import ./model { Opening, Pair, triangle }
-import ./names { name_printed_as, printed_name, spelling_of }
+import ./names { name_saved_as, saved_name, spelling_of }
 import ./problem { Problem }
 import ./products { pair_count }
 
@@ -51,7 +51,7 @@ fn variable_line(variable: Variable, totals: [Integer]) -> Text {
   claim result == Entry { variable, totals: totals.map(total => total.value()) }.spelling()
 
   numerals = totals.map(total => total.decimal()).join(" ")
-  "variable {printed_name(variable.name)} places {variable.places} totals {numerals}"
+  "variable {saved_name(variable.name)} places {variable.places} totals {numerals}"
 }
 
 fn digest_line(body: Str) -> Text {
@@ -221,7 +221,7 @@ fn read_variable(line: Str, count: Size) -> (Variable, List<Str>)? {
     name_is_found(entry)
   }
 
-  name = try name_printed_as(named[..name_end])
+  name = try name_saved_as(named[..name_end])
   (places, rest) = try read_places(named[name_end..])
   listed = try rest.strip_prefix("totals ")
   numerals = listed.split(' ').list()

@@ -1,6 +1,10 @@
-// Why a printed name reads back as itself, wherever it is in a line.
+// Why a printed name reads back as itself, wherever it is in a line, and so does a saved one.
 
 part of names
+
+pub proof fn no_two_names_print_alike(a: Str, b: Str) {
+  claim (printed_name(a) == printed_name(b)) == (a == b)
+}
 
 proof fn word_reads_back(word: [u8]) {
   require is_word(word)
@@ -9,21 +13,59 @@ proof fn word_reads_back(word: [u8]) {
   if word.size > 1 { word_reads_back(word[..word.size - 1]) }
 }
 
-proof fn quoted_reads_back(name: [u8]) {
-  claim reading_of(['"'] + escaped(name)) == Reading { place: :in_quotes, names: [name] }
-  claim is_one_line(escaped(name)) and escaped(name).size >= name.size
+// The text opens a quote, and what follows that reads as this much of a name.
+spec fn is_quoting(text: [u8], name: [u8]) -> Bool {
+  reading_of(text) == Reading { place: :in_quotes, names: [name] }
+}
 
-  if name.last() is some(last) {
-    start = name[..name.size - 1]
-    quoted_reads_back(start)
-    escaping_splits(start, [last])
-    prove start + [last] == name
-    byte_escapes(last)
-    prove ['"'] + escaped(name) == ['"'] + escaped(start) + escaped([last])
+// Between quotes, the piece is these bytes themselves or an escape for them.
+spec fn stands_for(piece: [u8], bytes: [u8]) -> Bool {
+  match piece {
+    ['\\', 'x', high, low] => bytes == character(16 * hex_value(high) + hex_value(low))
+    ['\\', 'n'] => bytes == ['\n']
+    ['\\', 'r'] => bytes == ['\r']
+    ['\\', '"'] => bytes == ['"']
+    ['\\', '\\'] => bytes == ['\\']
+    else => piece == bytes and not piece.has('"') and not piece.has('\\')
   }
 }
 
-// What `printed_name` puts between the quotes.
+proof fn piece_reads_back(text: [u8], name: [u8], piece: [u8], bytes: [u8]) {
+  require is_quoting(text, name), stands_for(piece, bytes)
+  claim is_quoting(text + piece, name + bytes)
+
+  if piece.first() != '\\' {
+    bytes_read_back(text, name, piece)
+  } else {
+    prove reading_of(text + piece[..1]) == Reading { place: :after_backslash, names: [name] }
+    if piece.size == 4 {
+      prove reading_of(text + piece[..2]) == Reading { place: :after_x, names: [name] }
+      prove reading_of(text + piece[..3])
+        == Reading { place: :after_digit(hex_value(piece[2])), names: [name] }
+    }
+  }
+}
+
+proof fn bytes_read_back(text: [u8], name: [u8], bytes: [u8]) {
+  require is_quoting(text, name), not bytes.has('"'), not bytes.has('\\')
+  claim is_quoting(text + bytes, name + bytes)
+
+  if bytes.size > 0 { bytes_read_back(text, name, bytes[..bytes.size - 1]) }
+}
+
+proof fn escaped_is_one_line(name: [u8]) {
+  claim is_one_line(escaped(name))
+
+  if name.last() is some(last) {
+    start = name[..name.size - 1]
+    escaped_is_one_line(start)
+    escaping_splits(start, [last])
+    prove start + [last] == name
+    byte_escapes(last)
+  }
+}
+
+// What `saved_name` puts between the quotes.
 spec fn escaped(name: [u8]) -> [u8] {
   name.replace(`\`, `\\`).replace(`"`, `\"`).replace("\n", `\n`).replace("\r", `\r`)
 }
