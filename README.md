@@ -51,6 +51,10 @@ A value is any Int, and a weight is any Int from 0 up. A row of weight 0 counts 
 
 **Totals don't keep their rows, so withdraw exactly what you added.** A batch may withdraw a row that another batch holds, as long as they're merged before you ask for a statistic. Some mistaken withdrawals make a statistic fail with `:impossible_totals`, but others just give wrong figures. An impossible total stops only the statistics that use it, so **after one such refusal, trust no figure from those totals,** even one that isn't refused.
 
+Two natural mistakes give wrong figures with no warning, since totals can't tell them from proper calls:
+- **A withdrawal with any weight above 0 takes away one whole row, so change a row's weight by correcting it.** If 10, 20, 30 and 40 each have weight 3, `correct([10], 3, [10], 2)` gives a sample variance of 152.07. `withdraw([10], 1)` leaves a count of three rows, and gives 171.07.
+- **A correction is applied every time that it's sent, so keep track of those that you've made.** For 10, 20, 30, 40 and 50, correcting 30 to 35 gives a mean of 31. Sending it again gives 32, and the count of rows and the weight still look right.
+
 The one limit is 2^63 - 1 additions and withdrawals, counting those of merged batches.
 
 ## Saving and loading
@@ -172,7 +176,7 @@ These times are from bench/main.stet.
 ## What's proved, and what's tested
 Three limits apply throughout:
 - **With six or more variables, exact totals rest partly on tests.** Most everyday rows are then [narrow](#speed), and are multiplied in floats. That the floats give exact sums is only tested, and nothing checks it at run time. With fewer than six variables, the totals use no floats, and are proved exact outright.
-- **A figure is only as right as its totals.** A mistaken withdrawal, a batch that's merged twice or a forged text gives totals that aren't those of your rows, and no proof rules that out.
+- **A figure is only as right as its totals.** A mistaken withdrawal, a correction that's sent twice, a batch that's merged twice or a forged text gives totals that aren't those of your rows, and no proof rules that out.
 - **No proof rules out a panic.** Each is about calls that return, and relies on the claims of the libraries that it uses, chiefly `big`.
 
 model.stet says what an exact total is, regression_model.stet what a fit is, and snapshot_model.stet what a saved text is. proved.stet and least_squares.stet have the rules that follow. A claim of your own can't be proved if it calls `sums()` or `save()` itself. Call those in the function's body, and claim something of the result, as proved.stet does.

@@ -81,3 +81,31 @@ test "totals that no rows could have aren't published" {
   // One row would have to differ from itself.
   expect variance_without([1, 3], 2, 2) fails :impossible_totals
 }
+
+fn totals_with(values: [Int], weight: Int) -> Totals {
+  var totals = Totals.new([Variable { name: "a" }])
+  for value in values { totals.add([value], weight) }
+  totals
+}
+
+test "a withdrawal takes away a whole row, so a weight is changed by correcting it" {
+  var corrected = totals_with([10, 20, 30, 40], 3), withdrawn = copy corrected
+  corrected.correct([10], 3, [10], 2)
+  expect corrected.sums().rows == 4
+  expect "{corrected.sums().variance("a", :sample)}" == "18400/121"
+
+  withdrawn.withdraw([10], 1)
+  expect withdrawn.sums().rows == 3
+  expect "{withdrawn.sums().variance("a", :sample)}" == "20700/121"
+}
+
+test "a correction is applied every time that it's sent" {
+  var totals = totals_with([10, 20, 30, 40, 50], 1)
+  totals.correct([30], 1, [35], 1)
+  expect "{totals.sums().mean("a")}" == "31"
+
+  totals.correct([30], 1, [35], 1)
+  sums = totals.sums()
+  expect "{sums.mean("a")}" == "32"
+  expect sums.rows == 5 and "{sums.weight()}" == "5"
+}
