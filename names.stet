@@ -21,25 +21,28 @@ pub fn printed_name(name: Str) -> Text {
     invariant done + _rest.bytes == name.bytes and is_quoting(text, done)
     invariant has_no_controls(text) and text.size > done.size
 
-    piece = printed_char(c)
-    proof piece_reads_back(text, done, piece, "{c}")
-    text.add(piece)
+    spec before = text
+    add_printed(edit text, c)
+    proof piece_reads_back(before, done, text.bytes[before.size..], "{c}")
     spec done = done + "{c}".bytes
   }
 
-  text + "\""
+  text.push('"')
+  text
 }
 
-fn printed_char(c: Char) -> Text {
-  claim has_no_controls(result) and stands_for(result, "{c}")
+inline fn add_printed(edit text: Text, c: Char) {
+  claim text.bytes.starts_with(old text)
+  claim has_no_controls(text.bytes[old text.size..])
+  claim stands_for(text.bytes[old text.size..], "{c}")
 
   match c {
-    '"' => `\"`
-    '\\' => `\\`
-    '\n' => `\n`
-    '\r' => `\r`
-    '\u{0}'..='\u{1f}' | '\u{7f}'..='\u{9f}' => `\x` + codec.hex([u8(Int(c))])
-    else => "{c}"
+    '"' => text.add(`\"`)
+    '\\' => text.add(`\\`)
+    '\n' => text.add(`\n`)
+    '\r' => text.add(`\r`)
+    '\u{0}'..='\u{1f}' | '\u{7f}'..='\u{9f}' => text.add("\\x{codec.hex([u8(Int(c))])}")
+    else => text.push_char(c)
   }
 }
 
