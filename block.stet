@@ -63,7 +63,6 @@ pub fn Block.push(edit self, values: [Int], weight: Int, edit products: Products
 
   row = @size
   for index, value in values { @columns[index + 1][row] = value }
-  proof earlier_rows_stay(old @columns, @weights, @columns, @weights, row)
   @keep_row(weight, edit products)
 }
 
@@ -77,7 +76,6 @@ pub fn Block.merge(edit self, other: Block, edit products: Products) {
   }
 
   for row in 0..other.size {
-    invariant @columns.size == other.columns.size and products.columns == old products.columns
     invariant every pair: Pair {
       products.total(pair) + @total(pair)
         == (old products).total(pair)
@@ -85,10 +83,8 @@ pub fn Block.merge(edit self, other: Block, edit products: Products) {
           + rows_total(other.columns, other.weights, pair, row)
     }
 
-    spec before = @columns
     at = @size
     for index in 1..@columns.size { @columns[index][at] = other.columns[index][row] }
-    proof earlier_rows_stay(before, @weights, @columns, @weights, at)
     @keep_row(other.weights[row], edit products)
   }
 }
@@ -104,7 +100,6 @@ inline fn Block.keep_row(edit self, weight: Int, edit products: Products) {
   }
 
   @weights[@size] = weight
-  proof earlier_rows_stay(@columns, old @weights, @columns, @weights, @size)
   @size += 1
   if @size == block_rows {
     @scratch.add_products(@columns, @weights, edit products.wides())

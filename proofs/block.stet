@@ -2,24 +2,6 @@
 
 part of block
 
-proof fn earlier_rows_stay(
-  old_columns: [Column],
-  old_weights: Plane,
-  columns: [Column],
-  weights: Plane,
-  row: Int,
-) {
-  require 0 <= row < block_rows, columns.size == old_columns.size
-  require every at in 0..row { weights[at] == old_weights[at] }
-  require every column in 0..columns.size {
-    every at in 0..row { columns[column][at] == old_columns[column][at] }
-  }
-
-  claim every pair: Pair {
-    rows_total(columns, weights, pair, row) == rows_total(old_columns, old_weights, pair, row)
-  }
-}
-
 // Each span has its own column's digits.
 spec fn has_columns(digits: Digits, spans: [Span], columns: [Column]) -> Bool {
   every index, span in spans {

@@ -38,11 +38,6 @@ proof fn piece_reads_back(text: [u8], name: [u8], piece: [u8], bytes: [u8]) {
     bytes_read_back(text, name, piece)
   } else {
     prove reading_of(text + piece[..1]) == Reading { place: :after_backslash, names: [name] }
-    if piece.size == 4 {
-      prove reading_of(text + piece[..2]) == Reading { place: :after_x, names: [name] }
-      prove reading_of(text + piece[..3])
-        == Reading { place: :after_digit(hex_value(piece[2])), names: [name] }
-    }
   }
 }
 
@@ -60,7 +55,6 @@ proof fn escaped_is_one_line(name: [u8]) {
     start = name[..name.size - 1]
     escaped_is_one_line(start)
     escaping_splits(start, [last])
-    prove start + [last] == name
     byte_escapes(last)
   }
 }
