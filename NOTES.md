@@ -1,7 +1,8 @@
 # Notes
 
 ## Open questions about the spec
-- How small is a batch that has to take at most four times as long as one of lighter rows, and with how many variables? It's taken to be up to a dozen rows of up to 60 variables, where that holds whatever the sizes. With more rows or variables, the multiplying itself takes over, and for the widest rows that's about five times as slow, even in a single pass. With 60 variables, 64-bit values with 63-bit weights take 4.1 to 4.6 times as long in batches of 30 to 1,000, and with 250 variables, about 5 times in batches of 12.
+- How small is a batch that has to take at most four times as long as one of lighter rows, and with how many variables? It's taken to be up to a dozen rows of up to 60 variables. There the slowest rows take 3.1 to 3.8 times as long, or up to 4.1 with only AVX2. With more rows or variables, the multiplying itself takes over, which is four to five times as slow for those rows even in a single pass. They have 64-bit values and 63-bit weights, or an outlier in one value of eight, and pass four times from about 24 rows a batch, or 120 variables.
+- May `sums()` pay for the last rows of small batches? It's taken that it may, since they have to wait for a block to be merged quickly. It then multiplies up to 255 rows, as it does after a single pass. With 60 variables it's still quicker than when every merge multiplied its own, unless the totals pass 2^127, when a call takes up to twice as long, or 0.6 ms more.
 
 ## What must always hold
 1. Every total is the exact sum over the rows, however large the values are and however many rows there are.

@@ -155,7 +155,7 @@ bench/survey.stet is a year of a business survey: 10 million rows of 60 variable
 
 Adding to one batch uses one core, and a large regression uses them all. Memory doesn't grow with the rows. A batch of that survey takes about 75 KB. Rows that aren't narrow add 130 KB, and the batch takes about 750 KB once it has had 256 of them.
 
-Batches can be as small as one row. With 60 variables, a batch of up to a dozen rows takes at most four times as long to fill and merge as one of narrow rows, whatever its weights and values. Longer batches come closer to the times of a single pass, where 64-bit values with 63-bit weights take nearly five times as long as narrow rows.
+Batches can be as small as one row. With 60 variables, a batch of up to a dozen rows takes about twice as long to fill and merge with values up to 10^12 as with narrow ones, and up to about four times as long with the slowest weights and values. Longer batches come closer to the times of a single pass, where 64-bit values with 63-bit weights take nearly five times as long as narrow rows.
 
 - **Narrow rows are the quickest** (narrow.stet, outliers.stet). Those have six or more variables, a weight below 2^27, and values within 2^29. One value in eight can be larger, if it still fits in an Int when it's weighted. They're multiplied in floats, as digits that are too short ever to round, and a variable that's always 0 or 1 costs little where it's 0.
 - **Any other row** is multiplied as 27-bit digits in integers, 256 rows at a time (block.stet). The rows of small batches share a block once they're merged, and `sums()` multiplies any that are still waiting.
