@@ -13,6 +13,9 @@ const heavy_weight = 135_000000
 
 const most_times_as_long = 4
 
+// A round is timed in laps of about this many rows, which are short enough to run uninterrupted.
+const lap_rows = 96
+
 data Row { values: List<Int>, weight: Int }
 
 // Some rows, and the release that they go to in batches of one size.
@@ -21,8 +24,9 @@ type Job {
   batch_size: Size,
   release: Totals,
   done: Size = 0,
-  // Other programs can only slow a round down, so the quickest is the one that counts.
-  quickest: Duration = 1h,
+  // Every round does the same work. Other programs can only slow it down, so what counts is each
+  // lap's quickest time.
+  laps: List<Duration> = [],
 }
 
 fn Job.new(rows: [Row], batch_size: Size) -> Job {
@@ -40,20 +44,28 @@ fn Job.batch(self, first: Size, size: Size) -> Totals {
   batch
 }
 
-fn Job.run_round(edit self, batches: Size) {
-  start = Clock.monotonic()
-  for _ in 0..batches {
-    batch = @batch(@done, @batch_size)
-    @release.merge(batch)
-    @done += @batch_size
-  }
+fn Job.run_round(edit self, laps: Size) {
+  @laps.grow_to(laps, 1h)
+  for lap in 0..laps {
+    start = Clock.monotonic()
+    for _ in 0..lap_rows.ceil_div(@batch_size) {
+      batch = @batch(@done, @batch_size)
+      @release.merge(batch)
+      @done += @batch_size
+    }
 
-  @quickest = min(@quickest, Clock.monotonic() - start)
+    @laps[lap] = min(@laps[lap], Clock.monotonic() - start)
+  }
 }
 
+// Otherwise the next round would fill its blocks in different laps.
+fn Job.restart(edit self) { self = Job { ..Job.new(@rows, @batch_size), laps: @laps } }
+
+fn Job.time(self) -> Duration { 1us * @laps.sum(lap => lap.micros()) }
+
 fn Job.check(self, allowed: Duration, what: Str) {
-  Console.print("{what}, in batches of {@batch_size}: {@quickest} a round, of {allowed} allowed")
-  if @quickest > allowed { panic("that's too slow") }
+  Console.print("{what}, in batches of {@batch_size}: {@time()} a round, of {allowed} allowed")
+  if @time() > allowed { panic("that's too slow") }
   if @release.save() != @batch(0, @done).save() { panic("a single pass gives other totals") }
 }
 
@@ -70,15 +82,17 @@ fn check_returns(batch_size: Size) {
   var light = Job.new(rows_below(1_000_000, 60, light_weight), batch_size)
   var heavy = Job.new(rows_below(1_000_000, 60, heavy_weight), batch_size)
   var large = Job.new(rows_below(1_000_000_000_001, 60, heavy_weight), batch_size)
-  batches = 3000 / batch_size
-  for _ in 0..400 {
-    light.run_round(batches)
-    heavy.run_round(batches)
-    large.run_round(batches)
+
+  // A round fills a whole number of blocks, so the next one starts as it did.
+  laps = 32
+  for _ in 0..1_200_000.ceil_div(laps * lap_rows) {
+    light.run_round(laps)
+    heavy.run_round(laps)
+    large.run_round(laps)
   }
 
-  heavy.check(light.quickest * most_times_as_long, "heavy weights")
-  large.check(light.quickest * most_times_as_long, "large values")
+  heavy.check(light.time() * most_times_as_long, "heavy weights")
+  large.check(light.time() * most_times_as_long, "large values")
 }
 
 // The weights have any number of bits. So do some of each row's values, in any of its columns.
@@ -103,16 +117,20 @@ fn check_any_rows(edit rng: random.Rng) {
   width = rng.between(1, 100)
   batch_size = rng.between(1, 1 << rng.between(1, 9))
   (rows, what) = any_rows(edit rng, width)
-  batches = 1024.ceil_div(batch_size)
+  lap_size = lap_rows.round_up(batch_size)
+  laps = 1024.ceil_div(lap_size)
   var light = Job.new(rows_below(1_000_000, width, light_weight), batch_size)
-  var drawn = Job.new(rows, batch_size), single = Job.new(rows, batches * batch_size)
+  var drawn = Job.new(rows, batch_size), single = Job.new(rows, laps * lap_size)
   for _ in 0..15 {
-    light.run_round(batches)
-    drawn.run_round(batches)
+    light.restart()
+    light.run_round(laps)
+    drawn.restart()
+    drawn.run_round(laps)
+    single.restart()
     single.run_round(1)
   }
 
-  drawn.check(light.quickest * most_times_as_long + single.quickest, what)
+  drawn.check(light.time() * most_times_as_long + single.time(), what)
 }
 
 fn main() {
