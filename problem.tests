@@ -7,6 +7,9 @@ test message {
   :unknown_variable("pay")  => "there's no variable named pay"
   :wrong_width(1)           => "a row needs 1 value"
   :wrong_width(3)           => "a row needs 3 values"
+  :wrong_width(2)           => "a row needs 2 values"
+  :negative_weight          => "a weight can't be negative"
+  :different_layout         => "batches can only be merged if they have the same variables and places"
   :impossible_totals        => "no rows have these totals, so one was withdrawn without being added"
 }
 

@@ -57,6 +57,16 @@ test "a variable named (intercept) isn't the intercept" {
     """
 }
 
+test "a variable named dropped isn't one that too few rows have dropped" {
+  sums = sums_named(["dropped", "p", "q", "y"], [[1, 5, 7, 3], [3, 4, 7, 7]])
+  expect sums.regress("y", ["dropped", "p", "q"]).report(2) == """
+    (intercept): 1.00
+    dropped: 2.00
+    dropped: p = 11/2 - 1/2 * dropped
+    dropped: q = 7
+    """
+}
+
 test "a name is quoted and escaped unless it's plain" {
   names: List<Text> = ["net_pay2", "_x", "10-49", "löner", "", `12" pipe`, `a\b`, "a\nb"]
   expect printed_relations(names, [[1, 2, 3, 4, 5, 6, 7, 8]]) == [

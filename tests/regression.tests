@@ -13,6 +13,13 @@ test "a line is fitted, with or without an intercept" {
   expect "{sums.regress("b", [], has_intercept: false).residual_sum_of_squares}" == "21"
 }
 
+test "a fit of nothing has an empty report, and leaves the whole sum of squares" {
+  sums = sums_of([[10, 1], [20, 3], [30, 2], [40, 5], [50, 4]])
+  fit = sums.regress("b", [], has_intercept: false)
+  expect fit.report(2) == ""
+  expect "{fit.residual_sum_of_squares}" == "55"
+}
+
 test "an exact combination is dropped, and its relation is reported" {
   // c = 7 + a / 3 - b
   sums = sums_of([[0, 1, 6, 1], [3, 0, 8, 2], [6, 4, 5, 4], [9, 2, 8, 3]])

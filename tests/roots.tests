@@ -70,6 +70,15 @@ test "a variable that doesn't vary" {
   expect sums.correlation("2027", each("x", "2027")) fails :constant_variable("2027")
 }
 
+test "a variable whose standard deviation prints as zero still has correlations" {
+  var totals = Totals.new([Variable { name: "x", places: 4 }, Variable { name: "y" }])
+  for values in [[1, 1], [2, 3], [4, 2]] { totals.add(values, 1) }
+  sums = totals.sums()
+  expect deviation(sums, "x", :sample) == "0.00"
+  expect correlation(sums, "x", "y", 3) == "0.327"
+  expect "{sums.correlation("x", "y").signed_square}" == "3/28"
+}
+
 test "weights that add up to 1" {
   sums = totals_named(["x", "y"], [[1, 2], [4, 1]], weight: 5, places: 1).sums()
   expect deviation(sums, "x", :frequency) == "the variance's divisor leaves no degrees of freedom"
