@@ -8,7 +8,8 @@ part proofs/digits
 import ./model { product_is_within }
 import ./wide { base, digit_bits, place_value }
 
-// Rows are multiplied this many at a time. With more, an Int couldn't hold a sum of their products.
+// A block's rows are multiplied together. With more than this, an Int couldn't hold a sum of their
+// products.
 pub const block_rows = 256
 
 // One number, or one digit of a number, for each row of a block.

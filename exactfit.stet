@@ -56,7 +56,8 @@ pub type Totals {
   // Counts additions and withdrawals alike, and those that loaded totals count as. While this fits
   // in an Int, no Wide can overflow.
   changes: Int,
-  // Each total is what `products` has, plus the products of the rows that are still in the blocks.
+  // Each total is what `products` has, plus `narrow`'s running sums, plus the products of the rows
+  // that are waiting in its strip or in `block`.
   products: Products,
   narrow: Narrow,
   // This takes all the other rows, and is only made if there's one.

@@ -8,7 +8,7 @@ part proofs/flags
 import ./model { product_is_within }
 import ./plan { Plan }
 import ./tiles {
-  Group, Load, block_rows, fits, is_in_range, is_light, is_small, max_blocks, small_bits,
+  Group, Load, strip_rows, fits, is_in_range, is_light, is_small, max_strips, small_bits,
   value_bits,
 }
 import ./vector { Vector, can_round, is_held, is_nearest, lanes, rounder, whole }
@@ -17,21 +17,21 @@ import ./vector { Vector, can_round, is_held, is_nearest, lanes, rounder, whole 
 const mask_cells = 64
 
 // A large value is multiplied by its weight in two parts: the nearest multiple of this, and the
-// rest. Within `max_blocks` and `max_weight`, neither part's sum is then over 2^53 of its unit. Nor
+// rest. Within `max_strips` and `max_weight`, neither part's sum is then over 2^53 of its unit. Nor
 // is a small value's, with the whole weight.
 const weight_step = 1 << 11
 
 // A flag that's set in a row, and where its sums start.
-data Mark { row: u8 where it < block_rows, first_sum: Size }
+data Mark { row: u8 where it < strip_rows, first_sum: Size }
 
 // The flags are numbered in the order of their cells. Each has a pair with every earlier one.
 data Flag { number: Size = 0, first_pair: Size = 0, first_sum: Size = 0 }
 
-// The flags among 64 variables, and which of them are set in each row of the latest block.
+// The flags among 64 variables, and which of them are set in each row of the latest strip.
 type Word {
   filter: u64 = 0,
   flags: [Flag; mask_cells] = [Flag {}; mask_cells],
-  masks: [u64; block_rows] = [0; block_rows],
+  masks: [u64; strip_rows] = [0; strip_rows],
 }
 
 pub type Flags {
@@ -44,7 +44,7 @@ pub type Flags {
   sums_per_flag: Size,
   // The weight of the rows where two different flags are both set.
   pairs: List<Int>,
-  // Space that's reused from one block to the next.
+  // Space that's reused from one strip to the next.
   marks: List<Mark> = [],
   pub readonly load: ProofOnly<Load> = proof_only(Load {}),
 }
@@ -80,7 +80,7 @@ pub fn Flags.new(plan: Plan) -> Flags {
   }
 }
 
-// Adds a block's products, and returns whether few enough flags were set for that to be quick.
+// Adds a strip's products, and returns whether few enough flags were set for that to be quick.
 // A mask is read across the last row's end, so `cells` has to go on after it.
 internal fn Flags.add(
   edit self,
@@ -89,10 +89,10 @@ internal fn Flags.add(
   groups: [Group],
   weights: [i32],
 ) -> Bool {
-  proved require @load.plus(Load.of_block(weights)).is_safe()
-  claim @load == (old @load).plus(Load.of_block(weights))
+  proved require @load.plus(Load.of_strip(weights)).is_safe()
+  claim @load == (old @load).plus(Load.of_strip(weights))
 
-  @load = proof_only(@load.plus(Load.of_block(weights)))
+  @load = proof_only(@load.plus(Load.of_strip(weights)))
   if @cells.is_empty() { return true }
   var count = 0
   for index, edit word in @words {
@@ -112,7 +112,7 @@ internal fn Flags.add(
   }
 
   add_marks(edit @sums, @marks[..count], groups, @large_groups, weights)
-  count <= block_rows * (3 + @cells.size / 6)
+  count <= strip_rows * (3 + @cells.size / 6)
 }
 
 // Passes on the sum for each flag's cell with every other cell, once, and with itself.
@@ -185,7 +185,7 @@ simd fn find_set(edit found: [u64], filter: u64, cells: [i32], stride: Size) -> 
 // Makes a mark for each flag that's set, and returns how many that is. It also adds a row's weight
 // for each two of them.
 simd fn Word.list(self, edit marks: [Mark], edit pairs: [Int], weights: [i32]) -> Size {
-  require weights.size <= block_rows
+  require weights.size <= strip_rows
 
   var count = 0
   for row, weight in weights {
@@ -229,9 +229,9 @@ simd fn add_marks(
   large: Size,
   weights: [i32],
 ) {
-  require weights.size <= block_rows
+  require weights.size <= strip_rows
 
-  var unsplit = [[0.0; block_rows]; 1], split = [[0.0; block_rows]; 2]
+  var unsplit = [[0.0; strip_rows]; 1], split = [[0.0; strip_rows]; 2]
   for row, weight in weights { unsplit[0][row] = F64(weight) }
   for row, weight in unsplit[0] {
     split[0][row] = (weight + rounder * F64(weight_step)) - rounder * F64(weight_step)
@@ -247,7 +247,7 @@ inline fn add_groups<parts>(
   edit sums: [Vector],
   marks: [Mark],
   groups: [Group],
-  weights: [[F64; block_rows]; parts],
+  weights: [[F64; strip_rows]; parts],
 ) {
   for first in 0..groups.size by 2 {
     if first + 1 < groups.size {
@@ -262,7 +262,7 @@ inline fn add_rows<parts, count>(
   edit sums: [Vector],
   marks: [Mark],
   groups: [Group],
-  weights: [[F64; block_rows]; parts],
+  weights: [[F64; strip_rows]; parts],
 ) {
   require groups.size == count
 

@@ -1,8 +1,8 @@
 // The fast path, for rows whose values have up to 29 bits and whose weight has up to 27. A row can
 // also have a few larger values, its *outliers*, whose products go straight to the totals.
 //
-// Rows wait in a block, as 32-bit cells. A full block's products go to running sums of a word or
-// two, which are only carried into the totals once in thousands of rows.
+// Rows wait in a *strip*, as 32-bit *cells*. A full strip's products go to running sums of a word
+// or two, which are only carried into the totals once in thousands of rows.
 
 part proofs/narrow
 
@@ -12,13 +12,13 @@ import ./outliers { find_outliers, take_outliers, without_outliers }
 import ./plan { suits }
 import ./products { Products }
 import ./running { Running, cell_at, holds_row, holds_rows, margin }
-import ./tiles { block_rows }
+import ./tiles { strip_rows }
 
 pub type Narrow {
   // A row has a cell for the constant, then one for each variable, and then zeros.
   stride: Size,
   cells: List<i32>,
-  weights: [i32; block_rows] = [0; block_rows],
+  weights: [i32; strip_rows] = [0; strip_rows],
   size: Size = 0,
   limits: Limits,
   running: Running,
@@ -48,9 +48,9 @@ pub fn Narrow.new(width: Size) -> Narrow {
   claim every pair: Pair { result.total(pair) == 0 }
 
   stride = (width + 1).round_up(chunk)
-  var cells = List.filled(block_rows * stride + 2 * margin, i32(0))
-  for row in 0..block_rows {
-    invariant every at in 0..block_rows {
+  var cells = List.filled(strip_rows * stride + 2 * margin, i32(0))
+  for row in 0..strip_rows {
+    invariant every at in 0..strip_rows {
       every column in 0..stride {
         cell_at(cells, stride, at, column) == Int(at < row and column == 0)
       }
@@ -69,7 +69,7 @@ internal inline fn Narrow.push(
   weight: Int,
   edit products: Products,
 ) -> Bool {
-  require @size < block_rows
+  require @size < strip_rows
   proved require values.size == @width()
   claim @width() == (old self).width()
   claim if @was_exact() {
@@ -94,7 +94,7 @@ internal inline fn Narrow.push(
   true
 }
 
-// Adds another block's rows, and its running sums.
+// Takes in the rows that are waiting in another batch's strip, and its running sums.
 pub fn Narrow.merge(edit self, other: Narrow, edit products: Products) {
   claim @width() == (old self).width()
   claim if (old self).is_unused() and other.is_unused() { @is_unused() }
@@ -140,7 +140,7 @@ pub fn Narrow.finish(take self, edit products: Products) -> ProofOnly<Bool> {
     }
   }
 
-  if @size > 0 { @add_block(edit products) }
+  if @size > 0 { @add_strip(edit products) }
   @running.add_to(edit products)
 }
 
@@ -163,7 +163,7 @@ inline fn Narrow.keep_row(
   @weights[@size] = weight
   @size += 1
   @rows = proof_only(@rows + [Change { values, weight }])
-  if @size == block_rows { @add_block(edit products) }
+  if @size == strip_rows { @add_strip(edit products) }
 }
 
 // Deals with the latest row's values that were out of range. The limits grow to allow the narrow
@@ -172,7 +172,7 @@ inline fn Narrow.keep_row(
 simd fn Narrow.admit(edit self, values: [Int], weight: Int, edit products: Products) -> Bool {
   spec kept = without_outliers(values)
 
-  proved require @size < block_rows
+  proved require @size < strip_rows
     and values.size == @width()
     and is_copied(@cells, @stride, @size, values)
   claim @width() == (old self).width() and identical(@running, old @running) and @rows == old @rows
@@ -197,7 +197,7 @@ simd fn Narrow.admit(edit self, values: [Int], weight: Int, edit products: Produ
   true
 }
 
-fn Narrow.add_block(edit self, edit products: Products) {
+fn Narrow.add_strip(edit self, edit products: Products) {
   claim @size == 0 and @limits.covers(old @limits)
   claim if @was_exact() {
     (old self).was_exact() and every pair: Pair {
@@ -210,7 +210,7 @@ fn Narrow.add_block(edit self, edit products: Products) {
     allowed_row_suits(@limits, @running.kinds(), row.values, row.weight)
   }
 
-  were_sparse = @running.add_block(@cells, @stride, @weights[..@size], @rows, edit products)
+  were_sparse = @running.add_strip(@cells, @stride, @weights[..@size], @rows, edit products)
   if not were_sparse { @limits.end_flags() }
   (@size, @rows) = (0, proof_only([]))
 }

@@ -1,7 +1,7 @@
 import big { Integer }
 import random
 import ./plain { Row, sum_of_products }
-import ./tiles { max_blocks, value_bits, weight_bits }
+import ./tiles { max_strips, value_bits, weight_bits }
 
 fn products_of(width: Size, batches: [[Row]]) -> List<Integer> {
   var products = Products.new(width + 1), all = Narrow.new(width)
@@ -87,28 +87,28 @@ test "flags are exact, however many are set" (
 }
 
 test "batches with the same plan are merged exactly" (seed: u64, width: Width) {
-  rows = flagged_rows(seed, width, block_rows + 40, 10)
+  rows = flagged_rows(seed, width, strip_rows + 40, 10)
   expected = plain_products(width, rows).map(total => total.mul_int(4))
   expect products_of(width, List.filled(4, rows[..])) == expected
 }
 
-test "flags are exact across several masks and panels" {
+test "flags are exact across several masks" {
   width = each(63, 64, 130)
-  rows = flagged_rows(1, width, block_rows + 5, each(8, 100))
+  rows = flagged_rows(1, width, strip_rows + 5, each(8, 100))
   expect products_of(width, [rows]) == plain_products(width, rows)
 }
 
 test "the running sums are carried before they could lose a bit" {
-  // The light weights run out of blocks, and the heavy ones out of weight. Each is the worst for
+  // The light weights run out of strips, and the heavy ones out of weight. Each is the worst for
   // some way of cutting a weight in two.
   top = 1 << weight_bits
   weight = each(1, -1) * each(1, 1023, 2047, top - 2048, top - 512, top - 1)
-  count = if weight.abs() < 2048 { 2 * block_rows * (max_blocks + 1) } else { 1000 }
+  count = if weight.abs() < 2048 { 2 * strip_rows * (max_strips + 1) } else { 1000 }
   row = Row { values: [-(1 << value_bits), (1 << value_bits) - 1, 2, 1], weight }
   expected = plain_products(4, [row]).map(total => total.mul_int(count))
   rows = List.filled(count, row)
   expect products_of(4, [rows]) == expected
-  expect products_of(4, rows.chunks(3 * block_rows + 33).list()) == expected
+  expect products_of(4, rows.chunks(3 * strip_rows + 33).list()) == expected
 }
 
 test "outliers are exact, alone and together" (seed: u64, count: Count) {
@@ -139,14 +139,14 @@ test "an outlier is found wherever it is" {
 }
 
 test "a row that's too wide is turned down, and adds nothing" {
-  var products = Products.new(17), block = Narrow.new(16)
+  var products = Products.new(17), narrow = Narrow.new(16)
   ones = List.filled(16, 1)
-  expect not block.push(ones, 1 << weight_bits, edit products)
-  expect not block.push(ones, -(1 << weight_bits), edit products)
-  expect not block.push(ones[..13] + List.filled(3, 1 << value_bits), 1, edit products)
-  expect not block.push(ones[..14] + [1 << 40, 1 << 62], 2, edit products)
-  expect not block.push(ones[..15] + [Int.min_value()], -1, edit products)
+  expect not narrow.push(ones, 1 << weight_bits, edit products)
+  expect not narrow.push(ones, -(1 << weight_bits), edit products)
+  expect not narrow.push(ones[..13] + List.filled(3, 1 << value_bits), 1, edit products)
+  expect not narrow.push(ones[..14] + [1 << 40, 1 << 62], 2, edit products)
+  expect not narrow.push(ones[..15] + [Int.min_value()], -1, edit products)
 
-  _ = block.finish(edit products)
+  _ = narrow.finish(edit products)
   expect products.carried().all(total => total.is_zero())
 }

@@ -4,23 +4,23 @@ import ./flags { Flags }
 import ./model { Change, Pair, exact_total, value_at }
 import ./plan { Kind, Move, Plan, suits }
 import ./products { Products }
-import ./tiles { Group, Load, Tiles, block_rows, max_blocks, max_weight, weight_bits }
+import ./tiles { Group, Load, Tiles, strip_rows, max_strips, max_weight, weight_bits }
 import ./vector { Vector, lanes }
 
-// A block's cells have this many more on each side, since vectors are read across their ends. It
+// A strip's cells have this many more on each side, since vectors are read across their ends. It
 // also puts the first variable, which follows the constant, at the start of a cache line.
 pub const margin = 63
 
 // A caller may hold thousands of short batches, so only a longer one keeps its working space.
-const blocks_to_keep_space = 16
+const strips_to_keep_space = 16
 
 pub type Running {
   plan: Plan,
   tiles: Tiles,
   flags: Flags,
-  // The block's values as floats, in their slots.
+  // The strip's values as floats, in their slots.
   groups: List<Group> = [],
-  blocks: Size = 0,
+  strips: Size = 0,
   // The sum of the weights' sizes.
   weight: Size = 0,
   // The rows that the floats have been given since they were last carried.
@@ -30,20 +30,20 @@ pub type Running {
 }
   // The rows are ones that the floats have room for, by proofs/tiles.stet and proofs/flags.stet.
   claim every row in @rows { suits(row.values, row.weight, @plan.kinds) }
-  claim @rows.size <= @tiles.load.blocks * block_rows
+  claim @rows.size <= @tiles.load.strips * strip_rows
     and @rows.sum(row => row.weight.abs()) == @tiles.load.weight
   // The counts cover all that the floats have been given.
   claim @tiles.load == @flags.load
-    and @tiles.load.blocks <= @blocks
+    and @tiles.load.strips <= @strips
     and @tiles.load.weight <= @weight
-  claim @blocks <= max_blocks and @weight <= max_weight
+  claim @strips <= max_strips and @weight <= max_weight
 
 // What the floats owe to a pair's total.
 pub spec fn Running.total(self, pair: Pair) -> Int { exact_total(@rows, pair) }
 
 pub spec fn Running.kinds(self) -> [Kind] { @plan.kinds }
 
-pub spec fn Running.is_unused(self) -> Bool { @blocks == 0 and @was_exact }
+pub spec fn Running.is_unused(self) -> Bool { @strips == 0 and @was_exact }
 
 // The cells and weights are those of these rows.
 pub spec fn holds_rows(cells: [i32], stride: Int, weights: [i32], rows: [Change]) -> Bool {
@@ -84,9 +84,9 @@ pub fn Running.adopt(edit self, kinds: [Kind], edit products: Products) {
   @was_exact = was_exact
 }
 
-// Adds a block of rows whose values suit their columns' kinds. Returns false if so many flags were
+// Adds a strip of rows whose values suit their columns' kinds. Returns false if so many flags were
 // set that multiplying them would have been quicker.
-internal simd fn Running.add_block(
+internal simd fn Running.add_strip(
   edit self,
   cells: [i32],
   stride: Size,
@@ -94,7 +94,7 @@ internal simd fn Running.add_block(
   rows: ProofOnly<List<Change>>,
   edit products: Products,
 ) -> Bool {
-  require weights.size <= block_rows
+  require weights.size <= strip_rows
   proved require rows.size == weights.size and holds_rows(cells, stride, weights, rows)
   proved require every row in rows { suits(row.values, row.weight, @kinds()) }
   claim @kinds() == (old self).kinds()
@@ -116,7 +116,7 @@ internal simd fn Running.add_block(
   proof sum_bounds(weights, each => Int(each).abs(), 0, 1 << weight_bits)
   @make_room(1, weights.sum(weight => Int(weight).abs()), edit products)
   count = @plan.cells.size.ceil_div(lanes)
-  if @groups.size != count { @groups = List.filled(count, [[0.0; lanes]; block_rows]) }
+  if @groups.size != count { @groups = List.filled(count, [[0.0; lanes]; strip_rows]) }
   for move in @plan.moves {
     load(edit @groups[move.slot / lanes][..weights.size], move, cells, stride)
   }
@@ -124,7 +124,7 @@ internal simd fn Running.add_block(
   were_sparse = @flags.add(cells[margin..], stride, @groups, weights)
   @tiles.add(@groups, weights)
   @rows = proof_only(@rows + rows)
-  if @blocks < blocks_to_keep_space { @groups = [] }
+  if @strips < strips_to_keep_space { @groups = [] }
   were_sparse
 }
 
@@ -139,7 +139,7 @@ pub fn Running.merge(edit self, other: Running, edit products: Products) {
   }
 
   if other.plan.kinds == @plan.kinds {
-    @make_room(other.blocks, other.weight, edit products)
+    @make_room(other.strips, other.weight, edit products)
     @tiles.merge(other.tiles)
     @flags.merge(other.flags)
     @rows = proof_only(@rows + other.rows)
@@ -164,7 +164,7 @@ pub fn Running.add_to(self, edit products: Products) -> ProofOnly<Bool> {
   claim if @is_unused() { result }
 
   spec before = products
-  if @blocks > 0 { @add_floats_to(edit products) }
+  if @strips > 0 { @add_floats_to(edit products) }
   proof_only(
     @was_exact and every pair: Pair { products.total(pair) == before.total(pair) + @total(pair) }
   )
@@ -180,7 +180,7 @@ fn Running.add_floats_to(self, edit products: Products) {
   @flags.each_sum(@plan, (a, b, sum) => products.add(a, b, sum))
 }
 
-// Makes a move in every row of a block.
+// Makes a move in every row of a strip.
 inline fn load(edit rows: [Vector], move: Move, cells: [i32], stride: Size) {
   first_lane = move.slot % lanes
   start = margin + move.cell - first_lane
@@ -200,26 +200,26 @@ inline fn load(edit rows: [Vector], move: Move, cells: [i32], stride: Size) {
   }
 }
 
-// Counts some more blocks, after carrying the sums into the totals if they couldn't take them.
-fn Running.make_room(edit self, blocks: Size, weight: Size, edit products: Products) {
-  proved require Load { blocks, weight }.is_safe()
-  claim @tiles.load.blocks + blocks <= @blocks and @tiles.load.weight + weight <= @weight
+// Counts some more strips, after carrying the sums into the totals if they couldn't take them.
+fn Running.make_room(edit self, strips: Size, weight: Size, edit products: Products) {
+  proved require Load { strips, weight }.is_safe()
+  claim @tiles.load.strips + strips <= @strips and @tiles.load.weight + weight <= @weight
   claim @kinds() == (old self).kinds()
-  claim if (old self).is_unused() and blocks == 0 { @is_unused() }
+  claim if (old self).is_unused() and strips == 0 { @is_unused() }
   claim if @was_exact {
     old @was_exact and every pair: Pair {
       products.total(pair) + @total(pair) == (old products).total(pair) + (old self).total(pair)
     }
   }
 
-  if @blocks + blocks > max_blocks or @weight + weight > max_weight {
+  if @strips + strips > max_strips or @weight + weight > max_weight {
     @was_exact = @add_to(edit products)
     @rows = proof_only([])
     @tiles.clear()
     @flags.clear()
-    (@blocks, @weight) = (0, 0)
+    (@strips, @weight) = (0, 0)
   }
 
-  @blocks += blocks
+  @strips += strips
   @weight += weight
 }

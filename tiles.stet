@@ -1,6 +1,6 @@
 // Multiplies columns of narrow numbers with fused multiply-adds, and never rounds.
 //
-// Each weighted value is cut into digits that are short enough for a block's sum of products to
+// Each weighted value is cut into digits that are short enough for a strip's sum of products to
 // stay within 2^53 of its unit. proofs/tiles.stet shows that the constants here leave room for
 // that.
 
@@ -9,7 +9,8 @@ part proofs/tiles
 import ./model { product_is_within }
 import ./vector { Vector, can_round, is_held, is_nearest, lanes, rounder, whole }
 
-pub const block_rows = 64
+// Narrow rows are multiplied a strip at a time, which is this many.
+pub const strip_rows = 64
 
 // A value is from -2^value_bits to 2^value_bits, and a weight is less than 2^weight_bits either
 // way.
@@ -19,23 +20,23 @@ pub const weight_bits = 27
 // A sum of 2^6 products is exact if none is over 2^47.
 const product_bits = 47
 
-// Until the sums are cleared, there can be this many blocks, whose weights' sizes add up to at
+// Until the sums are cleared, there can be this many strips, whose weights' sizes add up to at
 // most `max_weight`. A running sum is then within 2^92.
-pub const max_blocks = 256
+pub const max_strips = 256
 pub const max_weight = 1 << 34
 
 // What some sums have been given since they were last cleared.
-pub spec data Load { blocks: Int = 0, weight: Int = 0 } where blocks >= 0 and weight >= 0
+pub spec data Load { strips: Int = 0, weight: Int = 0 } where strips >= 0 and weight >= 0
 
-pub spec fn Load.of_block(weights: [i32]) -> Load {
-  Load { blocks: 1, weight: weights.sum(weight => Int(weight).abs()) }
+pub spec fn Load.of_strip(weights: [i32]) -> Load {
+  Load { strips: 1, weight: weights.sum(weight => Int(weight).abs()) }
 }
 
 pub spec fn Load.plus(self, other: Load) -> Load {
-  Load { blocks: @blocks + other.blocks, weight: @weight + other.weight }
+  Load { strips: @strips + other.strips, weight: @weight + other.weight }
 }
 
-pub spec fn Load.is_safe(self) -> Bool { @blocks <= max_blocks and @weight <= max_weight }
+pub spec fn Load.is_safe(self) -> Bool { @strips <= max_strips and @weight <= max_weight }
 
 // The units of the upper digits: the top and middle ones of three, and the top one of two.
 const top_unit = 1 << 38
@@ -50,8 +51,8 @@ const middle_rounder = rounder * F64(middle_unit)
 const upper_rounder = rounder * F64(upper_unit)
 const high_rounder = rounder * F64(high_unit)
 
-// A block's values for eight columns. A column's position among the groups is its *slot*.
-pub type Group = [Vector; block_rows]
+// A strip's values for eight columns. A column's position among the groups is its *slot*.
+pub type Group = [Vector; strip_rows]
 
 // A running sum for each lane, which is high - high_rounder + low. So `high` keeps the multiples of
 // 2^42, and each digit's sum leaves at most 2^41 for `low`.
@@ -113,14 +114,14 @@ fn cover(edit tiles: List<Tile>, left: Size, first: Size, end: Size, digits: Siz
   }
 }
 
-// Adds a block's weighted products. There's a weight for each row that's in use.
+// Adds a strip's weighted products. There's a weight for each row that's in use.
 internal simd fn Tiles.add(edit self, groups: [Group], weights: [i32]) {
-  require weights.size <= block_rows
-  proved require @load.plus(Load.of_block(weights)).is_safe()
-  claim @load == (old @load).plus(Load.of_block(weights))
+  require weights.size <= strip_rows
+  proved require @load.plus(Load.of_strip(weights)).is_safe()
+  claim @load == (old @load).plus(Load.of_strip(weights))
 
-  @load = proof_only(@load.plus(Load.of_block(weights)))
-  var all_floats = [0.0; block_rows], at = 0
+  @load = proof_only(@load.plus(Load.of_strip(weights)))
+  var all_floats = [0.0; strip_rows], at = 0
   for row, weight in weights { all_floats[row] = F64(weight) }
   floats = all_floats[..weights.size]
   for tile in @tiles {
@@ -193,8 +194,8 @@ inline fn multiply<digits, size>(
   weights: [F64],
   edit sums: [Sum],
 ) {
-  require weights.size <= block_rows, sums.size == size
-  require left.size == block_rows, right.size == block_rows, next.size == block_rows
+  require weights.size <= strip_rows, sums.size == size
+  require left.size == strip_rows, right.size == strip_rows, next.size == strip_rows
 
   var partial = [[[0.0; lanes]; digits]; size]
   for row, weight in weights {

@@ -1,12 +1,12 @@
 import random
 
-// A value for each slot of a block's row, and its weight.
+// A value for each slot of a strip's row, and its weight.
 data Line { values: List<Int>, weight: Int }
 
-// Adds the same block some number of times, and compares each pair's sum with the plain one.
+// Adds the same strip some number of times, and compares each pair's sum with the plain one.
 fn expect_exact_sums(large: Size, small: Size, lines: [Line], times: Int) {
   slots = large.round_up(lanes) + small
-  var groups = List<Group>.filled(slots.ceil_div(lanes), [[0.0; lanes]; block_rows])
+  var groups = List<Group>.filled(slots.ceil_div(lanes), [[0.0; lanes]; strip_rows])
   for row, line in lines {
     for slot, value in line.values { groups[slot / lanes][row][slot % lanes] = F64(value) }
   }
@@ -51,25 +51,25 @@ test "every pair of columns is summed once, exactly" (
   small: Columns,
   bits: WeightBits,
 ) {
-  expect_exact_sums(large, small, heavy_lines(seed, large, small, bits, block_rows), 2)
+  expect_exact_sums(large, small, heavy_lines(seed, large, small, bits, strip_rows), 2)
 }
 
-test "a block of one row repeated is exact, although its digits never cancel" (
+test "a strip of one row repeated is exact, although its digits never cancel" (
   seed: u64,
   bits: WeightBits,
 ) {
-  expect_exact_sums(9, 3, heavy_lines(seed, 9, 3, bits, 1).repeat(block_rows - 1), 1)
+  expect_exact_sums(9, 3, heavy_lines(seed, 9, 3, bits, 1).repeat(strip_rows - 1), 1)
 }
 
 test "so is one whose digits are anywhere in their ranges" (seed: u64, bits: WeightBits) {
   // With a light weight, a value that's close to its limit has next to nothing in its low digits.
   var rng = random.new(seed), line = copy heavy_lines(seed, 9, 3, bits, 1)[0]
   for edit value in line.values[..9] { value = rng.between(-(1 << value_bits), 1 << value_bits) }
-  expect_exact_sums(9, 3, List.filled(block_rows - 1, line), 1)
+  expect_exact_sums(9, 3, List.filled(strip_rows - 1, line), 1)
 }
 
-test "the sums stay exact for as many blocks as they take" {
+test "the sums stay exact for as many strips as they take" {
   bits = each(18, 22, weight_bits)
-  times = min(max_blocks, max_weight / (block_rows << bits))
-  expect_exact_sums(8, 4, heavy_lines(7, 8, 4, bits, block_rows), times)
+  times = min(max_strips, max_weight / (strip_rows << bits))
+  expect_exact_sums(8, 4, heavy_lines(7, 8, 4, bits, strip_rows), times)
 }

@@ -24,7 +24,7 @@ pub proof fn a_small_column_has_room(rows: [Marked], load: Load) {
     every row in rows { is_small(row.value, row.weight) }
   claim is_held(rows.sum(row => row.value * row.weight), 1)
 
-  spec limit = (1 << 53) / (max_blocks * block_rows)
+  spec limit = (1 << 53) / (max_strips * strip_rows)
   prove every row in rows { (row.value * row.weight).abs() <= limit } by {
     bits = row.weight.abs().bit_width()
     product_is_within(row.value, row.weight, 1 << small_bits(bits), 1 << bits)

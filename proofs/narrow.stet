@@ -1,10 +1,10 @@
-// Why the cells of a block are the values of its rows.
+// Why the cells of a strip are the values of its rows.
 
 part of narrow
 
 // Every row has its constant, and zeros after its variables.
 spec fn is_framed(cells: [i32], stride: Int, width: Int) -> Bool {
-  cells.size == block_rows * stride + 2 * margin and every row in 0..block_rows {
+  cells.size == strip_rows * stride + 2 * margin and every row in 0..strip_rows {
     cell_at(cells, stride, row, 0) == 1
       and every column in width + 1..stride { cell_at(cells, stride, row, column) == 0 }
   }
@@ -22,7 +22,7 @@ proof fn row_is_copied(before: [i32], after: [i32], stride: Int, row: Int, value
 
   require is_framed(before, stride, values.size),
     before.size == after.size,
-    0 <= row < block_rows,
+    0 <= row < strip_rows,
     values.size < stride
   require every at in 0..after.size {
     after[at]
@@ -58,7 +58,7 @@ proof fn other_rows_stay(before: [i32], after: [i32], stride: Int, row: Int) {
   require before.size == after.size
   require every at in 0..after.size { start <= at < start + stride or after[at] == before[at] }
 
-  claim every other in 0..block_rows {
+  claim every other in 0..strip_rows {
     every column in 0..stride {
       other == row
         or cell_at(after, stride, other, column) == cell_at(before, stride, other, column)

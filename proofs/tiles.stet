@@ -6,8 +6,8 @@
 
 part of tiles
 
-// A block's sum for one digit is held if a block full of any one of its products would be.
-spec fn is_block_held(product: Int, unit: Int) -> Bool { is_held(block_rows * product, unit) }
+// A strip's sum for one digit is held if a strip full of any one of its products would be.
+spec fn is_strip_held(product: Int, unit: Int) -> Bool { is_held(strip_rows * product, unit) }
 
 pub proof fn three_digits_suit_two_large_values(
   left: Int,
@@ -22,9 +22,9 @@ pub proof fn three_digits_suit_two_large_values(
   require is_nearest(top, left * weight, top_unit), is_nearest(middle, rest, middle_unit)
 
   claim can_round(left * weight, top_unit) and is_held(rest, 1) and can_round(rest, middle_unit)
-  claim is_block_held(top * right, top_unit)
-  claim is_block_held(middle * right, middle_unit)
-  claim is_block_held((rest - middle) * right, 1)
+  claim is_strip_held(top * right, top_unit)
+  claim is_strip_held(middle * right, middle_unit)
+  claim is_strip_held((rest - middle) * right, 1)
 
   product_is_within(top, right, 1 << (value_bits + weight_bits), 1 << value_bits)
 }
@@ -37,8 +37,8 @@ pub proof fn two_digits_suit_a_large_and_a_small_value(
 ) {
   require is_in_range(left), is_small(right, weight), is_nearest(top, left * weight, upper_unit)
   claim can_round(left * weight, upper_unit)
-  claim is_block_held(top * right, upper_unit)
-  claim is_block_held((left * weight - top) * right, 1)
+  claim is_strip_held(top * right, upper_unit)
+  claim is_strip_held((left * weight - top) * right, 1)
 
   bits = weight.abs().bit_width()
   product_is_within(left, weight, 1 << value_bits, 1 << bits)
@@ -48,7 +48,7 @@ pub proof fn two_digits_suit_a_large_and_a_small_value(
 
 pub proof fn one_digit_suits_two_small_values(left: Int, right: Int, weight: Int) {
   require is_small(left, weight), is_small(right, weight)
-  claim is_held(left * weight, 1) and is_block_held(left * weight * right, 1)
+  claim is_held(left * weight, 1) and is_strip_held(left * weight * right, 1)
 
   bits = weight.abs().bit_width()
   product_is_within(
@@ -65,11 +65,11 @@ pub spec data Product { weight: Int, digits: Int, factor: Int }
 // Whether some sums can have been given rows of these weights, if their load is safe.
 pub spec fn fits(weights: [Int], load: Load) -> Bool {
   load.is_safe()
-    and weights.size <= load.blocks * block_rows
+    and weights.size <= load.strips * strip_rows
     and weights.sum(weight => weight.abs()) <= load.weight
 }
 
-// Each of a block's three digits leaves at most half a unit of `high` in `low`. What's left for
+// Each of a strip's three digits leaves at most half a unit of `high` in `low`. What's left for
 // `high` then keeps it so close to its rounder that its unit never changes.
 pub proof fn a_running_sum_has_room(products: [Product], load: Load, low: Int) {
   require fits(products.map(each => each.weight), load)
@@ -78,7 +78,7 @@ pub proof fn a_running_sum_has_room(products: [Product], load: Load, low: Int) {
       and is_in_range(each.factor)
   }
 
-  require 2 * low.abs() <= 3 * load.blocks * high_unit
+  require 2 * low.abs() <= 3 * load.strips * high_unit
   claim is_held(low, 1)
   claim can_round(products.sum(each => each.digits * each.factor) - low, high_unit)
 

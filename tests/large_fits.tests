@@ -12,7 +12,7 @@ import ../spare_cores { least_columns }
 const most_planted = 4
 type Width = Int where least_columns + most_planted + 2 <= it <= least_columns + 12
 
-// Some surveys have too few rows to tell their variables apart, and some fill two blocks.
+// Some surveys have too few rows to tell their variables apart, and some fill two strips.
 type Count = Int where 10 <= it <= 150
 
 const regions = 6
