@@ -24,7 +24,7 @@ const weight_step = 1 << 11
 // A flag that's set in a row, and where its sums start.
 data Mark { row: u8 where it < strip_rows, first_sum: Size }
 
-// The flags are numbered in the order of their cells. Each has a pair with every earlier one.
+// The flags are numbered in the order of their columns. Each has a pair with every earlier one.
 data Flag { number: Size = 0, first_pair: Size = 0, first_sum: Size = 0 }
 
 // The flags among 64 variables, and which of them are set in each row of the latest strip.
@@ -35,7 +35,8 @@ type Word {
 }
 
 pub type Flags {
-  cells: List<Size>,
+  // Each flag's column.
+  columns: List<Size>,
   words: List<Word>,
   large_groups: Size,
   // For each flag, the groups' weighted sums over the rows where it's set. A large group has a
@@ -55,24 +56,25 @@ pub fn Flags.new(plan: Plan) -> Flags {
 
   large_groups = plan.count(:large).ceil_div(lanes)
   sums_per_flag = 2 * large_groups + plan.count(:small).ceil_div(lanes)
-  var cells = List<Size>(), words = List.filled((plan.kinds.size - 1).ceil_div(mask_cells), Word {})
+  var columns = List<Size>()
+  var words = List.filled((plan.kinds.size - 1).ceil_div(mask_cells), Word {})
   for index, kind in plan.kinds[1..] {
     if kind is not :flag { continue }
     edit word = words[index / mask_cells]
     word.filter |= u64(1) << (index % mask_cells)
     word.flags[index % mask_cells] = Flag {
-      number: cells.size,
-      first_pair: pairs_among(cells.size),
-      first_sum: cells.size * sums_per_flag,
+      number: columns.size,
+      first_pair: pairs_among(columns.size),
+      first_sum: columns.size * sums_per_flag,
     }
 
-    cells.push(index + 1)
+    columns.push(index + 1)
   }
 
-  sums = List.filled(cells.size * sums_per_flag, [0.0; lanes])
+  sums = List.filled(columns.size * sums_per_flag, [0.0; lanes])
   Flags {
-    pairs: List.filled(pairs_among(cells.size), 0),
-    cells,
+    pairs: List.filled(pairs_among(columns.size), 0),
+    columns,
     words,
     large_groups,
     sums,
@@ -93,7 +95,7 @@ internal fn Flags.add(
   claim @load == (old @load).plus(Load.of_strip(weights))
 
   @load = proof_only(@load.plus(Load.of_strip(weights)))
-  if @cells.is_empty() { return true }
+  if @columns.is_empty() { return true }
   var count = 0
   for index, edit word in @words {
     count += find_set(
@@ -112,14 +114,14 @@ internal fn Flags.add(
   }
 
   add_marks(edit @sums, @marks[..count], groups, @large_groups, weights)
-  count <= strip_rows * (3 + @cells.size / 6)
+  count <= strip_rows * (3 + @columns.size / 6)
 }
 
-// Passes on the sum for each flag's cell with every other cell, once, and with itself.
+// Passes on the sum for each flag's column with every other column, once, and with itself.
 pub fn Flags.each_sum(self, plan: Plan, use: fn(Size, Size, i128)) {
-  for flag, cell in @cells {
+  for flag, column in @columns {
     sums = @sums.chunk(flag, @sums_per_flag)
-    for slot, held in plan.cells {
+    for slot, held in plan.columns {
       other = held else continue
       (group, lane) = (slot / lanes, slot % lanes)
       sum = if group < @large_groups {
@@ -129,14 +131,14 @@ pub fn Flags.each_sum(self, plan: Plan, use: fn(Size, Size, i128)) {
         i128(whole(sums[@large_groups + group][lane]))
       }
 
-      use(cell, other, sum)
+      use(column, other, sum)
 
-      // A flag is its own square, and cell 0 is the constant.
-      if other == 0 { use(cell, cell, sum) }
+      // A flag is its own square, and column 0 is the constant.
+      if other == 0 { use(column, column, sum) }
     }
 
     for earlier in 0..flag {
-      use(cell, @cells[earlier], @pairs[pairs_among(flag) + earlier])
+      use(column, @columns[earlier], @pairs[pairs_among(flag) + earlier])
     }
   }
 }

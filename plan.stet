@@ -19,42 +19,42 @@ pub spec fn suits(values: [Int], weight: Int, kinds: [Kind]) -> Bool {
   }
 }
 
-// Moves neighboring cells of a row to the slots from this one to its group's end. Those that don't
-// belong there are overwritten by the next move, or land in slots that hold no column.
-pub data Move { cell: Size, slot: Size }
+// Moves neighboring columns of a row to the slots from this one to its group's end. Those that
+// don't belong there are overwritten by the next move, or land in slots that hold no column.
+pub data Move { column: Size, slot: Size }
 
 // The large columns have the first slots, and the small ones start a new group.
 pub type Plan {
   pub readonly kinds: List<Kind> = [],
-  // The cell that's in each slot.
-  pub readonly cells: List<Size?> = [],
+  // The column that's in each slot.
+  pub readonly columns: List<Size?> = [],
   pub readonly moves: List<Move> = [],
 }
 
 pub fn Plan.new(take kinds: List<Kind>) -> Plan {
   claim result.kinds == kinds
 
-  var cells = List<Size?>()
+  var columns = List<Size?>()
   for wanted in [Kind.large, Kind.small] {
-    cells.grow_to(cells.size.round_up(lanes), none)
-    for cell, kind in kinds {
-      if kind == wanted { cells.push(cell) }
+    columns.grow_to(columns.size.round_up(lanes), none)
+    for column, kind in kinds {
+      if kind == wanted { columns.push(column) }
     }
   }
 
-  Plan { kinds, moves: moves_for(cells), cells }
+  Plan { kinds, moves: moves_for(columns), columns }
 }
 
 pub fn Plan.count(self, wanted: Kind) -> Size { @kinds.count(kind => kind == wanted) }
 
-fn moves_for(cells: [Size?]) -> List<Move> {
+fn moves_for(columns: [Size?]) -> List<Move> {
   var moves = List<Move>()
-  for slot, held in cells {
-    cell = held else continue
+  for slot, held in columns {
+    column = held else continue
     is_moved = moves.last() is some(last)
       and slot / lanes == last.slot / lanes
-      and slot - last.slot == cell - last.cell
-    if not is_moved { moves.push(Move { cell, slot }) }
+      and slot - last.slot == column - last.column
+    if not is_moved { moves.push(Move { column, slot }) }
   }
 
   moves

@@ -115,10 +115,10 @@ internal simd fn Running.add_strip(
 
   proof sum_bounds(weights, each => Int(each).abs(), 0, 1 << weight_bits)
   @make_room(1, weights.sum(weight => Int(weight).abs()), edit products)
-  count = @plan.cells.size.ceil_div(lanes)
+  count = @plan.columns.size.ceil_div(lanes)
   if @groups.size != count { @groups = List.filled(count, [[0.0; lanes]; strip_rows]) }
   for move in @plan.moves {
-    load(edit @groups[move.slot / lanes][..weights.size], move, cells, stride)
+    make_move(edit @groups[move.slot / lanes][..weights.size], move, cells, stride)
   }
 
   were_sparse = @flags.add(cells[margin..], stride, @groups, weights)
@@ -172,7 +172,7 @@ pub fn Running.add_to(self, edit products: Products) -> ProofOnly<Bool> {
 
 fn Running.add_floats_to(self, edit products: Products) {
   @tiles.each_sum((a, b, sum) => {
-    if @plan.cells.get(a) is some(some(first)) and @plan.cells.get(b) is some(some(second)) {
+    if @plan.columns.get(a) is some(some(first)) and @plan.columns.get(b) is some(some(second)) {
       products.add(first, second, sum)
     }
   })
@@ -181,9 +181,9 @@ fn Running.add_floats_to(self, edit products: Products) {
 }
 
 // Makes a move in every row of a strip.
-inline fn load(edit rows: [Vector], move: Move, cells: [i32], stride: Size) {
+inline fn make_move(edit rows: [Vector], move: Move, cells: [i32], stride: Size) {
   first_lane = move.slot % lanes
-  start = margin + move.cell - first_lane
+  start = margin + move.column - first_lane
   if first_lane == 0 {
     for index, edit row in rows {
       values = cells[start + index * stride..][..lanes]
