@@ -9,12 +9,12 @@ import ./digits {
 }
 import ./model { Pair, share, value_at }
 import ./products { Products, pair_count, wide_total }
+import ./vector { lanes }
 import ./wide { Wide, base, place_value }
 
 // The planes that are multiplied together in registers.
 const tile_height = 2
 const tile_width = 4
-const lanes = 8
 
 // The padding keeps a row's values from all falling in the same two sets of the cache.
 type Column = [Int; block_rows + 8]

@@ -11,7 +11,7 @@ import ./tiles {
   Group, Load, strip_rows, fits, is_in_range, is_light, is_small, max_strips, small_bits,
   value_bits,
 }
-import ./vector { Vector, can_round, is_held, is_nearest, lanes, rounder, whole }
+import ./vector { Vector, can_round, is_held, is_nearest, lanes, rounder, vector_cells, whole }
 
 // A mask has a bit for each of this many cells.
 const mask_cells = 64
@@ -170,11 +170,11 @@ simd fn find_set(edit found: [u64], filter: u64, cells: [i32], stride: Size) -> 
   for row in 0..found.size {
     own = cells[row * stride..row * stride + mask_cells]
     var mask: u64 = 0
-    for part in 0..4 {
+    for part in 0..mask_cells / vector_cells {
       // Without this copy, the comparisons are made one at a time.
-      var values = [i32(0); 16]
-      for lane in 0..16 { values[lane] = own[16 * part + lane] }
-      mask |= u64(masks.bitmask_x16(lane => values[lane] == 1)) << (16 * part)
+      var values = [i32(0); vector_cells]
+      for lane in 0..vector_cells { values[lane] = own[vector_cells * part + lane] }
+      mask |= u64(masks.bitmask_x16(lane => values[lane] == 1)) << (vector_cells * part)
     }
 
     found[row] = mask & filter

@@ -4,10 +4,7 @@
 
 import ./plan { Kind, suits }
 import ./tiles { small_bits, value_bits, weight_bits }
-import ./vector { is_power_of_two, lanes }
-
-// The cells in a vector.
-pub const chunk = 16
+import ./vector { is_power_of_two, lanes, vector_cells }
 
 // A value is in range if value + offset has none of the forbidden bits. A flag's offset is 0, and
 // any other column is from -offset up to its offset, which is a power of two.
@@ -126,7 +123,7 @@ pub inline fn Limits.copy_row(self, values: [Int], edit cells: [i32]) -> Bool {
 
   offsets = @offsets[..values.size]
   forbidden = @forbidden[..values.size]
-  if values.size >= chunk { return copy_chunks(values, offsets, forbidden, edit cells) }
+  if values.size >= vector_cells { return copy_vectors(values, offsets, forbidden, edit cells) }
   var found = 0
   for index, value in values {
     invariant every at in 0..index { cells[at] == i32.wrap(values[at]) }
@@ -141,20 +138,20 @@ pub inline fn Limits.copy_row(self, values: [Int], edit cells: [i32]) -> Bool {
   found == 0
 }
 
-simd fn copy_chunks(values: [Int], offsets: [Int], forbidden: [Int], edit cells: [i32]) -> Bool {
-  require values.size >= chunk, cells.size == values.size
+simd fn copy_vectors(values: [Int], offsets: [Int], forbidden: [Int], edit cells: [i32]) -> Bool {
+  require values.size >= vector_cells, cells.size == values.size
   require offsets.size == values.size, forbidden.size == values.size
   claim every index, value in values { cells[index] == i32.wrap(value) }
   claim if result {
     every index, value in values { excess(value, offsets[index], forbidden[index]) == 0 }
   }
 
-  // The last chunk overlaps the one before it.
+  // The last vector overlaps the one before it.
   var found = [0; lanes], at = 0
-  last = values.size - chunk
+  last = values.size - vector_cells
   loop {
-    var halves = [i32(0); chunk]
-    for lane in 0..chunk { halves[lane] = i32.wrap(values[at + lane]) }
+    var halves = [i32(0); vector_cells]
+    for lane in 0..vector_cells { halves[lane] = i32.wrap(values[at + lane]) }
     for half in 0..2 {
       invariant if every lane in 0..lanes { found[lane] == 0 } {
         every index in 0..at + half * lanes {
@@ -174,9 +171,9 @@ simd fn copy_chunks(values: [Int], offsets: [Int], forbidden: [Int], edit cells:
       }
     }
 
-    for lane in 0..chunk { cells[at + lane] = halves[lane] }
+    for lane in 0..vector_cells { cells[at + lane] = halves[lane] }
     if at == last { break }
-    at = min(at + chunk, last)
+    at = min(at + vector_cells, last)
   }
 
   var strays: u8 = 0

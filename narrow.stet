@@ -6,13 +6,14 @@
 
 part proofs/narrow
 
-import ./limits { Limits, allowed_row_suits, chunk }
+import ./limits { Limits, allowed_row_suits }
 import ./model { Change, Pair, exact_total, share, value_at }
 import ./outliers { find_outliers, take_outliers, without_outliers }
 import ./plan { suits }
 import ./products { Products }
 import ./running { Running, cell_at, holds_row, holds_rows, margin }
 import ./tiles { strip_rows }
+import ./vector { vector_cells }
 
 pub type Narrow {
   // A row has a cell for the constant, then one for each variable, and then zeros.
@@ -25,7 +26,7 @@ pub type Narrow {
   // The rows that are waiting, without their outliers.
   rows: ProofOnly<List<Change>> = proof_only([]),
 }
-  claim @stride == (@limits.width() + chunk) / chunk * chunk
+  claim @stride == (@limits.width() + vector_cells) / vector_cells * vector_cells
     and is_framed(@cells, @stride, @limits.width())
   claim @rows.size == @size and holds_rows(@cells, @stride, @weights, @rows)
   claim every row in @rows { @limits.allows_row(row.values, row.weight) }
@@ -47,7 +48,7 @@ pub fn Narrow.new(width: Size) -> Narrow {
   claim result.width() == width and result.is_unused()
   claim every pair: Pair { result.total(pair) == 0 }
 
-  stride = (width + 1).round_up(chunk)
+  stride = (width + 1).round_up(vector_cells)
   var cells = List.filled(strip_rows * stride + 2 * margin, i32(0))
   for row in 0..strip_rows {
     invariant every at in 0..strip_rows {

@@ -124,7 +124,7 @@ test "outliers are exact, alone and together" (seed: u64, count: Count) {
 }
 
 test "an outlier is found wherever it is" {
-  width = each(8, chunk, 37)
+  width = each(8, vector_cells, 37)
   var rows = List<Row>()
   for at in 0..width {
     for value in [1 << value_bits, -(1 << value_bits) - 1, 1 << 32, Int.min_value()] {

@@ -4,6 +4,7 @@
 import big { Integer }
 import masks
 import ./model { Pair, triangle }
+import ./vector { vector_cells }
 import ./wide { Wide }
 
 // The total for a and b is low[a][b] + low[b][a] + its `high`, or on the diagonal just one `low`.
@@ -97,43 +98,42 @@ pub inline fn Products.add(edit self, a: Size, b: Size, amount: i128) {
   @add_within(row, column, amount)
 }
 
-// Adds an amount times each of a row's values to one column's totals. The values are padded with
-// zeros to a multiple of 16.
-pub simd fn Products.add_multiples(edit self, column: Size, amount: Int, values: [i32]) {
+// Adds an amount times each of a row's cells to one column's totals. The cells are padded with
+// zeros to a whole number of vectors.
+pub simd fn Products.add_multiples(edit self, column: Size, amount: Int, cells: [i32]) {
   claim @columns == old @columns
   claim every pair: Pair {
-    @total(pair) == (old self).total(pair) + multiple(pair, column, amount, values, values.size)
+    @total(pair) == (old self).total(pair) + multiple(pair, column, amount, cells, cells.size)
   }
 
   @make_room(column, @columns)
-  for start in 0..values.size by 16 {
-    some_values = values[start..start + 16]
-    var rest = u64(masks.bitmask_x16(lane => some_values[lane] != 0))
+  for start in 0..cells.size by vector_cells {
+    some_cells = cells[start..start + vector_cells]
+    var rest = u64(masks.bitmask_x16(lane => some_cells[lane] != 0))
     spec var from = 0
     while rest != 0 {
-      invariant @columns == old @columns and 0 <= from <= 16
+      invariant @columns == old @columns and 0 <= from <= vector_cells
       invariant every k in 0..64 {
-        has_bit(rest, k) == (from <= k < 16 and values[start + k] != 0)
+        has_bit(rest, k) == (from <= k < vector_cells and cells[start + k] != 0)
       }
 
       invariant every pair: Pair {
-        @total(pair)
-          == (old self).total(pair) + multiple(pair, column, amount, values, start + from)
+        @total(pair) == (old self).total(pair) + multiple(pair, column, amount, cells, start + from)
       }
 
       other = start + masks.first_set_bit(rest)
-      @add_within(column, other, i128(amount) * values[other])
+      @add_within(column, other, i128(amount) * cells[other])
       spec from = other - start + 1
       rest = masks.clear_first_set_bit(rest)
     }
   }
 }
 
-// What the first `count` values add to a pair's total.
-pub spec fn multiple(pair: Pair, column: Int, amount: Int, values: [i32], count: Int) -> Int {
+// What the first `count` cells add to a pair's total.
+pub spec fn multiple(pair: Pair, column: Int, amount: Int, cells: [i32], count: Int) -> Int {
   other = pair.later + pair.earlier - column
-  if pair.joins(column, other) and other < min(count, values.size) {
-    amount * values[other]
+  if pair.joins(column, other) and other < min(count, cells.size) {
+    amount * cells[other]
   } else {
     0
   }

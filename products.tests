@@ -33,9 +33,9 @@ test "a total carries in either direction" {
 }
 
 test "a column's multiples count toward the totals on both sides of it" {
-  var products = Products.new(3), values = [i32(0); 16]
-  (values[0], values[1], values[2]) = (1, -2, 3)
-  products.add_multiples(1, 10, values)
+  var products = Products.new(3), cells = [i32(0); vector_cells]
+  (cells[0], cells[1], cells[2]) = (1, -2, 3)
+  products.add_multiples(1, 10, cells)
   products.add(1, 2, 5)
   expect "{products.carried()}" == "[0, 10, -20, 0, 35, 0]"
 }

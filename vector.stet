@@ -4,6 +4,10 @@
 pub const lanes = 8
 pub type Vector = [F64; lanes]
 
+// A *cell* holds a value in 32 bits, so a vector has room for this many. `masks.bitmask_x16` tests
+// a whole vector of them.
+pub const vector_cells = 2 * lanes
+
 // Adding this to a number within 2^51, and then taking it away, rounds it to a whole one. The same
 // trick with this times 2^k rounds to a multiple of 2^k.
 pub const rounder = 1.5 * F64(1 << 52)
