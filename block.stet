@@ -1,5 +1,5 @@
-// The path for rows of any size. They wait in a block, and a whole block's products are added to
-// the totals at once.
+// Multiplies rows of any size, in integers. They wait in a *block*, and a whole block's products
+// are added to the totals at once.
 
 part proofs/block
 
@@ -109,13 +109,16 @@ inline fn Block.keep_row(edit self, weight: Int, edit products: Products) {
 }
 
 // Adds the products of the rows that are still waiting.
-pub fn Block.add_to(self, edit totals: [Wide]) {
+pub fn Block.add_to(self, edit products: Products) {
+  claim products.columns == old products.columns
   claim every pair: Pair {
-    wide_total(totals, pair) == wide_total(old totals, pair) + @total(pair)
+    products.total(pair) == (old products).total(pair) + @total(pair)
   }
 
   var scratch = Scratch.new()
-  if @size > 0 { scratch.add_products(@columns, @weights, edit totals) }
+  if @size > 0 {
+    scratch.add_products(@columns, @weights, edit products.wides())
+  }
 }
 
 // For each pair of columns, adds weight * one value * the other to its total, for every row.

@@ -7,7 +7,7 @@ import ./products { pair_index }
 fn expect_exact_totals(variables: Size, rows: [Row]) {
   var block = Block.new(variables), products = Products.new(variables + 1)
   for row in rows { block.push(row.values, row.weight, edit products) }
-  block.add_to(edit products.wides())
+  block.add_to(edit products)
 
   totals = products.carried()
   for a in 0..=variables {

@@ -9,11 +9,11 @@ pub module
 
 part proofs/exactfit
 
-import ./block { Block }
 import ./fit
 import ./fraction
+import ./general { General }
 import ./layout { Layout, check_distinct }
-import ./model { exact_total, row_count, share, share_is_within, triangle }
+import ./model { exact_total, row_count, share_is_within, triangle }
 import ./narrow { Narrow }
 import ./problem
 import ./products { Products }
@@ -40,14 +40,10 @@ pub type Pair = model.Pair
 // Fewer variables than this would leave most of a vector empty on the narrow path.
 const least_narrow_width = 6
 
-// After this many rows in succession that aren't narrow, the rest of a stretch isn't even tried.
+// After this many rows in succession that aren't narrow, the rest of a stretch goes straight to the
+// general path.
 const telling_streak = 4
-const wide_stretch = 256
-
-// Multiplying a block takes as long however few rows it has, so a small batch hands its rows over
-// to share a block with others. A large one's are multiplied as it's merged, which adds little to
-// its cost, and doesn't leave them for every later `sums()` to multiply.
-const least_large_batch = 1024
+const stretch_rows = 256
 
 // The weighted sums of every product of two variables. It doesn't keep the rows themselves.
 pub type Totals {
@@ -56,14 +52,14 @@ pub type Totals {
   // Counts additions and withdrawals alike, and those that loaded totals count as. While this fits
   // in an Int, no Wide can overflow.
   changes: Int,
-  // Each total is what `products` has, plus `narrow`'s running sums, plus the products of the rows
-  // that are waiting in its strip or in `block`.
+  // Each total is what `products` has, plus what the two paths have yet to add to it. That's the
+  // rows that are waiting in the narrow path's strip, that path's running sums, and the rows that
+  // are waiting in the general path's block.
   products: Products,
   narrow: Narrow,
-  // This takes all the other rows, and is only made if there's one.
-  block: Box<Block>?,
-  // How many rows in succession have gone to `block`, up to `wide_stretch`.
-  wide_streak: Size,
+  general: General,
+  // How many rows in succession have gone to `general`, up to `stretch_rows`.
+  general_streak: Size,
   // Every addition and withdrawal, including those of merged batches. Only proofs have this.
   pub readonly history: ProofOnly<List<Change>>,
   // Every text that was loaded, here or in a merged batch. The history is what came after those.
@@ -84,7 +80,7 @@ pub type Totals {
   claim @narrow.width() >= least_narrow_width or @narrow.is_unused()
   claim if @narrow.was_exact() {
     every pair: Pair {
-      @products.total(pair) + @narrow.total(pair) + block_total(@block, pair) == @exact_total(pair)
+      @products.total(pair) + @narrow.total(pair) + @general.total(pair) == @exact_total(pair)
     }
   }
 
@@ -141,8 +137,8 @@ pub fn Totals.new(variables: [Variable], weight_places: Size = 0) -> Totals fail
     changes: 0,
     products: Products.new(variables.size + 1),
     narrow: Narrow.new(variables.size),
-    block: none,
-    wide_streak: 0,
+    general: General.new(variables.size),
+    general_streak: 0,
     history: proof_only([]),
     openings: proof_only([]),
   }
@@ -238,13 +234,7 @@ pub fn Totals.merge(edit self, batch: Totals) fails Problem {
   @openings = proof_only(@openings + batch.openings)
   @products.merge(batch.products)
   @narrow.merge(batch.narrow, edit @products)
-  if batch.block is some(block) {
-    if batch.changes < least_large_batch {
-      merge_wide(edit @block, block, @layout.variables.size, edit @products)
-    } else {
-      block.add_to(edit @products.wides())
-    }
-  }
+  @general.merge(batch.general, batch.changes, edit @products)
 }
 
 // Makes the delayed carries, and returns the totals as they stand. Rows can still be changed
@@ -262,7 +252,7 @@ pub fn Totals.sums(self) -> Sums {
 
   var products = copy @products
   were_floats_exact = (copy @narrow).finish(edit products)
-  if @block is some(block) { block.add_to(edit products.wides()) }
+  @general.finish(edit products)
   sums.of(@layout, @rows, products.carried(), were_floats_exact)
 }
 
@@ -339,41 +329,13 @@ inline fn Totals.record(edit self, values: [Int], signed_weight: Int) {
   @rows += signed_weight.sign()
   @changes += 1
   @history = proof_only(@history + [Change { values, weight: signed_weight }])
-  is_worth_trying = values.size >= least_narrow_width and @wide_streak < telling_streak
+  is_worth_trying = values.size >= least_narrow_width and @general_streak < telling_streak
   if is_worth_trying and @narrow.push(values, signed_weight, edit @products) {
-    @wide_streak = 0
+    @general_streak = 0
   } else {
-    push_wide(edit @block, values, signed_weight, edit @products)
-    @wide_streak = (@wide_streak + 1) % wide_stretch
+    @general.push(values, signed_weight, edit @products)
+    @general_streak = (@general_streak + 1) % stretch_rows
   }
-}
-
-fn push_wide(edit held: Box<Block>?, values: [Int], signed_weight: Int, edit products: Products) {
-  claim every pair: Pair {
-    products.total(pair) + block_total(held, pair)
-      == (old products).total(pair)
-        + block_total(old held, pair)
-        + share(values, signed_weight, pair)
-  }
-
-  if held is none { held = Box.of(Block.new(values.size)) }
-  edit block = held else panic("it was just made")
-  block.push(values, signed_weight, edit products)
-}
-
-fn merge_wide(edit held: Box<Block>?, other: Block, width: Size, edit products: Products) {
-  claim every pair: Pair {
-    products.total(pair) + block_total(held, pair)
-      == (old products).total(pair) + block_total(old held, pair) + other.total(pair)
-  }
-
-  if held is none { held = Box.of(Block.new(width)) }
-  edit block = held else panic("it was just made")
-  block.merge(other, edit products)
-}
-
-spec fn block_total(held: Box<Block>?, pair: Pair) -> Int {
-  if held is some(block) { block.total(pair) } else { 0 }
 }
 
 // Whether a row is valid, and there's room for this many more additions and withdrawals.

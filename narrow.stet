@@ -1,5 +1,6 @@
-// The fast path, for rows whose values have up to 29 bits and whose weight has up to 27. A row can
-// also have a few larger values, its *outliers*, whose products go straight to the totals.
+// The narrow path, which is the fast one. It takes rows whose values have up to 29 bits and whose
+// weight has up to 27. A row can also have a few larger values, its *outliers*, whose products go
+// straight to the totals.
 //
 // Rows wait in a *strip*, as 32-bit *cells*. A full strip's products go to running sums of a word
 // or two, which are only carried into the totals once in thousands of rows.

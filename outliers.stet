@@ -10,7 +10,7 @@ import ./model { Pair, share, value_at }
 import ./products { Products, multiple }
 import ./tiles { value_bits, weight_bits }
 
-// With more outliers than one in this many values, a row is quicker in block.stet.
+// With more outliers than one in this many values, a row is quicker on the general path.
 const values_per_outlier = 8
 
 // A column, and its value times the row's weight.
