@@ -194,7 +194,7 @@ pub fn Limits.allow(edit self, index: Size, value: Int) {
   claim @allows(index, value)
 
   bits = max(1, max(value, ~value).bit_width())
-  @widen(index, 1 << if bits <= @small_bits() { bits } else { value_bits })
+  @raise(index, 1 << if bits <= @small_bits() { bits } else { value_bits })
 }
 
 internal fn Limits.allow_weight(edit self, weight: Int) {
@@ -211,12 +211,12 @@ pub fn Limits.allow_all(edit self, other: Limits) {
   claim @covers(other)
 
   @allow_weight(other.weight - 1)
-  for index, offset in other.offsets { @widen(index, offset) }
+  for index, offset in other.offsets { @raise(index, offset) }
 }
 
 // Makes every flag a small column.
 pub fn Limits.end_flags(edit self) {
-  for index in 0..@offsets.size { @widen(index, 2) }
+  for index in 0..@offsets.size { @raise(index, 2) }
 }
 
 // Returns the constant's kind and then each variable's, unless nothing has grown since last time.
@@ -237,7 +237,7 @@ fn kind_for(offset: Int, small: Int) -> Kind {
 
 fn Limits.small_bits(self) -> Int { small_bits(@weight.trailing_zeros()) }
 
-fn Limits.widen(edit self, index: Size, offset: Int) {
+fn Limits.raise(edit self, index: Size, offset: Int) {
   proved require is_offset(offset)
   claim @offsets[index] >= offset
 

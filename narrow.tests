@@ -138,7 +138,7 @@ test "an outlier is found wherever it is" {
   expect products_of(width, [rows]) == plain_products(width, rows)
 }
 
-test "a row that's too wide is turned down, and adds nothing" {
+test "a row that isn't narrow is turned down, and adds nothing" {
   var products = Products.new(17), narrow = Narrow.new(16)
   ones = List.filled(16, 1)
   expect not narrow.push(ones, 1 << weight_bits, edit products)

@@ -26,15 +26,15 @@ pub fn random_rows(seed: u64, width: Size, count: Size) -> List<Row> {
 }
 
 // Rows of every variable, like a survey's: nine amounts with some outliers, four counts, and an
-// indicator for each of five regions. In some samples, runs of rows are too wide to be narrow.
+// indicator for each of five regions. In some samples, runs of rows are too heavy to be narrow.
 pub fn survey_rows(seed: u64, count: Size) -> List<Row> {
-  var rng = random.new(seed), wide_run = 0
-  has_wide_runs = rng.below(2) == 0
+  var rng = random.new(seed), heavy_run = 0
+  has_heavy_runs = rng.below(2) == 0
   List.filled_by(count, _ => {
-    wide_run = if has_wide_runs and rng.below(40) == 0 {
+    heavy_run = if has_heavy_runs and rng.below(40) == 0 {
       rng.below(7)
     } else {
-      max(0, wide_run - 1)
+      max(0, heavy_run - 1)
     }
 
     amounts = List.filled_by(9, _ => {
@@ -47,7 +47,7 @@ pub fn survey_rows(seed: u64, count: Size) -> List<Row> {
       values: amounts
         + List.filled_by(4, _ => rng.below(1000))
         + List.filled_by(5, i => Int(i == region)),
-      weight: rng.below(if wide_run > 0 { 1 << 40 } else { 2_000_000 }),
+      weight: rng.below(if heavy_run > 0 { 1 << 40 } else { 2_000_000 }),
     }
   })
 }

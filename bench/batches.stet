@@ -112,7 +112,7 @@ fn any_rows(edit rng: random.Rng, width: Size) -> (List<Row>, Text) {
 }
 
 // Being in a small batch mustn't cost any rows much more than it costs light ones. The time of a
-// single pass is allowed on top, since for the widest rows that alone can be four times as long.
+// single pass is allowed on top, since for the slowest rows that alone can be four times as long.
 fn check_any_rows(edit rng: random.Rng) {
   width = rng.between(1, 100)
   batch_size = rng.between(1, 1 << rng.between(1, 9))

@@ -16,7 +16,7 @@ data Row { values: List<Int>, weight: Int }
 data Job { names: List<Text>, rows: List<Row>, report: Text }
 
 // Nine free variables, one that's a combination of two of them, and a response.
-fn wide_job() -> Job {
+fn general_job() -> Job {
   var rng = random.new(2027)
   rows = List.filled_by(distinct_rows, _ => {
     var values = [1, 8, 27, 28, 29, 40, 55, 56, 64].map(bits => Int.wrap(rng.next()) >> (64 - bits))
@@ -106,6 +106,6 @@ fn run(job: Job) {
 }
 
 fn main() {
-  run(wide_job())
+  run(general_job())
   run(survey_job())
 }

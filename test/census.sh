@@ -4,5 +4,5 @@ set -e
 mkdir -p tmp
 stet build bench/census.stet -o tmp/census
 tmp/census
-stet build bench/census.stet --no-avx512 -o tmp/census-narrow
-tmp/census-narrow
+stet build bench/census.stet --no-avx512 -o tmp/census-avx2
+tmp/census-avx2

@@ -40,10 +40,10 @@ test "however small the batches, merging them gives the totals of a single pass"
 ) {
   var rng = random.new(seed), single = totals_of(6, [])
   var batch = copy single, region = copy single, release = copy single
-  (survey, wide) = (survey_rows(seed, count), random_rows(seed, 6, count))
+  (survey, any_size) = (survey_rows(seed, count), random_rows(seed, 6, count))
   usual_size = 1 << rng.below(9)
   for index in 0..count {
-    row = if index % 50 < 10 { survey[index] } else { wide[index] }
+    row = if index % 50 < 10 { survey[index] } else { any_size[index] }
     if rng.below(10) == 0 {
       batch.withdraw(row.values[..6], row.weight)
       single.withdraw(row.values[..6], row.weight)
