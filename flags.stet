@@ -21,6 +21,13 @@ const mask_cells = 64
 // is a small value's, with the whole weight.
 const weight_step = 1 << 11
 
+// Each flag that's set costs a pass over its row, and an addition for each other one that's set.
+// Multiplying the flags as small columns costs the same whichever are set, but more for each flag
+// there is. These estimate where that becomes quicker: when the average row has more set than a
+// few, plus one in six. They only affect the speed.
+const few_set_flags = 3
+const flags_per_set_flag = 6
+
 // A flag that's set in a row, and where its sums start.
 data Mark { row: u8 where it < strip_rows, first_sum: Size }
 
@@ -114,7 +121,7 @@ internal fn Flags.add(
   }
 
   add_marks(edit @sums, @marks[..count], groups, @large_groups, weights)
-  count <= strip_rows * (3 + @columns.size / 6)
+  count <= strip_rows * (few_set_flags + @columns.size / flags_per_set_flag)
 }
 
 // Passes on the sum for each flag's column with every other column, once, and with itself.

@@ -54,23 +54,24 @@ pub fn Sums.covariance(self, first: Str, second: Str, divisor: Divisor) -> Fract
   joint = centered(@products, a, b)
   @check_pair(a, b, joint)
 
-  // The covariance is numerator / (weight * by * rows), in the scaled integers.
+  // The covariance is joint / (weight * divisor), in the scaled integers. A sample's divisor is
+  // W * (n - 1) / n, so its n goes to the numerator, which leaves by_weight * by_count below.
   weight = @product(0, 0)
-  (numerator, by, rows) = match divisor {
+  (numerator, by_weight, by_count) = match divisor {
     :population => (joint, copy weight, 1)
     :frequency => (joint, weight.sub(power_of_ten(@layout.weight_places)), 1)
     :sample => (joint.mul_int(@rows), copy weight, @rows - 1)
   }
 
-  if by.sign() <= 0 or rows == 0 { fail Problem.too_few_rows }
+  if by_weight.sign() <= 0 or by_count == 0 { fail Problem.too_few_rows }
   places = @layout.places(a) + @layout.places(b)
   prove ten_to(places) == @scale(a) * @scale(b) by {
     big.exponents_add(10, @layout.places_of(a), @layout.places_of(b))
   }
 
-  prove by.value() * rows == @divisor_units(divisor).0
+  prove by_weight.value() * by_count == @divisor_units(divisor).0
     and numerator.value() == centered_units(@products, a, b) * @divisor_units(divisor).1
-  over_factors(numerator, weight, by, rows, places)
+  over_factors(numerator, weight, by_weight, by_count, places)
 }
 
 // The covariance over the product of the standard deviations.
@@ -97,26 +98,29 @@ pub fn Sums.correlation(self, first: Str, second: Str) -> Root fails Problem {
   Root { signed_square }
 }
 
-// Returns numerator / (weight * by * rows * 10^places).
+// Returns numerator / (weight * by_weight * by_count * 10^places).
 fn over_factors(
   take numerator: Integer,
   weight: Integer,
-  by: Integer,
-  rows: Int,
+  by_weight: Integer,
+  by_count: Int,
   places: Size,
 ) -> Fraction {
-  proved require weight.value() > 0 and by.value() > 0 and rows > 0
-  claim result.is_ratio(numerator.value(), weight.value() * by.value() * rows * ten_to(places))
+  proved require weight.value() > 0 and by_weight.value() > 0 and by_count > 0
+  claim result.is_ratio(
+    numerator.value(),
+    weight.value() * by_weight.value() * by_count * ten_to(places),
+  )
 
   if weight.to_int() is some(first_factor)
-      and by.to_int() is some(second_factor)
-      and 10.checked_pow(places)?.checked_mul(rows) is some(third_factor) {
+      and by_weight.to_int() is some(second_factor)
+      and 10.checked_pow(places)?.checked_mul(by_count) is some(third_factor) {
     factors = [first_factor, second_factor, third_factor]
     proof powers_agree(places)
     return over_product(numerator, factors)
   }
 
-  scaled(numerator, weight.mul(by).mul_int(rows), -places)
+  scaled(numerator, weight.mul(by_weight).mul_int(by_count), -places)
 }
 
 // Whether a fraction is the weighted sum of products about the means, over the divisor. proved.stet
@@ -189,11 +193,12 @@ fn Sums.check_pair(self, a: Size, b: Size, joint: Integer) fails Problem {
   (first, second) = (@spreads[a], @spreads[b])
   if first.sign() < 0 or second.sign() < 0 { fail Problem.impossible_totals }
 
-  // This is the sign of first * second - joint^2, which their lengths usually settle.
+  // What matters is the sign of first * second - joint^2. The numbers' lengths usually show that
+  // it's positive, which saves multiplying them.
   length = first.magnitude.bit_length() + second.magnitude.bit_length()
-  is_plain =
+  is_surely_positive =
     not first.is_zero() and not second.is_zero() and length - 2 >= 2 * joint.magnitude.bit_length()
-  proof if is_plain {
+  proof if is_surely_positive {
     lengths_settle(
       first.value(),
       second.value(),
@@ -204,9 +209,12 @@ fn Sums.check_pair(self, a: Size, b: Size, joint: Integer) fails Problem {
     )
   }
 
-  sign = if is_plain { 1 } else { first.mul(second).compare(joint.mul(joint)) }
-  rank = if sign > 0 { 3 } else if first.is_zero() and second.is_zero() { 1 } else { 2 }
-  if sign < 0 or rank > @rows { fail Problem.impossible_totals }
+  sign = if is_surely_positive { 1 } else { first.mul(second).compare(joint.mul(joint)) }
+
+  // It takes three rows to be off a line, two to have any spread, and otherwise one. This is also
+  // how many columns the elimination would keep.
+  least_rows = if sign > 0 { 3 } else if first.is_zero() and second.is_zero() { 1 } else { 2 }
+  if sign < 0 or least_rows > @rows { fail Problem.impossible_totals }
 }
 
 proof fn lengths_settle(

@@ -61,8 +61,9 @@ type Sum { high: Vector = [high_rounder; lanes], low: Vector = [0.0; lanes] }
 // A tile multiplies a group's weighted values, in `digits` digits, by `size` columns that start at
 // the group `right`. A rotating tile pairs a group with itself, turned by 0 to 4 lanes, which takes
 // five products where its eight columns would take eight.
-type Tile { left: Size, right: Size, digits: Size, size: Size }
+type Tile { left: Size, right: Size, digits: Size, size: Size, is_rotating: Bool = false }
 
+// A rotating tile's size.
 const rotations = 5
 
 // The running sums of the products of every two columns. The large columns have the first slots,
@@ -94,7 +95,7 @@ pub fn Tiles.new(large: Size, small: Size) -> Tiles {
   end = first_small * lanes + small
   var tiles = List<Tile>()
   for left in 0..first_small {
-    tiles.push(Tile { left, right: left, digits: 3, size: rotations })
+    tiles.push(Tile { left, right: left, digits: 3, size: rotations, is_rotating: true })
     cover(edit tiles, left, left + 1, large, 3)
     cover(edit tiles, left, first_small, end, 2)
   }
@@ -128,7 +129,11 @@ internal simd fn Tiles.add(edit self, groups: [Group], weights: [i32]) {
     (left, right) = (groups[tile.left][..], groups[tile.right][..])
     next = groups[tile.right + (tile.size - 1) / lanes][..]
     edit sums = @sums[at..at + tile.size]
+
+    // Each shape has a loop of its own, so that its sums can stay in registers.
     match (tile.digits, tile.size) {
+      _ if tile.is_rotating =>
+        multiply<3, rotations>(left, right, next, floats, edit sums, is_rotating: true)
       (3, 8) => multiply<3, 8>(left, right, next, floats, edit sums)
       (3, 4) => multiply<3, 4>(left, right, next, floats, edit sums)
       (2, 12) => multiply<2, 12>(left, right, next, floats, edit sums)
@@ -137,7 +142,7 @@ internal simd fn Tiles.add(edit self, groups: [Group], weights: [i32]) {
       (1, 12) => multiply<1, 12>(left, right, next, floats, edit sums)
       (1, 8) => multiply<1, 8>(left, right, next, floats, edit sums)
       (1, 4) => multiply<1, 4>(left, right, next, floats, edit sums)
-      else => multiply<3, rotations>(left, right, next, floats, edit sums)
+      else => panic("`cover` makes no other shape")
     }
 
     at += tile.size
@@ -151,11 +156,10 @@ pub fn Tiles.each_sum(self, use: fn(Size, Size, i128)) {
     for step, sum in @sums[at..at + tile.size] {
       for lane in 0..lanes {
         left = tile.left * lanes + lane
-        right = tile.right * lanes
-          + if tile.size == rotations { (lane + step) % lanes } else { step }
+        right = tile.right * lanes + if tile.is_rotating { (lane + step) % lanes } else { step }
 
         // Half a turn brings each pair together twice.
-        is_repeat = if tile.size == rotations { step == 4 and lane >= 4 } else { right < left }
+        is_repeat = if tile.is_rotating { step == 4 and lane >= 4 } else { right < left }
         if not is_repeat { use(left, right, sum.total(lane)) }
       }
     }
@@ -193,6 +197,7 @@ inline fn multiply<digits, size>(
   next: [Vector],
   weights: [F64],
   edit sums: [Sum],
+  is_rotating: Bool = false,
 ) {
   require weights.size <= strip_rows, sums.size == size
   require left.size == strip_rows, right.size == strip_rows, next.size == strip_rows
@@ -204,7 +209,7 @@ inline fn multiply<digits, size>(
     for step in 0..size {
       var factors = [0.0; lanes]
       for lane in 0..lanes {
-        factors[lane] = if size == rotations {
+        factors[lane] = if is_rotating {
           values[(lane + step) % lanes]
         } else if step < lanes {
           right[row][step % lanes]
