@@ -1,7 +1,7 @@
 // What a regression returns, and how it's printed.
 
 import ./fraction { Fraction }
-import ./names { has_names, has_no_controls, part_follows, printed_name }
+import ./printed_names { has_printed_names, has_no_controls, part_follows, printed_name }
 
 pub data Term { variable: Text, coefficient: Fraction }
 
@@ -14,7 +14,7 @@ pub Relation is Shown {
   fn text(self) -> Text {
     // No name can split or overwrite the line, or pass for a number, an operator or another name.
     claim has_no_controls(result)
-    claim has_names(result, [@variable.bytes] + @terms.map(term => term.variable.bytes))
+    claim has_printed_names(result, [@variable.bytes] + @terms.map(term => term.variable.bytes))
 
     var sum = if @constant.numerator.is_zero() and not @terms.is_empty() {
       ""
@@ -24,7 +24,7 @@ pub Relation is Shown {
 
     for at, term in @terms {
       invariant has_no_controls(sum)
-      invariant has_names(sum, @terms[..at].map(each => each.variable.bytes))
+      invariant has_printed_names(sum, @terms[..at].map(each => each.variable.bytes))
 
       spec before = sum
       is_negative = term.coefficient.numerator.negative

@@ -1,4 +1,5 @@
-// Totals as a text, in the fixed form that README.md gives.
+// Totals as a text, in the form that README.md gives. Archives depend on that form, so it must
+// never change.
 
 import big { Integer }
 import codec
@@ -8,9 +9,9 @@ part snapshot_model, proofs/snapshot
 
 import ./layout { Layout, Variable, check_distinct }
 import ./model { Opening, Pair, triangle }
-import ./names { name_saved_as, saved_name, spelling_of }
 import ./problem { Problem }
 import ./products { pair_count }
+import ./saved_names { name_saved_as, saved_name, saved_spelling }
 
 const heading = "exactfit totals 1"
 const digest_line_size = "sha256 ".size + 64 + 1
@@ -214,7 +215,7 @@ fn read_variable(line: Str, count: Size) -> (Variable, List<Str>)? {
   name_end = if named.find_last('"') is some(quote) { quote + 1 } else { named.find_or_end(' ') }
   prove every entry: Entry {
     if line == entry.spelling() {
-      named[..name_end] == spelling_of(entry.variable.name)
+      named[..name_end] == saved_spelling(entry.variable.name)
         and named[name_end..] == entry.after_name()
     }
   } by {

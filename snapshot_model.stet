@@ -52,7 +52,9 @@ spec fn Content.entry(self, index: Int) -> Entry {
   }
 }
 
-spec fn Entry.spelling(self) -> [u8] { "variable " + spelling_of(@variable.name) + @after_name() }
+spec fn Entry.spelling(self) -> [u8] {
+  "variable " + saved_spelling(@variable.name) + @after_name()
+}
 
 spec fn Entry.after_name(self) -> [u8] {
   numerals = @totals.map(total => signed_decimal(total)).join(" ")

@@ -91,7 +91,7 @@ spec fn Content.is_start_of(self, whole: Content) -> Bool {
 }
 
 proof fn name_is_found(entry: Entry) {
-  spec name = spelling_of(entry.variable.name)
+  spec name = saved_spelling(entry.variable.name)
   spec named = name + entry.after_name()
 
   claim name.size

@@ -1,13 +1,17 @@
-// How a variable's name is printed, and how it's written in saved totals and read from them.
+// How a variable's name is printed in a relation, a report or a refusal.
+//
+// No archive depends on this form, so it may change. The one that can't is in saved_names.stet.
 
 import codec
 
-part proofs/names
+part proofs/printed_names
+
+import ./plain_names { continues_word, is_plain, is_word, starts_word }
 
 // A plain name prints as it is. Any other is quoted, so that it can't pass for a number, for part
 // of a sum or for another line. It has no control character left for a terminal to act on.
 pub fn printed_name(name: Str) -> Text {
-  claim has_no_controls(result) and has_names(result, [name.bytes])
+  claim has_no_controls(result) and has_printed_names(result, [name.bytes])
   claim (result == name) == is_word(name)
 
   if is_plain(name) {
@@ -46,68 +50,6 @@ inline fn add_printed(edit text: Text, c: Char) {
   }
 }
 
-// Archives rely on this form, so it can't follow changes to how a name prints. The only control
-// characters that it escapes are those that would end a line.
-pub fn saved_name(name: Str) -> Text {
-  claim result == spelling_of(name)
-
-  if is_plain(name) { return name }
-
-  // The backslashes go first, or those of the other escapes would be doubled.
-  escaped = name.replace(`\`, `\\`).replace(`"`, `\"`).replace("\n", `\n`).replace("\r", `\r`)
-  "\"{escaped}\""
-}
-
-// Returns the name that's saved as exactly this text, if there is one.
-pub fn name_saved_as(text: Str) -> Text? {
-  claim if result is some(name) { text == spelling_of(name) }
-  claim every name: Text {
-    if text == spelling_of(name) { result == name }
-  }
-
-  inside = text.strip_prefix("\"")?.strip_suffix("\"")
-  name: Text = if inside is some(quoted) { try without_escapes(quoted) } else { text }
-  if saved_name(name) == text { name } else { none }
-}
-
-fn without_escapes(text: Str) -> Text? {
-  claim every name: Text {
-    if text == escaped(name) { result == name }
-  } by {
-    escapes_are_undone(name)
-  }
-
-  var bytes = List<u8>(), is_escaped = false
-  for at, byte in text.bytes {
-    invariant unescaped(text.bytes[..at]) == (bytes, is_escaped)
-
-    if is_escaped {
-      bytes.push(if byte == 'n' { '\n' } else if byte == 'r' { '\r' } else { byte })
-    } else if byte != '\\' {
-      bytes.push(byte)
-    }
-
-    is_escaped = byte == '\\' and not is_escaped
-  }
-
-  bytes.into_text()
-}
-
-fn is_plain(name: Str) -> Bool {
-  not name.is_empty()
-    and not name[0].is_digit()
-    and name.bytes.all(byte => byte.is_letter() or byte.is_digit() or byte == '_')
-}
-
-// How a name is written in saved totals.
-pub spec fn spelling_of(name: [u8]) -> [u8] {
-  claim is_one_line(result) by { escaped_is_one_line(name) }
-
-  if is_word(name) { name } else { ['"'] + escaped(name) + ['"'] }
-}
-
-spec fn is_one_line(text: [u8]) -> Bool { not text.has('\n') and not text.has('\r') }
-
 // The text has nothing from U+0000 to U+001F, or from U+007F to U+009F. So it's also one line.
 pub spec fn has_no_controls(text: [u8]) -> Bool {
   every at, byte in text {
@@ -119,18 +61,10 @@ pub spec fn has_no_controls(text: [u8]) -> Bool {
 }
 
 // Whether someone who reads the text from left to right finds just these names, in this order.
-pub spec fn has_names(text: [u8], names: [List<u8>]) -> Bool {
+pub spec fn has_printed_names(text: [u8], names: [List<u8>]) -> Bool {
   end = reading_of(text)
   (end.place is :outside | :in_word) and end.names == names
 }
-
-spec fn is_word(text: [u8]) -> Bool {
-  text.size > 0 and starts_word(text[0]) and every byte in text { continues_word(byte) }
-}
-
-spec fn starts_word(byte: u8) -> Bool { byte is 'A'..='Z' | 'a'..='z' | '_' }
-
-spec fn continues_word(byte: u8) -> Bool { starts_word(byte) or byte is '0'..='9' }
 
 // An escape such as \x1b has two hex digits, and `after_digit` holds the first one's value.
 spec type Place = outside | in_word | in_quotes | after_backslash | after_x | after_digit(Int)
