@@ -1,6 +1,6 @@
 import random
-import ./edges { edges }
-import ./plain { Row, sum_of_products }
+import ./tests/helpers/edges { edges }
+import ./tests/helpers/plain { Row, sum_of_products }
 import ./products { pair_index }
 
 // Runs rows through one block and its scratch space, and compares every total with the plain sum.

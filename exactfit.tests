@@ -1,8 +1,8 @@
 import big { Integer }
 import parallel
-import ./edges { edges }
-import ./plain { Row, sum_of_products }
-import ./samples { names, random_rows, survey_rows, totals_of }
+import ./tests/helpers/edges { edges }
+import ./tests/helpers/plain { Row, sum_of_products }
+import ./tests/helpers/samples { names, random_rows, survey_rows, totals_of }
 
 // Enough for a few blocks.
 type Count = Int where 0 <= it <= 600

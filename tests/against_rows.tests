@@ -2,8 +2,8 @@
 
 import random
 import ../exactfit { Fraction, Term }
-import ../plain { Ratio, Row, dot, ratio, without }
-import ../samples { Survey, random_rows, ratio_of, survey_of }
+import ./helpers/plain { Ratio, Row, dot, ratio, without }
+import ./helpers/samples { Survey, random_rows, ratio_of, survey_of }
 
 const names: List<Text> = samples.names[..5]
 

@@ -2,10 +2,10 @@
 
 import big { Integer }
 import ../exactfit { Totals, Variable }
-import ../odd_names { OddName }
-import ../plain { Row, sum_of_products }
-import ../samples { names, random_rows, survey_rows, totals_of }
-import ./texts { sealed }
+import ./helpers/odd_names { OddName }
+import ./helpers/plain { Row, sum_of_products }
+import ./helpers/samples { names, random_rows, survey_rows, totals_of }
+import ./helpers/texts { sealed }
 
 // What the ticket says that these rows save as.
 fn plain_text(width: Size, rows: [Row]) -> Text {

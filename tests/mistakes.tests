@@ -1,8 +1,8 @@
 // What a caller's mistakes do to the totals.
 
 import ../exactfit { Totals, Variable }
-import ../plain { Row }
-import ../samples { totals_of }
+import ./helpers/plain { Row }
+import ./helpers/samples { totals_of }
 
 fn five_rows() -> Totals {
   rows: List<List<Int>> = [[10, 1], [20, 3], [30, 2], [40, 5], [50, 4]]

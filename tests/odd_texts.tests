@@ -3,7 +3,7 @@
 import big { Integer, Nat }
 import random
 import ../exactfit { Problem, Totals }
-import ./texts { edited, sealed }
+import ./helpers/texts { edited, sealed }
 
 const body = """
   exactfit totals 1

@@ -1,6 +1,6 @@
 import ../exactfit { Totals, Variable }
-import ../plain { Row }
-import ../samples { sums_of, totals_of }
+import ./helpers/plain { Row }
+import ./helpers/samples { sums_of, totals_of }
 
 test "a line is fitted, with or without an intercept" {
   sums = sums_of([[0, 1], [1, 2], [2, 4]])

@@ -1,8 +1,8 @@
 // Standard deviations and correlations.
 
 import ../exactfit { Divisor, Problem, Root, Sums, Totals, Variable }
-import ../plain { Ratio, Row, dot, ratio, without }
-import ../samples { random_rows, ratio_of, sums_of, survey_of, totals_of }
+import ./helpers/plain { Ratio, Row, dot, ratio, without }
+import ./helpers/samples { random_rows, ratio_of, sums_of, survey_of, totals_of }
 
 fn payroll() -> Totals {
   var totals = Totals.new([

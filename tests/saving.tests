@@ -1,6 +1,6 @@
 import big { Integer }
 import ../exactfit { Totals, Variable }
-import ./texts { edited, refusal, sealed }
+import ./helpers/texts { edited, refusal, sealed }
 
 const staff_and_pay: List<Variable> = [
   Variable { name: "staff" },

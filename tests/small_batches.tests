@@ -1,6 +1,6 @@
 import random
 import ../exactfit { Totals, Variable }
-import ../samples { names, random_rows, survey_rows, totals_of }
+import ./helpers/samples { names, random_rows, survey_rows, totals_of }
 
 fn batch_of(values: [Int], weight: Int) -> Totals {
   var batch = no_rows()

@@ -1,6 +1,6 @@
 import ../exactfit { Divisor, Totals, Variable }
-import ../plain { Row, dot, ratio, without }
-import ../samples { random_rows, ratio_of, sums_of, survey_of, totals_of }
+import ./helpers/plain { Row, dot, ratio, without }
+import ./helpers/samples { random_rows, ratio_of, sums_of, survey_of, totals_of }
 
 test "each divisor gives its own variance" {
   sums = totals_of(1, [Row { values: [1], weight: 1 }, Row { values: [5], weight: 3 }]).sums()

@@ -1,7 +1,7 @@
 // Rows and totals for tests.
 
 import random
-import ./exactfit { Fraction, Sums, Totals, Variable }
+import ../../exactfit { Fraction, Sums, Totals, Variable }
 import ./plain { Ratio, Row, ratio }
 
 pub const names: List<Text> =

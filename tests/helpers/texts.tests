@@ -2,7 +2,7 @@
 
 import codec
 import sha256
-import ../exactfit { Totals }
+import ../../exactfit { Totals }
 
 // Adds the right last line.
 pub fn sealed(body: Str) -> Text { "{body}sha256 {codec.hex(sha256.sha256(body))}\n" }
