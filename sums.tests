@@ -1,19 +1,15 @@
 import ./layout { Variable }
+import ./tests/helpers/refusals { refusal_of }
 
 fn sums_with(rows: Int, totals: [Int]) -> Sums {
   layout = Layout { variables: ["a", "b"].map(name => Variable { name }), weight_places: 0 }
   of(layout, rows, totals.map(total => Integer.from_int(total)), proof_only(true))
 }
 
-fn refusal(check: fn() fails Problem) -> Problem? {
-  check() catch problem { return problem }
-  none
-}
-
 fn expect_same_refusals(sums: Sums) {
   for (a, b) in [(1, 1), (1, 2), (2, 1)] {
-    expect refusal(() => sums.check_pair(a, b, centered(sums.products, a, b)))
-      == refusal(() => { _ = sums.eliminated([0, a, b]) })
+    expect refusal_of(() => sums.check_pair(a, b, centered(sums.products, a, b)))
+      == refusal_of(() => sums.eliminated([0, a, b]))
   }
 }
 

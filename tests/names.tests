@@ -1,4 +1,5 @@
 import ../exactfit { Sums, Totals, Variable }
+import ./helpers/refusals { refusal_text }
 
 // The sums of rows that all weigh 1.
 fn sums_named(names: [Text], rows: [List<Int>]) -> Sums {
@@ -9,16 +10,6 @@ fn sums_named(names: [Text], rows: [List<Int>]) -> Sums {
 
 fn printed_relations(names: [Text], rows: [List<Int>]) -> List<Text> {
   sums_named(names, rows).relations().map(relation => "{relation}")
-}
-
-fn refusal_of_mean(sums: Sums, name: Str) -> Text? {
-  _ = sums.mean(name) catch problem { return "{problem}" }
-  none
-}
-
-fn refusal_of_names(names: [Text]) -> Text? {
-  _ = Totals.new(names.map(name => Variable { name })) catch problem { return "{problem}" }
-  none
 }
 
 test "years are quoted in a report, and nowhere in the fit itself" {
@@ -83,9 +74,10 @@ test "a name is quoted and escaped unless it's plain" {
 
 test "a refusal's text quotes a name, and the problem holds it as it was given" {
   sums = sums_named(["pay"], [[1]])
-  expect refusal_of_mean(sums, "pay ") == `there's no variable named "pay "`
-  expect refusal_of_mean(sums, "Pay") == "there's no variable named Pay"
-  expect refusal_of_names(["2020", "2020"]) == `the variable "2020" is named twice`
+  expect refusal_text(() => sums.mean("pay ")) == `there's no variable named "pay "`
+  expect refusal_text(() => sums.mean("Pay")) == "there's no variable named Pay"
+  expect refusal_text(() => sums_named(["2020", "2020"], []))
+    == `the variable "2020" is named twice`
 
   expect sums.mean("pay ") fails :unknown_variable("pay ")
   expect sums_named(["2020", "2020"], []) fails :repeated_variable("2020")
@@ -125,6 +117,6 @@ test "a control character prints as its code, and no other character does" {
   ]
 
   expect printed_relations(["\u{a0}\u{2028}\r"], [[1]]) == ["\"\u{a0}\u{2028}\\r\" = 1"]
-  expect refusal_of_mean(sums_named(["pay"], [[1]]), "pay\t")
+  expect refusal_text(() => sums_named(["pay"], [[1]]).mean("pay\t"))
     == `there's no variable named "pay\x09"`
 }

@@ -3,6 +3,7 @@
 import big { Integer, Nat }
 import random
 import ../exactfit { Problem, Totals }
+import ./helpers/refusals { refusal_of }
 import ./helpers/texts { edited, sealed }
 
 const body = """
@@ -14,13 +15,8 @@ const body = """
 
   """
 
-fn problem_of(text: Str) -> Problem? {
-  _ = Totals.load(text) catch problem { return problem }
-  none
-}
-
 fn problem_after(before: Str, after: Str) -> Problem? {
-  problem_of(edited(sealed(body), before, after))
+  refusal_of(() => Totals.load(edited(sealed(body), before, after)))
 }
 
 test problem_after {
@@ -56,31 +52,31 @@ test problem_after {
 }
 
 test "a missing line is wrong where the digest stands in for it" {
-  expect problem_of(sealed("exactfit totals 1\n")) == :wrong_line(2)
-  expect problem_of(sealed("exactfit totals 1\nrows 0\n")) == :wrong_line(3)
+  expect Totals.load(sealed("exactfit totals 1\n")) fails :wrong_line(2)
+  expect Totals.load(sealed("exactfit totals 1\nrows 0\n")) fails :wrong_line(3)
 }
 
 test "the last line has to be exact, and the only digest" {
   (start, digest) = (sealed(body)[..body.size + 7], sealed(body)[body.size + 7..])
-  expect problem_of(start + digest.upper_ascii()) == :damaged_text
-  expect problem_of("exactfit totals 1") == :damaged_text
-  expect problem_of("exactfit totals 1{each("", "a")}{"ö".repeat(40)}a") == :damaged_text
-  expect problem_of(sealed(sealed(body))) == :wrong_line(6)
+  expect Totals.load(start + digest.upper_ascii()) fails :damaged_text
+  expect Totals.load("exactfit totals 1") fails :damaged_text
+  expect Totals.load("exactfit totals 1{each("", "a")}{"ö".repeat(40)}a") fails :damaged_text
+  expect Totals.load(sealed(sealed(body))) fails :wrong_line(6)
 }
 
 test "the first refusal that applies is the one given" {
   long = "9".repeat(each(76, 77, 78, 6000))
   var text = edited(sealed(body), each("2\n", "40\n", "370\n"), "{each("", "-")}{long}\n")
-  expect problem_of(text) == :too_many_changes
+  expect Totals.load(text) fails :too_many_changes
   text = edited(text, `"b c"`, "a")
-  expect problem_of(text) == :repeated_variable("a")
+  expect Totals.load(text) fails :repeated_variable("a")
   text = edited(text, "2356000\n", "2356000\nvariable d places {long} totals 0 0 0 0\n")
-  expect problem_of(text) == :wrong_line(6)
+  expect Totals.load(text) fails :wrong_line(6)
   text = edited(text, "places 1", "places {long}")
-  expect problem_of(text) == :wrong_line(3)
+  expect Totals.load(text) fails :wrong_line(3)
   text = text.replace("rows", "row")
-  expect problem_of(text) == :damaged_text
-  expect problem_of("\u{feff}{text}") == :unknown_version
+  expect Totals.load(text) fails :damaged_text
+  expect Totals.load("\u{feff}{text}") fails :unknown_version
 }
 
 const scraps: List<Text> = ["", " ", "\n", "\r", "-", "+", "0", "7", "\"", "\\", "n", "a", "ö"]
@@ -91,7 +87,7 @@ test "a text with any one slip is refused at that line, or saves again as it is"
   for scrap in scraps {
     for removed in 0..2 {
       text = sealed(body[..at] + scrap + body[at + removed..])
-      match problem_of(text) {
+      match refusal_of(() => Totals.load(text)) {
         none => expect Totals.load(text).save() == text
         some(problem) => {
           // A line feed can leave the first part of its line right.

@@ -1,7 +1,8 @@
 // Standard deviations and correlations.
 
-import ../exactfit { Divisor, Problem, Root, Sums, Totals, Variable }
+import ../exactfit { Divisor, Root, Sums, Totals, Variable }
 import ./helpers/plain { Ratio, Row, dot, ratio, without }
+import ./helpers/refusals { refusal_of }
 import ./helpers/samples { random_rows, ratio_of, sums_of, survey_of, totals_of }
 
 fn payroll() -> Totals {
@@ -228,11 +229,6 @@ fn sums_after(changes: [(Small, Small, Small)]) -> Sums {
   }
 
   totals.sums()
-}
-
-fn refusal_of<T>(statistic: fn() -> T fails Problem) -> Problem? {
-  _ = statistic() catch problem { return problem }
-  none
 }
 
 test "a standard deviation is refused just as its variance is" (

@@ -1,6 +1,7 @@
 import big { Integer }
 import ../exactfit { Totals, Variable }
-import ./helpers/texts { edited, refusal, sealed }
+import ./helpers/refusals { refusal_text }
+import ./helpers/texts { edited, sealed }
 
 const staff_and_pay: List<Variable> = [
   Variable { name: "staff" },
@@ -128,7 +129,7 @@ test "the largest row is withdrawn after loading" {
 
 test "a text of another kind is refused" {
   text = each("", release.replace("totals 1\n", "totals 2\n"))
-  expect refusal(text) == "this isn't version 1 of saved totals"
+  expect refusal_text(() => Totals.load(text)) == "this isn't version 1 of saved totals"
 }
 
 test "a damaged text is refused" {
@@ -140,10 +141,12 @@ test "a damaged text is refused" {
     release.replace("\n", "\r\n"),
   )
 
-  expect refusal(text) == "the saved totals are damaged"
+  expect refusal_text(() => Totals.load(text)) == "the saved totals are damaged"
 }
 
-fn refusal_after(before: Str, after: Str) -> Text? { refusal(edited(release, before, after)) }
+fn refusal_after(before: Str, after: Str) -> Text? {
+  refusal_text(() => Totals.load(edited(release, before, after)))
+}
 
 test refusal_after {
   "rows 2", "rows 02"     => "line 2 of the saved totals is wrong"
@@ -181,7 +184,7 @@ fn with_squares(total: Integer) -> Text {
 test "so does a loaded total" {
   largest = Integer.from_int(Int.max_value()).shl(189)
   expect Totals.load(with_squares(largest)).save() == with_squares(largest)
-  expect refusal(with_squares(largest.add_int(1))) == too_many
+  expect refusal_text(() => Totals.load(with_squares(largest.add_int(1)))) == too_many
 }
 
 const with_tab = "exactfit totals 1\nrows 1\nweight places 0 total 1\n"
@@ -192,6 +195,7 @@ test "a control character is saved as it is, and only escaped when it's printed"
   var totals = Totals.new([Variable { name: "a\tb" }])
   totals.add([7], 1)
   expect totals.save() == with_tab
-  expect refusal(edited(with_tab, "\t", `\x09`)) == "line 4 of the saved totals is wrong"
+  expect refusal_text(() => Totals.load(edited(with_tab, "\t", `\x09`)))
+    == "line 4 of the saved totals is wrong"
   expect Totals.load(with_tab).sums().relations().map(each => "{each}") == [`"a\x09b" = 7`]
 }

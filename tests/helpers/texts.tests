@@ -2,7 +2,6 @@
 
 import codec
 import sha256
-import ../../exactfit { Totals }
 
 // Adds the right last line.
 pub fn sealed(body: Str) -> Text { "{body}sha256 {codec.hex(sha256.sha256(body))}\n" }
@@ -12,10 +11,4 @@ pub fn edited(text: Str, before: Str, after: Str) -> Text {
   body = text.cut_last_text("sha256 ").0
   if not body.contains(before) { panic("the text has what's to be changed") }
   sealed(body.replace_first(before, after))
-}
-
-// Returns none if the text loads.
-pub fn refusal(text: Str) -> Text? {
-  _ = Totals.load(text) catch problem { return "{problem}" }
-  none
 }
