@@ -1,12 +1,10 @@
 // What a caller's mistakes do to the totals.
 
-import ../exactfit { Totals, Variable }
-import ./helpers/plain { Row }
-import ./helpers/samples { totals_of }
+import ../exactfit { Totals }
+import ./helpers/samples { rows_of, totals_of }
 
 fn five_rows() -> Totals {
-  rows: List<List<Int>> = [[10, 1], [20, 3], [30, 2], [40, 5], [50, 4]]
-  totals_of(2, rows.map(values => Row { values, weight: 1 }))
+  totals_of(2, rows_of([[10, 1], [20, 3], [30, 2], [40, 5], [50, 4]]))
 }
 
 test "an impossible total stops only the statistics that use it" {
@@ -47,9 +45,8 @@ test "a correction with two bad rows is refused for its old one" {
 }
 
 test "loaded totals aren't merged with those whose weights have other places" {
-  variables = [Variable { name: "a" }, Variable { name: "b" }]
-  var saved = Totals.new(variables, weight_places: 1), totals = Totals.new(variables)
-  saved.add([1, 2], 10)
-  expect totals.merge(Totals.load(saved.save())) fails :different_layout
+  text = totals_of(2, rows_of([[1, 2]], weight: 10), weight_places: 1).save()
+  var totals = totals_of(2, [])
+  expect totals.merge(Totals.load(text)) fails :different_layout
   expect totals.sums().rows == 0
 }

@@ -1,21 +1,14 @@
-import ../exactfit { Sums, Totals, Variable }
 import ./helpers/refusals { refusal_text }
-
-// The sums of rows that all weigh 1.
-fn sums_named(names: [Text], rows: [List<Int>]) -> Sums {
-  var totals = Totals.new(names.map(name => Variable { name }))
-  for values in rows { totals.add(values, 1) }
-  totals.sums()
-}
+import ./helpers/samples { rows_of, totals_named }
 
 fn printed_relations(names: [Text], rows: [List<Int>]) -> List<Text> {
-  sums_named(names, rows).relations().map(relation => "{relation}")
+  totals_named(names, rows_of(rows)).sums().relations().map(relation => "{relation}")
 }
 
 test "years are quoted in a report, and nowhere in the fit itself" {
   years: List<Text> = ["2020", "2021", "2022"]
-  sums = sums_named(years + ["y"], [[1, 0, 0, 10], [0, 1, 0, 12], [0, 0, 1, 15], [0, 0, 1, 17]])
-  fit = sums.regress("y", years)
+  rows = rows_of([[1, 0, 0, 10], [0, 1, 0, 12], [0, 0, 1, 15], [0, 0, 1, 17]])
+  fit = totals_named(years + ["y"], rows).sums().regress("y", years)
   expect fit.report(2) == """
     (intercept): 16.00
     "2020": -6.00
@@ -41,15 +34,15 @@ test "a variable named a + b isn't a sum" {
 }
 
 test "a variable named (intercept) isn't the intercept" {
-  fit = sums_named(["(intercept)", "y"], [[0, 1], [1, 3]]).regress("y", ["(intercept)"])
-  expect fit.report(0) == """
+  sums = totals_named(["(intercept)", "y"], rows_of([[0, 1], [1, 3]])).sums()
+  expect sums.regress("y", ["(intercept)"]).report(0) == """
     (intercept): 1
     "(intercept)": 2
     """
 }
 
 test "a variable named dropped isn't one that too few rows have dropped" {
-  sums = sums_named(["dropped", "p", "q", "y"], [[1, 5, 7, 3], [3, 4, 7, 7]])
+  sums = totals_named(["dropped", "p", "q", "y"], rows_of([[1, 5, 7, 3], [3, 4, 7, 7]])).sums()
   expect sums.regress("y", ["dropped", "p", "q"]).report(2) == """
     (intercept): 1.00
     dropped: 2.00
@@ -73,14 +66,14 @@ test "a name is quoted and escaped unless it's plain" {
 }
 
 test "a refusal's text quotes a name, and the problem holds it as it was given" {
-  sums = sums_named(["pay"], [[1]])
+  sums = totals_named(["pay"], rows_of([[1]])).sums()
   expect refusal_text(() => sums.mean("pay ")) == `there's no variable named "pay "`
   expect refusal_text(() => sums.mean("Pay")) == "there's no variable named Pay"
-  expect refusal_text(() => sums_named(["2020", "2020"], []))
+  expect refusal_text(() => totals_named(["2020", "2020"], []))
     == `the variable "2020" is named twice`
 
   expect sums.mean("pay ") fails :unknown_variable("pay ")
-  expect sums_named(["2020", "2020"], []) fails :repeated_variable("2020")
+  expect totals_named(["2020", "2020"], []) fails :repeated_variable("2020")
 }
 
 test "a backspace can't make one name look like another" {
@@ -88,7 +81,7 @@ test "a backspace can't make one name look like another" {
   rows: List<List<Int>> = [[1, 2], [2, 4]]
   expect printed_relations(["staff", name], rows) == [`"10-48\x089" = 2 * staff`]
 
-  fit = sums_named(["staff", name], rows).regress("staff", [name])
+  fit = totals_named(["staff", name], rows_of(rows)).sums().regress("staff", [name])
   expect fit.report(1) == "(intercept): 0.0\n" + `"10-48\x089": 0.5`
   expect fit.terms[0].variable == name and name.char_count() == 7
 }
@@ -117,6 +110,6 @@ test "a control character prints as its code, and no other character does" {
   ]
 
   expect printed_relations(["\u{a0}\u{2028}\r"], [[1]]) == ["\"\u{a0}\u{2028}\\r\" = 1"]
-  expect refusal_text(() => sums_named(["pay"], [[1]]).mean("pay\t"))
-    == `there's no variable named "pay\x09"`
+  sums = totals_named(["pay"], rows_of([[1]])).sums()
+  expect refusal_text(() => sums.mean("pay\t")) == `there's no variable named "pay\x09"`
 }

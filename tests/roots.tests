@@ -3,7 +3,9 @@
 import ../exactfit { Divisor, Root, Sums, Totals, Variable }
 import ./helpers/plain { Ratio, Row, dot, ratio, without }
 import ./helpers/refusals { refusal_of }
-import ./helpers/samples { random_rows, ratio_of, sums_of, survey_of, totals_of }
+import ./helpers/samples {
+  random_rows, ratio_of, rows_of, sums_of, survey_of, totals_named, totals_of,
+}
 
 fn payroll() -> Totals {
   var totals = Totals.new([
@@ -15,12 +17,6 @@ fn payroll() -> Totals {
   totals.add([2, 150000, 125], 3)
   totals.add([5, 410050, 40], 1)
   totals.add([9, 690000, 65], 2)
-  totals
-}
-
-fn totals_named(names: [Text], rows: [List<Int>], weight: Int = 1, places: Size = 0) -> Totals {
-  var totals = Totals.new(names.map(name => Variable { name }), weight_places: places)
-  for values in rows { totals.add(values, weight) }
   totals
 }
 
@@ -57,14 +53,14 @@ test "a negative correlation rounds by the chosen rule, before and after saving"
 }
 
 test "a figure that's whole prints with all its places" {
-  sums = totals_named(["x", "y", "z"], [[1, 10, 4], [3, 6, 1], [5, 2, 4]]).sums()
+  sums = totals_named(["x", "y", "z"], rows_of([[1, 10, 4], [3, 6, 1], [5, 2, 4]])).sums()
   expect deviation(sums, "x", :sample, 3) == "2.000"
   expect correlation(sums, "x", "y", 3) == "-1.000"
   expect correlation(sums, "x", "z", 3) == "0.000"
 }
 
 test "a variable that doesn't vary" {
-  sums = totals_named(["x", "2027"], [[1, 1], [3, 1]]).sums()
+  sums = totals_named(["x", "2027"], rows_of([[1, 1], [3, 1]])).sums()
   expect deviation(sums, "2027", :sample) == "0.00"
   expect correlation(sums, "x", "2027") == `the variable "2027" doesn't vary`
   expect correlation(sums, "2027", "zz") == "there's no variable named zz"
@@ -81,7 +77,7 @@ test "a variable whose standard deviation prints as zero still has correlations"
 }
 
 test "weights that add up to 1" {
-  sums = totals_named(["x", "y"], [[1, 2], [4, 1]], weight: 5, places: 1).sums()
+  sums = totals_named(["x", "y"], rows_of([[1, 2], [4, 1]], weight: 5), weight_places: 1).sums()
   expect deviation(sums, "x", :frequency) == "the variance's divisor leaves no degrees of freedom"
   expect deviation(sums, "x", :population) == "1.50"
   expect correlation(sums, "x", "y") == "-1.00"
@@ -92,7 +88,7 @@ test "no rows, one row, and one that was only withdrawn" {
   expect deviation(totals.sums(), "x", each(Divisor.all)) == "there are no rows"
   expect correlation(totals.sums(), "x", "y") == "there are no rows"
 
-  one = totals_named(["x", "y"], [[1, 2]]).sums()
+  one = totals_named(["x", "y"], rows_of([[1, 2]])).sums()
   expect deviation(one, "x", :population) == "0.00"
   expect correlation(one, "y", "x") == "the variable y doesn't vary"
 
@@ -134,7 +130,7 @@ test "a correlation doesn't depend on the places, however many there are" {
 }
 
 test "only rows that have weight make a variable vary" {
-  var totals = totals_named(["x", "y"], [[1, 2], [3, 2], [5, 7]])
+  var totals = totals_named(["x", "y"], rows_of([[1, 2], [3, 2], [5, 7]]))
   totals.add([4, 9], 0)
   totals.withdraw([5, 7], 1)
   expect totals.sums().correlation("x", "y") fails :constant_variable("y")
@@ -255,7 +251,7 @@ test "a correlation is refused as its covariance is, or else for the first const
 }
 
 test "a mistaken withdrawal can't publish a correlation beyond 1" {
-  var totals = totals_named(["x", "y"], [[-3, -3], [0, 0], [0, 0], [3, 3]])
+  var totals = totals_named(["x", "y"], rows_of([[-3, -3], [0, 0], [0, 0], [3, 3]]))
   totals.withdraw([1, -1], 1)
   sums = totals.sums()
   expect deviation(sums, each("x", "y"), :population) == "2.36"

@@ -1,14 +1,11 @@
 import random
-import ../exactfit { Totals, Variable }
-import ./helpers/samples { names, random_rows, survey_rows, totals_of }
+import ../exactfit { Totals }
+import ./helpers/plain { Row }
+import ./helpers/samples { random_rows, survey_rows, totals_of }
 
-fn batch_of(values: [Int], weight: Int) -> Totals {
-  var batch = no_rows()
-  batch.add(values, weight)
-  batch
+fn batch_of(values: List<Int>, weight: Int) -> Totals {
+  totals_of(6, [Row { values, weight }], weight_places: 6)
 }
-
-fn no_rows() -> Totals { Totals.new(names[..6].map(name => Variable { name }), 6) }
 
 fn rows_and_mean(totals: Totals) -> (Int, Text) {
   sums = totals.sums()
@@ -17,13 +14,13 @@ fn rows_and_mean(totals: Totals) -> (Int, Text) {
 
 test "one-row batches of heavy, light and large rows are merged, and stay as they were" {
   first = batch_of([1, 2, 3, 4, 5, 6], 135_000000)
-  var release = no_rows()
+  var release = totals_of(6, [], weight_places: 6)
   release.merge(first)
   release.merge(batch_of([2, 3, 5, 7, 11, 13], 134_000000))
   release.merge(batch_of(List.filled(6, 1_000_000_000_000), 1_000000))
   expect rows_and_mean(release) == (3, "1000000000403/270")
 
-  var withdrawal = no_rows()
+  var withdrawal = totals_of(6, [], weight_places: 6)
   withdrawal.withdraw([1, 2, 3, 4, 5, 6], 135_000000)
   release.merge(withdrawal)
   expect rows_and_mean(release) == (2, "1000000000268/135")

@@ -1,6 +1,6 @@
 import ../exactfit { Divisor, Totals, Variable }
 import ./helpers/plain { Row, dot, ratio, without }
-import ./helpers/samples { random_rows, ratio_of, sums_of, survey_of, totals_of }
+import ./helpers/samples { random_rows, ratio_of, rows_of, sums_of, survey_of, totals_of }
 
 test "each divisor gives its own variance" {
   sums = totals_of(1, [Row { values: [1], weight: 1 }, Row { values: [5], weight: 3 }]).sums()
@@ -82,14 +82,9 @@ test "totals that no rows could have aren't published" {
   expect variance_without([1, 3], 2, 2) fails :impossible_totals
 }
 
-fn totals_with(values: [Int], weight: Int) -> Totals {
-  var totals = Totals.new([Variable { name: "a" }])
-  for value in values { totals.add([value], weight) }
-  totals
-}
-
 test "a withdrawal takes away a whole row, so a weight is changed by correcting it" {
-  var corrected = totals_with([10, 20, 30, 40], 3), withdrawn = copy corrected
+  var corrected = totals_of(1, rows_of([[10], [20], [30], [40]], weight: 3))
+  var withdrawn = copy corrected
   corrected.correct([10], 3, [10], 2)
   expect corrected.sums().rows == 4
   expect "{corrected.sums().variance("a", :sample)}" == "18400/121"
@@ -100,7 +95,7 @@ test "a withdrawal takes away a whole row, so a weight is changed by correcting 
 }
 
 test "a correction is applied every time that it's sent" {
-  var totals = totals_with([10, 20, 30, 40, 50], 1)
+  var totals = totals_of(1, rows_of([[10], [20], [30], [40], [50]]))
   totals.correct([30], 1, [35], 1)
   expect "{totals.sums().mean("a")}" == "31"
 

@@ -7,11 +7,24 @@ import ./plain { Ratio, Row, ratio }
 pub const names: List<Text> =
   ["a", "b", "c", "d", "e"] + ["f", "g", "h", "i", "j", "k", "l", "m", "n", "o", "p", "q", "r"]
 
-// Totals of the first few variables above, which have no decimal places.
-pub fn totals_of(width: Size, rows: [Row]) -> Totals {
-  var totals = Totals.new(names[..width].map(name => Variable { name }))
+// Totals of variables that have no decimal places.
+pub fn totals_named(variables: [Text], rows: [Row], weight_places: Size = 0) -> Totals {
+  var totals = Totals.new(variables.map(name => Variable { name }), weight_places)
   for row in rows { totals.add(row.values, row.weight) }
   totals
+}
+
+// The same, for the first few of `names`.
+pub fn totals_of(width: Size, rows: [Row], weight_places: Size = 0) -> Totals {
+  totals_named(names[..width], rows, weight_places)
+}
+
+// The sums of rows that all weigh 1.
+pub fn sums_of(rows: [List<Int>]) -> Sums { totals_of(rows[0].size, rows_of(rows)).sums() }
+
+// Gives every row the same weight.
+pub fn rows_of(rows: [List<Int>], weight: Int = 1) -> List<Row> {
+  rows.map(values => Row { values, weight })
 }
 
 // Each column, and the weights, get a width of up to 64 bits.
@@ -50,11 +63,6 @@ pub fn survey_rows(seed: u64, count: Size) -> List<Row> {
       weight: rng.below(if heavy_run > 0 { 1 << 40 } else { 2_000_000 }),
     }
   })
-}
-
-// The sums of rows that all weigh 1.
-pub fn sums_of(rows: [List<Int>]) -> Sums {
-  totals_of(rows[0].size, rows.map(values => Row { values, weight: 1 })).sums()
 }
 
 // The same data as the package's sums and as the plain version's columns.
