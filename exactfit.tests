@@ -3,6 +3,7 @@ import parallel
 import ./tests/helpers/edges { edges }
 import ./tests/helpers/plain { Row, sum_of_products }
 import ./tests/helpers/samples { names, random_rows, survey_rows, totals_of }
+import ./tests/helpers/walks { Step, walk }
 
 // Enough for a few blocks.
 type Count = Int where 0 <= it <= 600
@@ -147,33 +148,10 @@ test "totals stay exact up to the most rows that they take" {
   expect totals.sums() == full
 }
 
-type Step = add(u8) | withdraw(u8) | correct(u8) | merge(u8)
-type Steps = List<Step> where it.size <= 16
+type Steps = List<Step> where it.size <= 28
 
 fn expect_mix_is_exact(width: Size, steps: Steps, fresh_rows: fn(u64) -> List<Row>) {
-  var totals = totals_of(width, []), model = List<Row>()
-  for index, step in steps {
-    fresh = fresh_rows(u64(index))
-    match step {
-      :add(count) => for row in fresh[..count] {
-        totals.add(row.values, row.weight)
-        model.push(row)
-      }
-      :withdraw(count) => for _ in 0..min(count, model.size) {
-        row = model.swap_remove(0)
-        totals.withdraw(row.values, row.weight)
-      }
-      :correct(count) => for at in 0..min(count, model.size) {
-        totals.correct(model[at].values, model[at].weight, fresh[at].values, fresh[at].weight)
-        model[at] = fresh[at]
-      }
-      :merge(count) => {
-        totals.merge(totals_of(width, fresh[..count]))
-        model.extend(fresh[..count])
-      }
-    }
-  }
-
+  (totals, model) = walk(width, steps, fresh_rows, handed => copy handed)
   expect_sums_of(model, width, totals.sums())
 }
 

@@ -6,8 +6,9 @@ import ./helpers/odd_names { OddName }
 import ./helpers/plain { Row, sum_of_products }
 import ./helpers/samples { names, random_rows, survey_rows, totals_of }
 import ./helpers/texts { sealed }
+import ./helpers/walks { Step, walk }
 
-// What the ticket says that these rows save as.
+// The text that these rows save as, by the form that README.md gives.
 fn plain_text(width: Size, rows: [Row]) -> Text {
   var body = "exactfit totals 1\nrows {rows.count(row => row.weight > 0)}\n"
   body.add("weight places 0 total {sum_of_products(rows, 0, 0)}\n")
@@ -20,45 +21,10 @@ fn plain_text(width: Size, rows: [Row]) -> Text {
   sealed(body)
 }
 
-type Step = add(u8) | withdraw(u8) | correct(u8) | merge_loaded(u8) | merge_into(u8) | reload
-type Steps = List<Step> where it.size <= 10
+type Steps = List<Step> where it.size <= 12
 
 fn expect_breaks_lose_nothing(width: Size, steps: Steps, fresh_rows: fn(u64) -> List<Row>) {
-  var totals = Totals.load(totals_of(width, []).save()), model = List<Row>()
-  for index, step in steps {
-    fresh = fresh_rows(u64(index))
-    match step {
-      :add(count) => for row in fresh[..count] {
-        totals.add(row.values, row.weight)
-        model.push(row)
-      }
-      :withdraw(count) => {
-        var batch = totals_of(width, [])
-        for _ in 0..min(count, model.size) {
-          row = model.swap_remove(0)
-          batch.withdraw(row.values, row.weight)
-        }
-
-        totals.merge(Totals.load(batch.save()))
-      }
-      :correct(count) => for at in 0..min(count, model.size) {
-        totals.correct(model[at].values, model[at].weight, fresh[at].values, fresh[at].weight)
-        model[at] = fresh[at]
-      }
-      :merge_loaded(count) => {
-        totals.merge(Totals.load(totals_of(width, fresh[..count]).save()))
-        model.extend(fresh[..count])
-      }
-      :merge_into(count) => {
-        var batch = totals_of(width, fresh[..count])
-        batch.merge(Totals.load(totals.save()))
-        totals = batch
-        model.extend(fresh[..count])
-      }
-      :reload => totals = Totals.load(totals.save())
-    }
-  }
-
+  (totals, model) = walk(width, steps, fresh_rows, handed => Totals.load(handed.save()))
   expect totals.sums() == totals_of(width, model).sums()
   expect totals.save() == plain_text(width, model)
 }
