@@ -2,8 +2,9 @@
 
 import random
 import ../exactfit { Fraction, Term }
+import ./helpers/datasets { Dataset, dataset_of, ratio_of }
 import ./helpers/plain { Ratio, Row, dot, ratio, without }
-import ./helpers/samples { Survey, random_rows, ratio_of, survey_of }
+import ./helpers/samples { random_rows }
 
 const names: List<Text> = samples.names[..5]
 
@@ -30,16 +31,16 @@ fn rows_with(seed: u64, kinds: [Kind; 5], count: Count) -> List<Row> {
   rows
 }
 
-fn column_of(survey: Survey, name: Str) -> List<Ratio> {
-  survey.columns[names.find_where(each => each == name) else panic("it's one of the names")]
+fn column_of(dataset: Dataset, name: Str) -> List<Ratio> {
+  dataset.columns[names.find_where(each => each == name) else panic("it's one of the names")]
 }
 
 // What's left of a variable on each row, once a constant and some terms are taken away.
-fn residuals(survey: Survey, name: Str, constant: Fraction?, terms: [Term]) -> List<Ratio> {
-  var left = column_of(survey, name)
+fn residuals(dataset: Dataset, name: Str, constant: Fraction?, terms: [Term]) -> List<Ratio> {
+  var left = column_of(dataset, name)
   if constant is some(amount) { left = left.map(value => value.sub(ratio_of(amount))) }
   for term in terms {
-    for row, value in column_of(survey, term.variable) {
+    for row, value in column_of(dataset, term.variable) {
       left[row] = left[row].sub(value.mul(ratio_of(term.coefficient)))
     }
   }
@@ -48,12 +49,12 @@ fn residuals(survey: Survey, name: Str, constant: Fraction?, terms: [Term]) -> L
 }
 
 // The variables that Gram-Schmidt reduces to zero on every row.
-fn redundant(survey: Survey, variables: [Text], has_constant: Bool) -> List<Text> {
-  var basis: List<List<Ratio>> = if has_constant { [survey.ones] } else { [] }
+fn redundant(dataset: Dataset, variables: [Text], has_constant: Bool) -> List<Text> {
+  var basis: List<List<Ratio>> = if has_constant { [dataset.ones] } else { [] }
   var found = List<Text>()
   for name in variables {
-    var left = column_of(survey, name)
-    for earlier in basis { left = without(survey.weights, earlier, left) }
+    var left = column_of(dataset, name)
+    for earlier in basis { left = without(dataset.weights, earlier, left) }
     if left.all(value => value == ratio(0)) { found.push(name) } else { basis.push(left) }
   }
 
@@ -66,38 +67,38 @@ test "a fit is the least-squares one, and drops just what's redundant" (
   count: Count,
   has_intercept: Bool,
 ) {
-  survey = survey_of(seed, 5, rows_with(seed, kinds, count))
+  dataset = dataset_of(seed, 5, rows_with(seed, kinds, count))
   var order = copy names, rng = random.new(seed)
   rng.shuffle(edit order)
   (response, predictors) = (order[0], order[1..])
-  fit = survey.sums.regress(response, predictors, has_intercept)
+  fit = dataset.sums.regress(response, predictors, has_intercept)
 
-  dropped = redundant(survey, predictors, has_intercept)
+  dropped = redundant(dataset, predictors, has_intercept)
   expect fit.dropped.map(relation => relation.variable) == dropped
   expect fit.terms.map(term => term.variable) == predictors.filter(name => not dropped.has(name))
   expect (fit.intercept is not none) == has_intercept
   for relation in fit.dropped {
     expect relation.terms.all(term => fit.coefficient(term.variable) is not none)
     expect has_intercept or relation.constant.numerator.is_zero()
-    left = residuals(survey, relation.variable, relation.constant, relation.terms)
+    left = residuals(dataset, relation.variable, relation.constant, relation.terms)
     expect left.all(value => value == ratio(0))
   }
 
   // No change to a coefficient could lower the sum of squares if the residuals are orthogonal to
   // every predictor.
-  errors = residuals(survey, response, fit.intercept, fit.terms)
-  expect predictors.all(name => dot(survey.weights, errors, column_of(survey, name)) == ratio(0))
-  expect not has_intercept or dot(survey.weights, errors, survey.ones) == ratio(0)
-  expect ratio_of(fit.residual_sum_of_squares) == dot(survey.weights, errors, errors)
+  errors = residuals(dataset, response, fit.intercept, fit.terms)
+  expect predictors.all(name => dot(dataset.weights, errors, column_of(dataset, name)) == ratio(0))
+  expect not has_intercept or dot(dataset.weights, errors, dataset.ones) == ratio(0)
+  expect ratio_of(fit.residual_sum_of_squares) == dot(dataset.weights, errors, errors)
 }
 
 test "every relation is found, and holds on every row" (seed: u64, kinds: [Kind; 5], count: Count) {
-  survey = survey_of(seed, 5, rows_with(seed, kinds, count))
-  relations = survey.sums.relations()
-  expect relations.map(relation => relation.variable) == redundant(survey, names, true)
+  dataset = dataset_of(seed, 5, rows_with(seed, kinds, count))
+  relations = dataset.sums.relations()
+  expect relations.map(relation => relation.variable) == redundant(dataset, names, true)
   for relation in relations {
     expect relation.terms.all(term => term.variable < relation.variable)
-    left = residuals(survey, relation.variable, relation.constant, relation.terms)
+    left = residuals(dataset, relation.variable, relation.constant, relation.terms)
     expect left.all(value => value == ratio(0))
   }
 }

@@ -4,8 +4,8 @@
 import big { Integer }
 import random
 import ../exactfit { Fraction, Relation, Sums, Term, Totals, Variable }
+import ./helpers/datasets { ratio_of }
 import ./helpers/plain { Ratio, Row, ratio }
-import ./helpers/samples { ratio_of }
 import ../spare_cores { least_columns }
 
 // Even with the most that can be dropped, enough columns are left to be shared among cores.

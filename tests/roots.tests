@@ -1,11 +1,10 @@
 // Standard deviations and correlations.
 
 import ../exactfit { Divisor, Root, Sums, Totals, Variable }
-import ./helpers/plain { Ratio, Row, dot, ratio, without }
+import ./helpers/datasets { dataset_of, ratio_of }
+import ./helpers/plain { Ratio, dot, ratio, without }
 import ./helpers/refusals { refusal_of }
-import ./helpers/samples {
-  random_rows, ratio_of, rows_of, sums_of, survey_of, totals_named, totals_of,
-}
+import ./helpers/samples { random_rows, rows_of, sums_of, totals_named, totals_of }
 
 fn payroll() -> Totals {
   var totals = Totals.new([
@@ -171,39 +170,30 @@ test "a standard deviation is what two passes over the rows give" (
   divisor: Divisor,
   places: u8,
 ) {
-  survey = survey_of(seed, 1, random_rows(seed, 1, count))
-  (sums, weights, ones) = (survey.sums, survey.weights, survey.ones)
-  if weights.is_empty() {
+  dataset = dataset_of(seed, 1, random_rows(seed, 1, count))
+  sums = dataset.sums
+  if dataset.weights.is_empty() {
     expect sums.standard_deviation("a", divisor) fails :no_rows
     return
   }
 
-  weight = dot(weights, ones, ones)
-  by = match divisor {
-    :population => weight
-    :frequency => weight.sub(ratio(1))
-    :sample => weight.mul(ratio(weights.size - 1)).div(ratio(weights.size))
-  }
-
-  if by.top.sign() <= 0 {
+  variance = dataset.covariance(0, 0, divisor) else {
     expect sums.standard_deviation("a", divisor) fails :too_few_rows
     return
   }
 
-  centered = without(weights, ones, survey.columns[0])
-  variance = dot(weights, centered, centered).div(by)
   expect_to_be_root_of(sums.standard_deviation("a", divisor), variance, places)
 }
 
 test "a correlation is what two passes over the rows give" (seed: u64, count: Count, places: u8) {
-  survey = survey_of(seed, 2, random_rows(seed, 2, count))
-  (sums, weights) = (survey.sums, survey.weights)
+  dataset = dataset_of(seed, 2, random_rows(seed, 2, count))
+  (sums, weights) = (dataset.sums, dataset.weights)
   if weights.is_empty() {
     expect sums.correlation("a", "b") fails :no_rows
     return
   }
 
-  centered = survey.columns.map(column => without(weights, survey.ones, column))
+  centered = dataset.columns.map(column => without(weights, dataset.ones, column))
   spreads = centered.map(column => dot(weights, column, column))
   if spreads.find(ratio(0)) is some(index) {
     expect refusal_of(() => sums.correlation("a", "b")) == :constant_variable(samples.names[index])

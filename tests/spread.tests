@@ -1,6 +1,7 @@
 import ../exactfit { Divisor, Totals, Variable }
-import ./helpers/plain { Row, dot, ratio, without }
-import ./helpers/samples { random_rows, ratio_of, rows_of, sums_of, survey_of, totals_of }
+import ./helpers/datasets { dataset_of, ratio_of }
+import ./helpers/plain { Row, dot }
+import ./helpers/samples { random_rows, rows_of, sums_of, totals_of }
 
 test "each divisor gives its own variance" {
   sums = totals_of(1, [Row { values: [1], weight: 1 }, Row { values: [5], weight: 3 }]).sums()
@@ -25,31 +26,23 @@ test "a covariance is what two passes over the rows give" (
   count: Count,
   divisor: Divisor,
 ) {
-  survey = survey_of(seed, 2, random_rows(seed, 2, count))
-  (sums, weights, ones) = (survey.sums, survey.weights, survey.ones)
+  dataset = dataset_of(seed, 2, random_rows(seed, 2, count))
+  (sums, weights, ones) = (dataset.sums, dataset.weights, dataset.ones)
   if weights.is_empty() {
     expect sums.covariance("a", "b", divisor) fails :no_rows
     return
   }
 
   weight = dot(weights, ones, ones)
-  expect ratio_of(sums.mean("b")) == dot(weights, ones, survey.columns[1]).div(weight)
+  expect ratio_of(sums.mean("b")) == dot(weights, ones, dataset.columns[1]).div(weight)
 
-  by = match divisor {
-    :population => weight
-    :frequency => weight.sub(ratio(1))
-    :sample => weight.mul(ratio(weights.size - 1)).div(ratio(weights.size))
-  }
-
-  if by.top.sign() <= 0 {
+  covariance = dataset.covariance(0, 1, divisor) else {
     expect sums.covariance("a", "b", divisor) fails :too_few_rows
     return
   }
 
-  centered = survey.columns.map(column => without(weights, ones, column))
-  expect ratio_of(sums.variance("a", divisor)) == dot(weights, centered[0], centered[0]).div(by)
-  expect ratio_of(sums.covariance("b", "a", divisor))
-    == dot(weights, centered[0], centered[1]).div(by)
+  expect ratio_of(sums.variance("a", divisor)) == dataset.covariance(0, 0, divisor)
+  expect ratio_of(sums.covariance("b", "a", divisor)) == covariance
 }
 
 test "a variance needs enough rows" {

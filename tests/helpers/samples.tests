@@ -1,8 +1,8 @@
 // Rows and totals for tests.
 
 import random
-import ../../exactfit { Fraction, Sums, Totals, Variable }
-import ./plain { Ratio, Row, ratio }
+import ../../exactfit { Sums, Totals, Variable }
+import ./plain { Row }
 
 pub const names: List<Text> =
   ["a", "b", "c", "d", "e"] + ["f", "g", "h", "i", "j", "k", "l", "m", "n", "o", "p", "q", "r"]
@@ -63,32 +63,4 @@ pub fn survey_rows(seed: u64, count: Size) -> List<Row> {
       weight: rng.below(if heavy_run > 0 { 1 << 40 } else { 2_000_000 }),
     }
   })
-}
-
-// The same data as the package's sums and as the plain version's columns.
-pub data Survey { sums: Sums, weights: List<Ratio>, ones: List<Ratio>, columns: List<List<Ratio>> }
-
-// Gives the variables and the weights up to three places each, and leaves out rows of weight 0
-// from the plain version.
-pub fn survey_of(seed: u64, width: Size, rows: [Row]) -> Survey {
-  var rng = random.new(seed)
-  variables = names[..width].map(name => Variable { name, places: rng.below(4) })
-  weight_places = rng.below(4)
-  var totals = Totals.new(variables, weight_places)
-  for row in rows { totals.add(row.values, row.weight) }
-
-  counted = rows.filter(row => row.weight > 0)
-  Survey {
-    sums: totals.sums(),
-    weights: counted.map(row => ratio(row.weight, weight_places)),
-    ones: counted.map(_ => ratio(1)),
-    columns: List.filled_by(
-      width,
-      i => counted.map(row => ratio(row.values[i], variables[i].places)),
-    ),
-  }
-}
-
-pub fn ratio_of(fraction: Fraction) -> Ratio {
-  Ratio { top: fraction.numerator, bottom: fraction.denominator }
 }
