@@ -11,12 +11,12 @@ part proofs/exactfit
 
 import ./fit
 import ./fraction
-import ./general { General }
+import ./adding/general/general { General }
 import ./layout { Layout, check_distinct }
 import ./model { exact_total, row_count, share_is_within, triangle }
-import ./narrow { Narrow }
+import ./adding/narrow/narrow { Narrow }
 import ./problem
-import ./products { Products }
+import ./adding/products { Products }
 import ./root
 import ./snapshot { Content, Snapshot }
 import ./sums
@@ -329,6 +329,9 @@ inline fn Totals.record(edit self, values: [Int], signed_weight: Int) {
   @rows += signed_weight.sign()
   @changes += 1
   @history = proof_only(@history + [Change { values, weight: signed_weight }])
+
+  // `Narrow.push` is pub, so a `proved require` of this there would fall to every importer.
+  prove values.size == @narrow.width()
   is_worth_trying = values.size >= least_narrow_width and @general_streak < telling_streak
   if is_worth_trying and @narrow.push(values, signed_weight, edit @products) {
     @general_streak = 0

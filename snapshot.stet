@@ -10,7 +10,7 @@ part snapshot_model, proofs/snapshot
 import ./layout { Layout, Variable, check_distinct }
 import ./model { Opening, Pair, triangle }
 import ./problem { Problem }
-import ./products { pair_count }
+import ./adding/products { pair_count }
 import ./saved_names { name_saved_as, saved_name, saved_spelling }
 
 const heading = "exactfit totals 1"

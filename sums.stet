@@ -10,7 +10,7 @@ import ./fit { Fit, Relation, Term }
 import ./layout { Layout, Variable, check_distinct }
 import ./model { Pair, triangle }
 import ./problem { Problem }
-import ./products { pair_count, pair_index }
+import ./adding/products { pair_count, pair_index }
 import ./projection { Matrix, Projection }
 import ./root { Root, signed_square_of }
 import ./snapshot { Snapshot }

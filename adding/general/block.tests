@@ -1,7 +1,7 @@
 import random
-import ./tests/helpers/edges { edges }
-import ./tests/helpers/plain { Row, sum_of_products }
-import ./products { pair_index }
+import ../../tests/helpers/edges { edges }
+import ../../tests/helpers/plain { Row, sum_of_products }
+import ../products { pair_index }
 
 // Runs rows through one block and its scratch space, and compares every total with the plain sum.
 fn expect_exact_totals(variables: Size, rows: [Row]) {

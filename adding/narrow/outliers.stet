@@ -6,8 +6,8 @@ import masks
 part proofs/outliers
 
 import ./limits { Limits, is_narrow }
-import ./model { Pair, share, value_at }
-import ./products { Products, multiple }
+import ../../model { Pair, share, value_at }
+import ../products { Products, multiple }
 import ./tiles { value_bits, weight_bits }
 
 // With more outliers than one in this many values, a row is quicker on the general path.

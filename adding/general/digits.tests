@@ -1,4 +1,4 @@
-import ./tests/helpers/edges { edges }
+import ../../tests/helpers/edges { edges }
 
 // Puts a row's digits back together, and checks that each is in range.
 fn Digits.number(self, column: Size, row: Size) -> i128 {

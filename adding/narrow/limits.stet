@@ -4,7 +4,7 @@
 
 import ./plan { Kind, suits }
 import ./tiles { small_bits, value_bits, weight_bits }
-import ./vector { is_power_of_two, lanes, vector_cells }
+import ../../vector { is_power_of_two, lanes, vector_cells }
 
 // A value is in range if value + offset has none of the forbidden bits. A flag's offset is 0, and
 // any other column is from -offset up to its offset, which is a power of two.
@@ -32,7 +32,7 @@ spec fn is_within(value: Int, offset: Int) -> Bool {
   if offset == 0 { value == 0 or value == 1 } else { -offset <= value < offset }
 }
 
-pub spec fn Limits.width(self) -> Int { @offsets.size }
+pub fn Limits.width(self) -> Size { @offsets.size }
 
 pub spec fn Limits.allows(self, index: Int, value: Int) -> Bool {
   @offsets.get(index) is some(offset) and is_within(value, offset)

@@ -1,6 +1,6 @@
 import big { Integer }
 import random
-import ./tests/helpers/plain { Row, sum_of_products }
+import ../../tests/helpers/plain { Row, sum_of_products }
 import ./tiles { max_strips, value_bits, weight_bits }
 
 fn products_of(width: Size, batches: [[Row]]) -> List<Integer> {

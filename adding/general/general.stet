@@ -2,8 +2,8 @@
 // `push`, `merge` and `finish`.
 
 import ./block { Block }
-import ./model { Pair, share }
-import ./products { Products }
+import ../../model { Pair, share }
+import ../products { Products }
 
 // Multiplying a block takes as long however few rows it has, so a small batch hands its rows over
 // to share a block with others. A large one's are multiplied as it's merged, which adds little to

@@ -8,13 +8,13 @@
 part proofs/narrow
 
 import ./limits { Limits, allowed_row_suits }
-import ./model { Change, Pair, exact_total, share, value_at }
+import ../../model { Change, Pair, exact_total, share, value_at }
 import ./outliers { find_outliers, take_outliers, without_outliers }
 import ./plan { suits }
-import ./products { Products }
+import ../products { Products }
 import ./running { Running, cell_at, holds_row, holds_rows, margin }
 import ./tiles { strip_rows }
-import ./vector { vector_cells }
+import ../../vector { vector_cells }
 
 pub type Narrow {
   // A row has a cell for the constant, then one for each variable, and then zeros.
@@ -65,14 +65,9 @@ pub fn Narrow.new(width: Size) -> Narrow {
 }
 
 // Returns false, and adds nothing, if the row isn't narrow. A negative weight takes it away.
-internal inline fn Narrow.push(
-  edit self,
-  values: [Int],
-  weight: Int,
-  edit products: Products,
-) -> Bool {
+pub inline fn Narrow.push(edit self, values: [Int], weight: Int, edit products: Products) -> Bool {
   require @size < strip_rows
-  proved require values.size == @width()
+  require values.size == @limits.width()
   claim @width() == (old self).width()
   claim if @was_exact() {
     (old self).was_exact() and every pair: Pair {
