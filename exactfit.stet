@@ -9,16 +9,16 @@ pub module
 
 part proofs/exactfit
 
-import ./fit
-import ./fraction
 import ./adding/general/general { General }
-import ./layout { Layout, check_distinct }
-import ./model { exact_total, row_count, share_is_within, triangle }
 import ./adding/narrow/narrow { Narrow }
-import ./problem
 import ./adding/products { Products }
-import ./root
-import ./snapshot { Content, Snapshot }
+import ./common/layout { Layout, check_distinct }
+import ./common/model { exact_total, row_count, share_is_within, triangle }
+import ./common/problem
+import ./saving/snapshot { Content, Snapshot }
+import ./statistics/fit
+import ./statistics/fraction
+import ./statistics/root
 import ./sums
 
 pub type Divisor = sums.Divisor

@@ -1,10 +1,10 @@
 // The rules that compare several calls, or follow a result back to the rows. Nothing imports this,
 // and `stet prove` proves it.
 
+import ./common/model { exact_total, value_at }
 import ./exactfit { Change, Divisor, Fraction, Pair, Problem, Root, Sums, Totals }
-import ./model { exact_total, value_at }
-import ./projection { Matrix, is_matrix_of }
-import ./root { equal_roots_round_alike, signed_square_of }
+import ./solving/projection { Matrix, is_matrix_of }
+import ./statistics/root { equal_roots_round_alike, signed_square_of }
 import ./sums { equal_by_totals }
 
 // The two are equal, and so give the same digits for every figure, unless the floats were inexact.
@@ -235,8 +235,8 @@ pub fn a_correlation_ignores_order(
   figures.0 == figures.1
 }
 
-// The matrix that `regress` and `relations` solve is that of the rows, so least_squares.stet
-// applies.
+// The matrix that `regress` and `relations` solve is that of the rows, so
+// solving/least_squares.stet applies.
 pub proof fn a_model_is_of_the_rows(sums: Sums, rows: [Change], columns: [Size], matrix: Matrix) {
   require has_totals_of(sums, rows), sums.has_matrix(columns, matrix)
   claim is_matrix_of(matrix, rows, columns)

@@ -2,19 +2,19 @@
 
 import big { Integer }
 
-part spread, regression, regression_model
+part statistics/spread, statistics/regression, statistics/regression_model
 
-import ./elimination { Elimination, eliminate }
-import ./fraction { Fraction, over_product, power_of_ten, scaled, ten_to }
-import ./fit { Fit, Relation, Term }
-import ./layout { Layout, Variable, check_distinct }
-import ./model { Pair, triangle }
-import ./problem { Problem }
 import ./adding/products { pair_count, pair_index }
-import ./projection { Matrix, Projection }
-import ./root { Root, signed_square_of }
-import ./snapshot { Snapshot }
-import ./spare_cores
+import ./common/layout { Layout, Variable, check_distinct }
+import ./common/model { Pair, triangle }
+import ./common/problem { Problem }
+import ./saving/snapshot { Snapshot }
+import ./solving/elimination { Elimination, eliminate }
+import ./solving/projection { Matrix, Projection }
+import ./solving/spare_cores
+import ./statistics/fit { Fit, Relation, Term }
+import ./statistics/fraction { Fraction, over_product, power_of_ten, scaled, ten_to }
+import ./statistics/root { Root, signed_square_of }
 
 // Two Sums are equal exactly when their layouts, their counts of rows and all their totals are.
 pub type Sums {

@@ -1,4 +1,4 @@
-import ./layout { Variable }
+import ./common/layout { Variable }
 import ./tests/helpers/refusals { refusal_of }
 
 fn sums_with(rows: Int, totals: [Int]) -> Sums {

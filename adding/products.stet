@@ -3,8 +3,8 @@
 
 import big { Integer }
 import masks
-import ../model { Pair, triangle }
-import ../vector { vector_cells }
+import ../common/model { Pair, triangle }
+import ../common/vector { vector_cells }
 import ./wide { Wide }
 
 // The total for a and b is low[a][b] + low[b][a] + its `high`, or on the diagonal just one `low`.

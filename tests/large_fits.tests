@@ -4,9 +4,9 @@
 import big { Integer }
 import random
 import ../exactfit { Fraction, Relation, Sums, Term, Totals, Variable }
+import ../solving/spare_cores { least_columns }
 import ./helpers/datasets { ratio_of }
 import ./helpers/plain { Ratio, Row, ratio }
-import ../spare_cores { least_columns }
 
 // Even with the most that can be dropped, enough columns are left to be shared among cores.
 const most_planted = 4

@@ -3,14 +3,14 @@
 
 part proofs/block
 
+import ../../common/model { Pair, share, value_at }
+import ../../common/vector { lanes }
+import ../products { Products, pair_count, wide_total }
+import ../wide { Wide, base, place_value }
 import ./digits {
   Digits, Label, Plane, Position, Span, adds_column, are_digits, block_rows, digit_product,
   span_for,
 }
-import ../../model { Pair, share, value_at }
-import ../products { Products, pair_count, wide_total }
-import ../../vector { lanes }
-import ../wide { Wide, base, place_value }
 
 // The planes that are multiplied together in registers.
 const tile_height = 2

@@ -5,7 +5,7 @@
 
 part proofs/digits
 
-import ../../model { product_is_within }
+import ../../common/model { product_is_within }
 import ../wide { base, digit_bits, place_value }
 
 // A block's rows are multiplied together. With more than this, an Int couldn't hold a sum of their

@@ -1,9 +1,9 @@
 // The general path, which takes every row that the narrow one doesn't. It has the same three calls:
 // `push`, `merge` and `finish`.
 
-import ./block { Block }
-import ../../model { Pair, share }
+import ../../common/model { Pair, share }
 import ../products { Products }
+import ./block { Block }
 
 // Multiplying a block takes as long however few rows it has, so a small batch hands its rows over
 // to share a block with others. A large one's are multiplied as it's merged, which adds little to

@@ -5,13 +5,15 @@ import masks
 
 part proofs/flags
 
-import ../../model { product_is_within }
+import ../../common/model { product_is_within }
+import ../../common/vector {
+  Vector, can_round, is_held, is_nearest, lanes, rounder, vector_cells, whole,
+}
 import ./plan { Plan }
 import ./tiles {
   Group, Load, strip_rows, fits, is_in_range, is_light, is_small, max_strips, small_bits,
   value_bits,
 }
-import ../../vector { Vector, can_round, is_held, is_nearest, lanes, rounder, vector_cells, whole }
 
 // A mask has a bit for each of this many cells.
 const mask_cells = 64

@@ -2,9 +2,9 @@
 // these as it's copied, and they say what kind each column is. They only ever grow, so the kinds
 // soon stop changing.
 
+import ../../common/vector { is_power_of_two, lanes, vector_cells }
 import ./plan { Kind, suits }
 import ./tiles { small_bits, value_bits, weight_bits }
-import ../../vector { is_power_of_two, lanes, vector_cells }
 
 // A value is in range if value + offset has none of the forbidden bits. A flag's offset is 0, and
 // any other column is from -offset up to its offset, which is a power of two.

@@ -7,14 +7,14 @@
 
 part proofs/narrow
 
+import ../../common/model { Change, Pair, exact_total, share, value_at }
+import ../../common/vector { vector_cells }
+import ../products { Products }
 import ./limits { Limits, allowed_row_suits }
-import ../../model { Change, Pair, exact_total, share, value_at }
 import ./outliers { find_outliers, take_outliers, without_outliers }
 import ./plan { suits }
-import ../products { Products }
 import ./running { Running, cell_at, holds_row, holds_rows, margin }
 import ./tiles { strip_rows }
-import ../../vector { vector_cells }
 
 pub type Narrow {
   // A row has a cell for the constant, then one for each variable, and then zeros.

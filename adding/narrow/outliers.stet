@@ -5,9 +5,9 @@ import masks
 
 part proofs/outliers
 
-import ./limits { Limits, is_narrow }
-import ../../model { Pair, share, value_at }
+import ../../common/model { Pair, share, value_at }
 import ../products { Products, multiple }
+import ./limits { Limits, is_narrow }
 import ./tiles { value_bits, weight_bits }
 
 // With more outliers than one in this many values, a row is quicker on the general path.

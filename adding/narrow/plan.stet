@@ -1,8 +1,8 @@
 // Sorts the columns of narrow rows by how their products are best worked out.
 
-import ../../model { value_at }
+import ../../common/model { value_at }
+import ../../common/vector { lanes }
 import ./tiles { is_in_range, is_light, is_small }
-import ../../vector { lanes }
 
 // A flag is always 0 or 1, and has no slot.
 pub type Kind = flag | small | large

@@ -1,11 +1,11 @@
 // The sums of the narrow rows' products since they were last carried into the totals.
 
-import ./flags { Flags }
-import ../../model { Change, Pair, exact_total, value_at }
-import ./plan { Kind, Move, Plan, suits }
+import ../../common/model { Change, Pair, exact_total, value_at }
+import ../../common/vector { Vector, lanes }
 import ../products { Products }
+import ./flags { Flags }
+import ./plan { Kind, Move, Plan, suits }
 import ./tiles { Group, Load, Tiles, strip_rows, max_strips, max_weight, weight_bits }
-import ../../vector { Vector, lanes }
 
 // A strip's cells have this many more on each side, since vectors are read across their ends. It
 // also puts the first variable, which follows the constant, at the start of a cache line.

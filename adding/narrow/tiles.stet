@@ -6,8 +6,8 @@
 
 part proofs/tiles
 
-import ../../model { product_is_within }
-import ../../vector { Vector, can_round, is_held, is_nearest, lanes, rounder, whole }
+import ../../common/model { product_is_within }
+import ../../common/vector { Vector, can_round, is_held, is_nearest, lanes, rounder, whole }
 
 // Narrow rows are multiplied a strip at a time, which is this many.
 pub const strip_rows = 64

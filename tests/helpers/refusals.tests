@@ -1,6 +1,6 @@
 // Refusals as values, for tests that compare them. To expect just one, write `expect … fails`.
 
-import ../../problem { Problem }
+import ../../common/problem { Problem }
 
 // Returns none if the call succeeds.
 pub fn refusal_of<T>(call: fn() -> T fails Problem) -> Problem? {

@@ -1,6 +1,6 @@
 import big { Integer }
+import ../tests/helpers/odd_names { OddName, lift_names }
 import ./fraction { scaled }
-import ./tests/helpers/odd_names { OddName, lift_names }
 
 // Small parts make zeros, ones and whole numbers common.
 type Top = Int where -12 <= it <= 12

@@ -1,7 +1,7 @@
 // What a regression returns, and how it's printed.
 
+import ../names/printed_names { has_printed_names, has_no_controls, part_follows, printed_name }
 import ./fraction { Fraction }
-import ./printed_names { has_printed_names, has_no_controls, part_follows, printed_name }
 
 pub data Term { variable: Text, coefficient: Fraction }
 

@@ -1,8 +1,8 @@
 // Eliminates a symmetric matrix of sums of products, and checks each fit that comes out.
 
+import ../common/problem { Problem }
 import ./bareiss
 import ./bareiss_residues
-import ./problem { Problem }
 import ./projection { Matrix, Projection }
 
 // A smaller matrix is quicker in plain big integers.

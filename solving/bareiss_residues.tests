@@ -1,6 +1,6 @@
 import random
+import ../common/vector { whole }
 import ./bareiss
-import ./vector { whole }
 
 type Columns = Int where 0 <= it <= 12
 

@@ -3,8 +3,8 @@
 // A residue is a whole float of at most 2^25 either way, so a sum of a few products is exact.
 
 import big { Integer, Nat }
+import ../common/vector { Vector, lanes, rounder, whole }
 import ./spare_cores
-import ./vector { Vector, lanes, rounder, whole }
 
 // Every prime is between 2^25 and 2^26. There are nearly two million of those, which is more than
 // any matrix that fits in memory needs.

@@ -1,6 +1,6 @@
 // Why a call was refused.
 
-import ./printed_names { has_no_controls, printed_name }
+import ../names/printed_names { has_no_controls, printed_name }
 
 pub type Problem =
   | repeated_variable(Text)

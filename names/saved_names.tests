@@ -1,4 +1,4 @@
-import ./tests/helpers/odd_names { OddName, lift_names }
+import ../tests/helpers/odd_names { OddName, lift_names }
 
 test name_saved_as {
   `pay`       => "pay"

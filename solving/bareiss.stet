@@ -5,8 +5,8 @@
 // squares that the earlier columns leave unexplained, and is zero only if they explain it exactly.
 
 import big { Integer }
-import ./fraction { divide_exactly }
-import ./problem { Problem }
+import ../common/problem { Problem }
+import ../statistics/fraction { divide_exactly }
 import ./projection { Matrix, Projection }
 
 // Fewer rows than this aren't worth sharing among cores.

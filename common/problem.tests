@@ -1,4 +1,4 @@
-import ./tests/helpers/odd_names { OddName, lift_names }
+import ../tests/helpers/odd_names { OddName, lift_names }
 
 fn message(problem: Problem) -> Text { "{problem}" }
 

@@ -7,11 +7,11 @@ import sha256
 
 part snapshot_model, proofs/snapshot
 
-import ./layout { Layout, Variable, check_distinct }
-import ./model { Opening, Pair, triangle }
-import ./problem { Problem }
-import ./adding/products { pair_count }
-import ./saved_names { name_saved_as, saved_name, saved_spelling }
+import ../adding/products { pair_count }
+import ../common/layout { Layout, Variable, check_distinct }
+import ../common/model { Opening, Pair, triangle }
+import ../common/problem { Problem }
+import ../names/saved_names { name_saved_as, saved_name, saved_spelling }
 
 const heading = "exactfit totals 1"
 const digest_line_size = "sha256 ".size + 64 + 1

@@ -4,7 +4,7 @@ import big { Integer }
 
 part least_squares, proofs/least_squares
 
-import ./model { Change, Pair, exact_total }
+import ../common/model { Change, Pair, exact_total }
 import ./spare_cores
 
 pub type Matrix = List<List<Integer>>

@@ -4,12 +4,12 @@
 // on any core. Only the pivots and the fits are then turned back into big integers.
 
 import big { Integer }
+import ../common/problem { Problem }
+import ../common/vector { Vector, lanes }
 import ./bareiss { Outcome, targets }
-import ./problem { Problem }
 import ./projection { Matrix, Projection }
 import ./residues { Moduli, Primes, negated, numbers_from, sets_for }
 import ./spare_cores
-import ./vector { Vector, lanes }
 
 // What one set of moduli found.
 data Pass {
