@@ -114,7 +114,7 @@ Loading fails with the first of these that applies. Impossible totals do load, a
 
 The text doesn't say how many changes were made, so loaded totals count as N toward the limit. That's the smallest whole number for which, ignoring signs, the count of rows is at most N and every total is at most N × 2^189.
 
-Loading takes time and memory in proportion to the text's length. The costliest text in bench/archive.stet is all zeros, and takes about 8 s and 4 GB for 100 MB. A statistic has no such bound, since it works out 10 to the power of the places. With huge places it can panic or never finish, so look at `variables()` and `weight_places()` if a text comes from someone you don't trust.
+Loading takes time and memory in proportion to the text's length. The costliest text in test/programs/archive.stet is all zeros, and takes about 8 s and 4 GB for 100 MB. A statistic has no such bound, since it works out 10 to the power of the places. With huge places it can panic or never finish, so look at `variables()` and `weight_places()` if a text comes from someone you don't trust.
 
 ## Results
 | Call on a `Sums` | What it returns |
