@@ -314,6 +314,9 @@ pub fn Totals.load(text: Str) -> Totals fails Problem {
 
 fn Totals.check_row(self, values: [Int], weight: Int) {
   if values.size != @layout.variables.size { fail Problem.wrong_width(@layout.variables.size) }
+
+  // With a negative weight, a sum of squares can be zero although the rows aren't, so a variable
+  // could be dropped without an exact dependence.
   if weight < 0 { fail Problem.negative_weight }
 }
 
