@@ -2,5 +2,5 @@
 # Loads texts of 20 MB. They take seconds, and anything quadratic would take far over the limit.
 set -e
 mkdir -p tmp
-stet build test/programs/archive.stet -o tmp/archive
+stet build checks/archive.stet -o tmp/archive
 timeout 120 tmp/archive 20

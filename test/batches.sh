@@ -2,5 +2,5 @@
 # Times small batches of heavy rows against those of light ones, which only a built program shows.
 set -e
 mkdir -p tmp
-stet build test/programs/batches.stet -o tmp/batches
+stet build checks/batches.stet -o tmp/batches
 tmp/batches
