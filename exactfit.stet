@@ -137,7 +137,7 @@ pub fn Totals.new(variables: [Variable], weight_places: Size = 0) -> Totals fail
     changes: 0,
     products: Products.new(variables.size + 1),
     narrow: Narrow.new(variables.size),
-    general: General.new(variables.size),
+    general: General.new(),
     general_streak: 0,
     history: proof_only([]),
     openings: proof_only([]),

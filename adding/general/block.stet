@@ -52,6 +52,9 @@ pub fn Block.new(variables: Size) -> Block {
   Block { columns, weights: [0; block_rows], size: 0, scratch: Scratch.new() }
 }
 
+// How many variables a row has.
+pub fn Block.width(self) -> Size { @columns.size - 1 }
+
 // A negative weight takes the row away.
 pub fn Block.push(edit self, values: [Int], weight: Int, edit products: Products) {
   require values.size + 1 == @columns.size

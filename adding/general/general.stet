@@ -11,17 +11,17 @@ import ./block { Block }
 const least_large_batch = 1024
 
 // A block is large, and most batches have only narrow rows, so it isn't made until it's needed.
-pub type General { width: Size, block: Box<Block>? = none }
+pub type General { block: Box<Block>? = none }
 
 // What the rows that have been pushed have yet to add to a pair's total.
 pub spec fn General.total(self, pair: Pair) -> Int {
   if @block is some(block) { block.total(pair) } else { 0 }
 }
 
-pub fn General.new(width: Size) -> General {
+pub fn General.new() -> General {
   claim every pair: Pair { result.total(pair) == 0 }
 
-  General { width }
+  General {}
 }
 
 // A negative weight takes the row away.
@@ -32,7 +32,7 @@ pub fn General.push(edit self, values: [Int], weight: Int, edit products: Produc
       == (old products).total(pair) + (old self).total(pair) + share(values, weight, pair)
   }
 
-  @ready_block().push(values, weight, edit products)
+  @ready_block(values.size).push(values, weight, edit products)
 }
 
 // Takes in the rows that are waiting in another batch, which has had `batch_size` changes in all,
@@ -46,7 +46,7 @@ pub fn General.merge(edit self, other: General, batch_size: Int, edit products: 
 
   waiting = other.block else return
   if batch_size < least_large_batch {
-    @ready_block().merge(waiting, edit products)
+    @ready_block(waiting.width()).merge(waiting, edit products)
   } else {
     waiting.add_to(edit products)
   }
@@ -62,8 +62,9 @@ pub fn General.finish(self, edit products: Products) {
   if @block is some(block) { block.add_to(edit products) }
 }
 
-// Lends the block, after making it if there's none yet.
-inline fn General.ready_block(edit self) -> edit Block {
-  if @block is none { @block = Box.of(Block.new(@width)) }
+// Lends the block, after making it if there's none yet. Returning early saves each row a test.
+inline fn General.ready_block(edit self, width: Size) -> edit Block {
+  if edit @block is some(block) { return block }
+  @block = Box.of(Block.new(width))
   @block else panic("it was just made")
 }
